@@ -56,3 +56,70 @@ pub fn find_misaligned(list: [Segment], alignment: Alignment) -> Int? {
 
   list.find_where(segment => segment.offset % alignment != 0 or segment.length % alignment != 0)
 }
+
+// ## Overlap
+
+// Segments that only touch share no byte, and nor does an empty one.
+pub spec fn share_a_byte(a: Segment, b: Segment) -> Bool {
+  max(a.offset, b.offset) < min(a.offset + a.length, b.offset + b.length)
+}
+
+pub spec fn is_disjoint(list: [Segment]) -> Bool {
+  every later in 0..list.size {
+    every earlier in 0..later { not share_a_byte(list[earlier], list[later]) }
+  }
+}
+
+// Two positions in a list.
+pub data Overlap { earlier: Int, later: Int }
+
+pub spec fn is_overlap(list: [Segment], overlap: Overlap) -> Bool {
+  0 <= overlap.earlier < overlap.later < list.size
+    and share_a_byte(list[overlap.earlier], list[overlap.later])
+}
+
+// Finds two segments that share a byte. In order of offset, it's enough to compare neighbors.
+pub fn find_overlap(list: [Segment]) -> Overlap? {
+  claim (result is none) == is_disjoint(list)
+  claim if result is some(overlap) { is_overlap(list, overlap) }
+
+  order = nonempty_by_offset(list)
+  for next in 1..order.size {
+    invariant every j in 0..next {
+      every i in 0..j {
+        list[order[i]].offset + list[order[i]].length <= list[order[j]].offset
+      }
+    }
+
+    (low, high) = (order[next - 1], order[next])
+
+    // This subtracts, since a segment's end may not fit in 64 bits.
+    if list[high].offset - list[low].offset < list[low].length {
+      return Overlap { earlier: min(low, high), later: max(low, high) }
+    }
+  }
+
+  none
+}
+
+// Returns the segments' positions in order of offset. It leaves out the empty segments, since one
+// could stand between two that overlap.
+fn nonempty_by_offset(list: [Segment]) -> List<Int> {
+  claim every at in result { 0 <= at < list.size and list[at].length > 0 }
+  claim every at in 0..list.size { list[at].length == 0 or result.has(at) }
+  claim every j in 0..result.size {
+    every i in 0..j {
+      result[i] != result[j] and list[result[i]].offset <= list[result[j]].offset
+    }
+  }
+
+  var order = List<Int>()
+  for at, segment in list {
+    invariant order.all_distinct(each => each) and every each in order { each < at }
+
+    if segment.length > 0 { order.push(at) }
+  }
+
+  order.sort_by(at => list[at].offset)
+  order
+}
