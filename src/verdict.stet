@@ -1,0 +1,98 @@
+// Decides whether a run is accepted. Only this module can make an AcceptedRun.
+import json { Json }
+import u128 { U128 }
+import server/account
+import ./iovec { Alignment, Crossing, Overlap, Segment }
+
+// Runs are compared by this name, so two that look the same shouldn't differ by a hidden character.
+pub type Device = Text
+  where 1 <= it.char_count() <= 200 and account.is_visible_name(it),
+    "needs 1 to 200 visible characters, with no space at either end"
+
+pub type BlockSize = u64 where it >= 1
+
+// The scatter-gather list behind one I/O.
+pub type SegmentList = List<Segment> where not it.is_empty(), "needs at least one segment"
+pub type Lists = List<SegmentList> where not it.is_empty(), "needs at least one list"
+
+// A run as a member reports it, before any of its lists is checked.
+pub data Run is Json {
+  device: Device,
+  block_size: BlockSize,
+  alignment: Alignment,
+  bytes_per_second: u64,
+  lists: Lists,
+}
+
+spec fn is_sound(run: Run) -> Bool {
+  every list in run.lists {
+    iovec.fits_64_bits(list)
+      and iovec.is_disjoint(list)
+      and every segment in list { iovec.is_aligned(segment, run.alignment) }
+  }
+}
+
+pub type AcceptedRun { pub readonly run: Run }
+  claim is_sound(@run)
+
+pub type Fault = total_overflow(Crossing) | misaligned(Int) | overlap(Overlap)
+
+// `list` is a position in the run's lists.
+pub data Rejection { list: Int, fault: Fault }
+
+spec fn is_true_of(rejection: Rejection, run: Run) -> Bool {
+  if not 0 <= rejection.list < run.lists.size { return false }
+  list = run.lists[rejection.list]
+  match rejection.fault {
+    :total_overflow(crossing) => iovec.is_first_crossing(list, crossing)
+    :misaligned(at) => 0 <= at < list.size and not iovec.is_aligned(list[at], run.alignment)
+    :overlap(pair) => iovec.is_overlap(list, pair)
+  }
+}
+
+pub type Verdict = accepted(AcceptedRun) | rejected(Rejection)
+
+pub fn judge(take run: Run) -> Verdict {
+  claim (result is :accepted(_)) == is_sound(old run)
+  claim if result is :accepted(accepted) { accepted.run == old run }
+  claim if result is :rejected(rejection) { is_true_of(rejection, old run) }
+
+  // The first list whose total is too large is always the one that's named.
+  claim every at, list in old run.lists {
+    iovec.fits_64_bits(list)
+      or result is :rejected(Rejection { list: named, fault: :total_overflow(_) }) and named <= at
+  }
+
+  // A list that long nearly always has an overlap too, which would hide it. So totals go first.
+  for at, list in run.lists {
+    if iovec.find_crossing(list) is some(crossing) {
+      return :rejected(Rejection { list: at, fault: :total_overflow(crossing) })
+    }
+  }
+
+  for at, list in run.lists {
+    if iovec.find_misaligned(list, run.alignment) is some(segment) {
+      return :rejected(Rejection { list: at, fault: :misaligned(segment) })
+    }
+
+    if iovec.find_overlap(list) is some(pair) {
+      return :rejected(Rejection { list: at, fault: :overlap(pair) })
+    }
+  }
+
+  :accepted(AcceptedRun { run })
+}
+
+// Each list's total fits in 64 bits, but the whole run's may not.
+pub fn AcceptedRun.total_bytes(self) -> U128 {
+  claim result.value() == @run.lists.sum(list => iovec.true_total(list))
+
+  var total = u128.zero
+  for list in @run.lists {
+    for segment in list {
+      total = total.checked_add(U128 { low: segment.length }) else panic("under 2^64 lists")
+    }
+  }
+
+  total
+}
