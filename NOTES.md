@@ -4,7 +4,7 @@
 - **May a range end past 2^64?** The spec limits a list's total length, and not offset + length. So
   such a segment is accepted. Its end is worked out exactly, and never wraps round to offset 0.
 - **Must a run's block size or alignment be a power of two, or fit each other?** The spec doesn't
-  say so. Each may be any number from 1, and the block size isn't compared with the lists.
+  say so. Each may be from 1 to 2^63 − 1, and the block size isn't compared with the lists.
 - **Should rejected runs be kept?** The spec only says where they mustn't appear. Nothing of them is
   saved, so the reply is the only record.
 

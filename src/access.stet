@@ -1,6 +1,40 @@
-// Who is calling, and which rows they may reach.
+// Who is calling, and which rows they may reach. A statement takes each table from one of these
+// functions, and the library adds the owner's condition, so a handler can't forget it.
+
 import json { Json }
+import server/db { Tx }
+import server/http { SignedIn }
+import server/row
+import server/tables
+import ./verdict { AcceptedRun }
+
+// ## Callers
 
 // In order of rank, since the library knows a role by its number. Each includes those before it.
 pub type Role = member | reviewer | admin
 pub Role is Json
+
+// ## Runs
+
+pub type Runs {}
+
+Runs is tables.OfMember {
+  name = "run"
+  member_column = "member_id"
+}
+
+// Returns the new run's id. This is the only write to the table, and no other module can get
+// writable rows. So a run that wasn't accepted can't be saved, and no read has to filter it out.
+pub fn save_run(edit tx: Tx, member: SignedIn<Text>, accepted: AcceptedRun) -> Int {
+  run = accepted.run
+  row.required(tx.execute_one<Int>("""
+    insert into {Runs.writable(member.owner())} (
+      device, block_size, alignment, bytes_per_second,
+      list_count, segment_count, total_bytes, lists)
+    values (
+      {run.device}, {run.block_size}, {run.alignment}, {run.bytes_per_second},
+      {run.lists.size}, {run.lists.sum(list => list.size)}, {accepted.total_bytes()},
+      {json.encode(run.lists)})
+    returning id
+    """))
+}

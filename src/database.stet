@@ -21,5 +21,25 @@ pub Migrations is db.Schema {
     idempotency_sql.create_table,
     members_sql.create_table,
     session_sql.create_table,
+    // It holds only accepted runs. `lists` is their JSON, which is only ever read whole.
+    db.step(
+      "create_run",
+      """
+        create table run (
+          id bigserial primary key,
+          member_id text not null references st_member,
+          recorded_at timestamptz not null default now(),
+          device text not null,
+          block_size bigint not null check (block_size >= 1),
+          alignment bigint not null check (alignment >= 1),
+          bytes_per_second bigint not null check (bytes_per_second >= 0),
+          list_count bigint not null,
+          segment_count bigint not null,
+          total_bytes numeric(39) not null,
+          lists text not null);
+        create index run_by_member on run (member_id, id);
+        create index run_by_device on run (device, block_size, bytes_per_second)
+        """,
+    ),
   ]
 }

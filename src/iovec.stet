@@ -39,7 +39,7 @@ pub fn find_crossing(list: [Segment]) -> Crossing? {
 
 // ## Alignment
 
-pub type Alignment = u64 where it >= 1
+pub type Alignment = Int where it >= 1
 
 pub spec fn is_aligned(segment: Segment, alignment: Alignment) -> Bool {
   segment.offset % alignment == 0 and segment.length % alignment == 0
@@ -54,7 +54,8 @@ pub fn find_misaligned(list: [Segment], alignment: Alignment) -> Int? {
       and every segment in list[..at] { is_aligned(segment, alignment) }
   }
 
-  list.find_where(segment => segment.offset % alignment != 0 or segment.length % alignment != 0)
+  unit = u64(alignment)
+  list.find_where(segment => segment.offset % unit != 0 or segment.length % unit != 0)
 }
 
 // ## Overlap

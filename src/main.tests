@@ -2,8 +2,9 @@
 import json
 import keys { FakeKeys }
 import server/db { Schema }
-import server/scenarios { Reply, TestClient, anonymous }
+import server/scenarios { Reply, TestClient, anonymous, as_user }
 import server/test_db
+import ./iovec { Segment }
 
 with scenarios
 
@@ -29,5 +30,111 @@ test "only the right name and password get a token" {
     expect signed_in.status() == 201 and not signed_in.text_at("token").is_empty()
     expect try_sign_in("root", "another password").status() == 401
     expect try_sign_in("nobody", password_of("root")).status() == 401
+  })
+}
+
+fn sign_in(name: Str) -> TestClient {
+  as_user(name).with_login(try_sign_in(name, password_of(name)))
+}
+
+// ## Recording runs
+
+// Each list is given as its offsets and lengths, as in "0+512 1024+512".
+fn run_json(
+  lists: [Str],
+  device: Str = "nvme0n1",
+  block_size: Int = 4096,
+  bytes_per_second: Int = 1000,
+  alignment: Int = 512,
+) -> Text {
+  json.object()
+    .put("device", device)
+    .put("block_size", block_size)
+    .put("alignment", alignment)
+    .put("bytes_per_second", bytes_per_second)
+    .put("lists", lists.map(list => list.words().map(word => segment_of(word))))
+    .finish()
+}
+
+fn segment_of(word: Str) -> Segment {
+  [some(offset), some(length)] =
+    word.split('+').map(part => part.to_u64()) else panic("bad segment")
+  Segment { offset, length }
+}
+
+const half = "9223372036854775808"   // 2^63
+const most = "18446744073709551615"  // 2^64 - 1
+
+fn count_saved_runs() -> Int { test_db.rows("select id from run").size }
+
+test "a sound run is saved, but only for someone who has signed in" {
+  with_server(() => {
+    body = run_json(["512+512 0+512", "0+4096"])
+    expect anonymous().post("/runs", body).status() == 401 and count_saved_runs() == 0
+    expect sign_in("root").post("/runs", body).status() == 201 and count_saved_runs() == 1
+  })
+}
+
+test "a rejection names the segment at fault, and saves nothing" {
+  with_server(() => {
+    root = sign_in("root")
+    for (list, code, segment) in [
+      ("0+512 1024+512 513+512", "misaligned", 2),
+      ("0+100", "misaligned", 0),
+      ("0+512 2048+512 4096+512 1024+1536", "overlap", 3),
+      ("0+{half} {half}+{half} 0+512", "total_overflow", 1),
+    ] {
+      rejected = root.post("/runs", run_json(["0+512", "0+512", list]))
+      expect rejected.status() == 422 and rejected.text_at("code") == code
+      expect rejected.int_at("list") == 2 and rejected.int_at("segment") == segment
+    }
+
+    expect count_saved_runs() == 0
+  })
+}
+
+test "a rejection gives the other segment of an overlap, and the exact total of an overflow" {
+  with_server(() => {
+    root = sign_in("root")
+    overlap = root.post("/runs", run_json(["0+512 1024+512 512+1024"]))
+    expect overlap.int_at("overlaps_segment") == 1
+    expect overlap.text_at("error") == "segment 2 of list 0 overlaps segment 1"
+    overflow = root.post("/runs", run_json(["0+{most} 0+{most}"]))
+    expect overflow.text_at("total") == "36893488147419103230"
+  })
+}
+
+test "a malformed run gets 400" {
+  with_server(() => {
+    root = sign_in("root")
+    sound = run_json(["0+512"])
+    for body in [
+      run_json([]),
+      run_json([""]),
+      run_json(["0+512"], alignment: 0),
+      run_json(["0+512"], block_size: 0),
+      run_json(["0+512"], device: ""),
+      run_json(["0+512"], device: "sda "),
+      run_json(["0+512"], device: "s\u{0}da"),
+      sound.replace(`"offset":0`, `"offset":-512`),
+      sound.replace(`"offset":0`, `"offset":0.5`),
+      sound.replace(`"offset":0`, `"offset":18446744073709551616`),
+      sound.replace(`"offset":0`, `"offset":1,"offset":0`),
+      sound.replace(`"offset":0,`, ""),
+    ] {
+      expect root.post("/runs", body).status() == 400
+    }
+
+    expect count_saved_runs() == 0
+  })
+}
+
+// This runs many times, and loses a different reply inside `simulate` each time.
+test "a retry with the same idempotency key doesn't record a run twice" {
+  with_server(() => {
+    root = sign_in("root").with_header("idempotency-key", "k")
+    _ = simulate(only: [:lost_reply], () => root.post("/runs", run_json(["0+512"])))
+    expect root.post("/runs", run_json(["0+512"])).status() == 201
+    expect count_saved_runs() == 1
   })
 }

@@ -9,7 +9,8 @@ pub type Device = Text
   where 1 <= it.char_count() <= 200 and account.is_visible_name(it),
     "needs 1 to 200 visible characters, with no space at either end"
 
-pub type BlockSize = u64 where it >= 1
+pub type BlockSize = Int where it >= 1
+pub type Throughput = Int where it >= 0
 
 // The scatter-gather list behind one I/O.
 pub type SegmentList = List<Segment> where not it.is_empty(), "needs at least one segment"
@@ -20,7 +21,7 @@ pub data Run is Json {
   device: Device,
   block_size: BlockSize,
   alignment: Alignment,
-  bytes_per_second: u64,
+  bytes_per_second: Throughput,
   lists: Lists,
 }
 
