@@ -3,9 +3,11 @@
 
 import json { Json }
 import server/db { Tx }
-import server/http { SignedIn }
+import server/http { SignedIn, Staff }
+import server/members
 import server/row
 import server/tables
+import server/verbs
 import ./verdict { AcceptedRun }
 
 // ## Callers
@@ -13,6 +15,22 @@ import ./verdict { AcceptedRun }
 // In order of rank, since the library knows a role by its number. Each includes those before it.
 pub type Role = member | reviewer | admin
 pub Role is Json
+
+// main sets the library's staff role to `reviewer`.
+pub type Reviewer = Staff<Text>
+
+pub check Admin { staff: Staff<Text> }
+
+pub Admin is verbs.Caller<Text> {
+  checks = ["admin"]
+  role = Int(Role.admin)
+  fn admit(take by: Staff<Text>, _given: (), edit _tx: verbs.NoDatabase) -> Admin {
+    Admin { staff: by }
+  }
+}
+
+// It covers the members below the admin's own rank, so the lab can't lose its last admin.
+pub fn Admin.permission(self) -> members.Permission { members.as_staff(@staff) }
 
 // ## Runs
 

@@ -1,6 +1,7 @@
 // The tables, and the settings for the members and sessions that the library keeps in them.
 import server/db
 import server/idempotency_sql
+import server/jobs_sql
 import server/members
 import server/members_sql
 import server/session_sql
@@ -41,5 +42,7 @@ pub Migrations is db.Schema {
         create index run_by_device on run (device, block_size, bytes_per_second)
         """,
     ),
+    members_sql.create_reset_table,
+    jobs_sql.create_calls_table,  // Invitations need this, though no job runs.
   ]
 }

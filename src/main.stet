@@ -15,10 +15,12 @@ import server/session_sql
 import ./access { Role }
 import ./database { accounts }
 import ./recording
+import ./roster
 import ./sessions
 
 fn add_routes(edit router: http.Router<Text>) {
   sessions.add_routes(edit router)
+  roster.add_routes(edit router)
   recording.add_routes(edit router)
   router.health("/healthz", () => true)
 }

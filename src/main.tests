@@ -138,3 +138,85 @@ test "a retry with the same idempotency key doesn't record a run twice" {
     expect count_saved_runs() == 1
   })
 }
+
+// ## The roster
+
+fn invite(admin: TestClient, name: Str, role: Role = :member) -> Reply {
+  admin.post("/members", json.object().put("name", name).put("role", role).finish())
+}
+
+fn join(code: Str, password: Str) -> Reply {
+  anonymous().post("/join", json.object().put("code", code).put("password", password).finish())
+}
+
+// Returns the new member, signed in.
+fn add_member(name: Str, role: Role = :member) -> TestClient {
+  code = invite(sign_in("root"), name, role).text_at("code")
+  expect join(code, password_of(name)).status() == 204
+  sign_in(name)
+}
+
+// Members are listed in the order that they were invited, after the first admin.
+fn member_path(position: Int) -> Text {
+  "/members/{sign_in("root").get("/members").text_at("items.{position}.id")}"
+}
+
+test "only the latest invitation works, and only once" {
+  with_server(() => {
+    root = sign_in("root")
+    replaced = invite(root, "ann").text_at("code")
+    code = invite(root, "ann", :reviewer).text_at("code")
+    expect join(replaced, password_of("ann")).status() == 403
+    expect join(code, password_of("ann")).status() == 204
+    expect join(code, "someone else's password").status() == 403
+    expect invite(root, "Ann").status() == 409
+    expect try_sign_in("ann", password_of("ann")).status() == 201
+
+    roster = root.get("/members")
+    expect roster.text_at("items.1.name") == "ann" and roster.text_at("items.1.role") == "reviewer"
+  })
+}
+
+test "only an admin manages the roster, and can't lower or disable themselves" {
+  with_server(() => {
+    callers = [add_member("ann"), add_member("rae", :reviewer)]
+    ann_path = member_path(1)
+    for caller in callers {
+      expect caller.get("/members").status() == 403
+      expect invite(caller, "eve").status() == 403
+      expect caller.patch(ann_path, `{"role":"reviewer"}`).status() == 403
+      expect caller.post("{ann_path}/code", "").status() == 403
+    }
+
+    root = sign_in("root")
+    expect root.patch(member_path(0), `{"role":"member"}`).status() == 403
+    expect root.patch(member_path(0), `{"disabled":true}`).status() == 403
+    expect root.patch(ann_path, `{"role":"admin"}`).status() == 204
+    expect callers[0].get("/members").status() == 200
+  })
+}
+
+test "a disabled member is signed out, and can't sign in until they're enabled" {
+  with_server(() => {
+    (root, ann) = (sign_in("root"), add_member("ann"))
+    expect root.patch(member_path(1), `{"disabled":true}`).status() == 204
+    expect ann.post("/runs", run_json(["0+512"])).status() == 401
+    expect try_sign_in("ann", password_of("ann")).status() == 403
+
+    expect root.patch(member_path(1), `{"disabled":false}`).status() == 204
+    expect ann.post("/runs", run_json(["0+512"])).status() == 401
+    expect sign_in("ann").post("/runs", run_json(["0+512"])).status() == 201
+  })
+}
+
+test "a new code replaces a forgotten password, and keeps the member's role" {
+  with_server(() => {
+    (root, rae) = (sign_in("root"), add_member("rae", :reviewer))
+    code = root.post("{member_path(1)}/code", "").text_at("code")
+    expect rae.post("/runs", run_json(["0+512"])).status() == 401
+    expect try_sign_in("rae", password_of("rae")).status() == 401
+    expect join(code, "a password to remember").status() == 204
+    expect try_sign_in("rae", "a password to remember").status() == 201
+    expect root.get("/members").text_at("items.1.role") == "reviewer"
+  })
+}
