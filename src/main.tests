@@ -1,8 +1,9 @@
 // These tests run the real server beside an empty database, on a simulated network and clock.
 import json
 import keys { FakeKeys }
+import tasks
 import server/db { Schema }
-import server/scenarios { Reply, TestClient, anonymous, as_user }
+import server/scenarios { Reply, TestClient, anonymous, as_user, becomes_true, kill, start, wait }
 import server/test_db
 import ./iovec { Segment }
 
@@ -218,5 +219,97 @@ test "a new code replaces a forgotten password, and keeps the member's role" {
     expect join(code, "a password to remember").status() == 204
     expect try_sign_in("rae", "a password to remember").status() == 201
     expect root.get("/members").text_at("items.1.role") == "reviewer"
+  })
+}
+
+// ## Sessions
+
+fn is_signed_in(host: TestClient) -> Bool {
+  status = host.get("/sessions").status()
+  expect status == 200 or status == 401
+  status == 200
+}
+
+test "signing out everywhere else ends my other sessions, and nobody else's" {
+  with_server(() => {
+    (here, bo) = (add_member("ann"), add_member("bo"))
+    left = [sign_in("ann"), sign_in("ann")]
+    expect here.get("/sessions").int_at("items.size") == 3
+
+    expect here.delete("/sessions/others").status() == 204
+    for host in left {
+      expect host.post("/runs", run_json(["0+512"])).status() == 401
+    }
+
+    expect here.get("/sessions").int_at("items.size") == 1
+    expect is_signed_in(bo) and is_signed_in(sign_in("ann"))
+  })
+}
+
+test "if two hosts sign each other out at once, exactly one stays signed in" {
+  with_server(() => {
+    hosts = [sign_in("root"), sign_in("root")]
+    statuses = simulate(
+      only: [],
+      () => tasks.map_index(2, i => hosts[i].delete("/sessions/others").status()),
+    )
+    expect statuses.sorted() == [204, 401]
+    for i, host in hosts { expect is_signed_in(host) == (statuses[i] == 204) }
+  })
+}
+
+test "once signing out elsewhere is confirmed it holds, whatever fails" {
+  with_server(() => {
+    (here, left) = (sign_in("root"), sign_in("root"))
+    reply = simulate(() => here.delete("/sessions/others"))
+    expect becomes_true(1m, () => here.get("/sessions").end is :status(200))
+    if reply.end is :status(204) { expect not is_signed_in(left) }
+  })
+}
+
+test "signing out ends only this session, and the others outlast a restart" {
+  with_server(() => {
+    (here, other) = (sign_in("root"), sign_in("root"))
+    expect here.delete("/sessions/current").status() == 204
+    kill()
+    start([])
+    expect not is_signed_in(here) and is_signed_in(other)
+  })
+}
+
+// Time passes quickest while the server is off.
+fn skip_time(duration: Duration) {
+  kill()
+  wait(duration)
+  start([])
+}
+
+test "a session ends after 12 idle hours, or after a week in any case" {
+  with_server(() => {
+    (busy, idle) = (sign_in("root"), sign_in("root"))
+    skip_time(11h + 50m)
+    expect is_signed_in(busy)
+    skip_time(20m)
+    expect is_signed_in(busy) and not is_signed_in(idle)
+
+    for _ in 0..14 {
+      skip_time(11h)
+      expect is_signed_in(busy)
+    }
+
+    skip_time(2h)
+    expect not is_signed_in(busy)
+  })
+}
+
+test "changing a password needs the old one, and ends every earlier session" {
+  with_server(() => {
+    (here, other) = (add_member("ann"), sign_in("ann"))
+    body = `{"old_password":"the password of ann","new_password":"a better password"}`
+    expect here.post("/password", body.replace("of ann", "of bo")).status() == 403
+
+    renewed = as_user("ann").with_login(here.post("/password", body))
+    expect is_signed_in(renewed) and not is_signed_in(here) and not is_signed_in(other)
+    expect try_sign_in("ann", "a better password").status() == 201
   })
 }
