@@ -2,8 +2,9 @@
 // functions, and the library adds the owner's condition, so a handler can't forget it.
 
 import json { Json }
+import sql
 import server/db { Tx }
-import server/http { SignedIn, Staff }
+import server/http { MaybeStaff, SignedIn, Staff }
 import server/members
 import server/row
 import server/tables
@@ -39,6 +40,16 @@ pub type Runs {}
 Runs is tables.OfMember {
   name = "run"
   member_column = "member_id"
+}
+
+pub fn all_runs(reviewer: Reviewer) -> sql.Rows<Runs> {
+  Runs.whole().for_staff(reviewer).read_only()
+}
+
+// Reviewers see everyone's runs, and a member only their own.
+pub fn visible_runs(user: MaybeStaff<Text>) -> sql.Rows<Runs> {
+  if user.staff is some(reviewer) { return all_runs(reviewer) }
+  Runs.readable(user.caller.owner())
 }
 
 // Returns the new run's id. This is the only write to the table, and no other module can get

@@ -15,6 +15,7 @@ import server/session_sql
 import ./access { Role }
 import ./database { accounts }
 import ./recording
+import ./results
 import ./roster
 import ./sessions
 
@@ -22,6 +23,7 @@ fn add_routes(edit router: http.Router<Text>) {
   sessions.add_routes(edit router)
   roster.add_routes(edit router)
   recording.add_routes(edit router)
+  results.add_routes(edit router)
   router.health("/healthz", () => true)
 }
 

@@ -313,3 +313,55 @@ test "changing a password needs the old one, and ends every earlier session" {
     expect try_sign_in("ann", "a better password").status() == 201
   })
 }
+
+// ## Reading runs
+
+// Returns the run's id.
+fn record(member: TestClient, body: Str) -> Int { member.post("/runs", body).int_at("id") }
+
+fn listed_ids(page: Reply) -> List<Int> {
+  List.filled_by(page.int_at("items.size"), at => page.int_at("items.{at}.id"))
+}
+
+test "a run reads back exactly, even with the largest numbers" {
+  with_server(() => {
+    ann = add_member("ann")
+    body = run_json(["{most}+{most}", "{half}+3 0+{half}"], "sda", 512, Int.max_value(), 1)
+    id = record(ann, body.replace(`"length":3`, `"length":"3"`))
+
+    run = ann.get("/runs/{id}")
+    expect run.text_at("member") == "ann" and run.text_at("device") == "sda"
+    expect run.int_at("block_size") == 512 and run.int_at("alignment") == 1
+    expect run.int_at("bytes_per_second") == Int.max_value()
+    expect run.int_at("list_count") == 2 and run.int_at("segment_count") == 3
+    expect run.text_at("total_bytes") == "27670116110564327426"
+    expect body.ends_with("\"lists\":{ann.get("/runs/{id}/lists").body}}")
+  })
+}
+
+test "reviewers see every run, and a member only their own" {
+  with_server(() => {
+    (ann, bo, rae) = (add_member("ann"), add_member("bo"), add_member("rae", :reviewer))
+    (anns, bos) = (record(ann, run_json(["0+512"])), record(bo, run_json(["0+512"])))
+    expect listed_ids(ann.get("/runs")) == [anns] and listed_ids(rae.get("/runs")) == [bos, anns]
+    for path in ["/runs/{anns}", "/runs/{anns}/lists"] {
+      expect [ann, rae, bo, anonymous()].map(each => each.get(path).status())
+        == [200, 200, 404, 401]
+    }
+  })
+}
+
+test "runs are listed newest first, by page, device and block size" {
+  with_server(() => {
+    ann = add_member("ann")
+    ids = [("sda", 512), ("sdb", 512), ("sdc", 512), ("sda", 4096)].map(((device, block_size)) => {
+      record(ann, run_json(["0+512"], device, block_size))
+    })
+
+    first = ann.get("/runs?limit=3")
+    expect listed_ids(first) == [ids[3], ids[2], ids[1]]
+    expect listed_ids(ann.get("/runs?limit=3&after={first.text_at("next")}")) == [ids[0]]
+    expect listed_ids(ann.get("/runs?device=sda")) == [ids[3], ids[0]]
+    expect listed_ids(ann.get("/runs?device=sda&device=sdc&block_size=512")) == [ids[2], ids[0]]
+  })
+}
