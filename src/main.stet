@@ -16,6 +16,7 @@ import ./access { Role }
 import ./database { accounts }
 import ./recording
 import ./results
+import ./review
 import ./roster
 import ./sessions
 
@@ -24,6 +25,7 @@ fn add_routes(edit router: http.Router<Text>) {
   roster.add_routes(edit router)
   recording.add_routes(edit router)
   results.add_routes(edit router)
+  review.add_routes(edit router)
   router.health("/healthz", () => true)
 }
 

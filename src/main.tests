@@ -365,3 +365,43 @@ test "runs are listed newest first, by page, device and block size" {
     expect listed_ids(ann.get("/runs?device=sda&device=sdc&block_size=512")) == [ids[2], ids[0]]
   })
 }
+
+// ## Reviewing
+
+fn figures_at(page: Reply, at: Int) -> List<Int> {
+  ["block_size", "runs", "min", "median", "mean", "max"].map(
+    name => page.int_at("items.{at}.{name}")
+  )
+}
+
+test "reviewers compare everyone's runs by device and block size" {
+  with_server(() => {
+    (ann, rae) = (add_member("ann"), add_member("rae", :reviewer))
+    for speed in [1000, 100, 301, 200] { _ = record(ann, run_json(["0+512"], "sdb", 4096, speed)) }
+    for speed in [90, 10, 20] { _ = record(rae, run_json(["0+512"], "sda", 4096, speed)) }
+    _ = record(ann, run_json(["0+512"], "sdb", 512, 7))
+
+    page = rae.get("/comparison?limit=2")
+    expect page.text_at("items.0.device") == "sda" and page.text_at("items.1.device") == "sdb"
+    expect figures_at(page, 0) == [4096, 3, 10, 20, 40, 90]
+    expect figures_at(page, 1) == [512, 1, 7, 7, 7, 7]
+    rest = rae.get("/comparison?after={page.text_at("next")}")
+    expect figures_at(rest, 0) == [4096, 4, 100, 251, 400, 1000]
+
+    expect rae.get("/comparison?device=sdb&block_size=4096").json_at("items")
+      == rest.json_at("items")
+    expect rae.get("/comparison?device=sdz").int_at("items.size") == 0
+    expect ann.get("/comparison").status() == 403
+  })
+}
+
+test "a comparison is exact at the largest throughput" {
+  with_server(() => {
+    (root, top) = (sign_in("root"), Int.max_value())
+    for speed in [top, top - 2] {
+      _ = record(root, run_json(["0+512"], bytes_per_second: speed))
+    }
+
+    expect figures_at(root.get("/comparison"), 0) == [4096, 2, top - 2, top - 1, top - 1, top]
+  })
+}
