@@ -1,9 +1,11 @@
 // These tests run the real server beside an empty database, on a simulated network and clock.
+import csv
 import json
 import keys { FakeKeys }
 import tasks
 import server/db { Schema }
 import server/scenarios { Reply, TestClient, anonymous, as_user, becomes_true, kill, start, wait }
+import server/sheets
 import server/test_db
 import ./iovec { Segment }
 
@@ -403,5 +405,58 @@ test "a comparison is exact at the largest throughput" {
     }
 
     expect figures_at(root.get("/comparison"), 0) == [4096, 2, top - 2, top - 1, top - 1, top]
+  })
+}
+
+// Returns the sheet's rows, with its header first.
+fn exported(reviewer: TestClient, query: Str = "") -> List<List<Text>> {
+  sheet = reviewer.get("/runs.csv{query}")
+  expect sheet.status() == 200 and sheet.header("content-type") == sheets.content_type
+  csv.rows(sheet.body.trim_prefix("\u{feff}"), ',') catch e { panic("it isn't CSV: {e}") }
+}
+
+test "reviewers export runs in order of device" {
+  with_server(() => {
+    (ann, rae) = (add_member("ann"), add_member("rae", :reviewer))
+    sdb = record(ann, run_json(["0+512 1024+1024", "0+512"], "sdb", 8192, 123_456))
+    sda = record(rae, run_json(["0+512"], "sda"))
+    expect exported(rae).map(row => row[0]) == ["id", "{sda}", "{sdb}"]
+
+    [header, row] = exported(rae, "?device=sdb") else panic("it should have one run")
+    expect header.join(",")
+      == "id,member,recorded_at,device,block_size,alignment,bytes_per_second,list_count,segment_count,total_bytes"
+    recorded_at = rae.get("/runs/{sdb}").text_at("recorded_at")
+    expect row.join(",") == "{sdb},ann,{recorded_at},sdb,8192,512,123456,2,3,2048"
+
+    expect exported(rae, "?block_size=1") == [header]
+    expect ann.get("/runs.csv").status() == 403 and anonymous().get("/runs.csv").status() == 401
+  })
+}
+
+test "a spreadsheet neither runs a device's name nor rounds a large total" {
+  with_server(() => {
+    root = sign_in("root")
+    _ = record(root, run_json(["0+{most}"], `=SUM(A1,"x")`, alignment: 1))
+    row = exported(root)[1]
+    expect row[3] == `'=SUM(A1,"x")` and row[9] == "'{most}"
+  })
+}
+
+test "of runs that are sent at once, the accepted all appear and the rejected never do" {
+  with_server(() => {
+    senders = [add_member("ann"), add_member("bo")]
+    lists = ["0+512", "0+512 0+512", "0+1024", "1+512", "0+{half} {half}+{half}", "512+512"]
+    statuses = tasks.map_index(lists.size, i => {
+      senders[i % 2].post("/runs", run_json(["0+512", lists[i]], "disk{i}")).status()
+    })
+
+    expect statuses == [201, 422, 201, 422, 422, 201]
+    root = sign_in("root")
+    expect exported(root).map(row => row[3]) == ["device", "disk0", "disk2", "disk5"]
+    for path in ["/runs", "/comparison"] {
+      page = root.get(path)
+      devices = List.filled_by(page.int_at("items.size"), at => page.text_at("items.{at}.device"))
+      expect devices.sorted() == ["disk0", "disk2", "disk5"]
+    }
   })
 }

@@ -1,4 +1,5 @@
 // Reading accepted runs.
+import csv { Csv }
 import error
 import json { Json }
 import sql { Row }
@@ -31,7 +32,7 @@ pub fn Filter.applied_to(self, take runs: sql.Rows<Runs>) -> sql.Rows<Runs> {
 }
 
 // A run without its lists, which can be large. `member` is the name of whoever recorded it.
-pub data Summary is Json, Row {
+pub data Summary is Json, Csv, Row {
   id: Int,
   member: Text,
   recorded_at: Moment,

@@ -1,13 +1,21 @@
 // What reviewers do with everyone's accepted runs.
+import csv
 import json { Json }
 import sql { Row }
 import server/db { Page }
-import server/http
+import server/http { Response }
+import server/sheets
 import server/verbs { Verbs }
 import ./access { Reviewer }
-import ./results { Filter, Paging }
+import ./results { Filter, Paging, Summary }
 
-pub fn add_routes(edit router: http.Router<Text>) { router.read("GET /comparison", compare) }
+pub fn add_routes(edit router: http.Router<Text>) {
+  router.read("GET /comparison", compare)
+
+  // A sheet is made in memory, from one snapshot, so it's either whole or not sent at all.
+  whole_table = http.Options { time_limit: 2m, memory: 1 << 30, priority: :low }
+  router.with(whole_table, group => group.read("GET /runs.csv", export_runs))
+}
 
 // One device's throughput, in bytes per second. Block sizes are kept apart, since throughput
 // depends on them as much as on the device.
@@ -34,4 +42,21 @@ fn compare(reviewer: Reviewer, filter: Filter, paging: Paging) -> Page<Figures> 
     group by device, block_size
     """
   db.page<Figures>(figures, "device, block_size", paging.page())
+}
+
+// The sheet is one for people, so that no device's or member's name can run as a formula.
+fn export_runs(reviewer: Reviewer, filter: Filter) -> Response {
+  runs = results.summaries(filter.applied_to(access.all_runs(reviewer)))
+  var sheet = csv.Writer.for_people(',')
+  sheet.write_header<Summary>()
+  db.each_batch(
+    "select * from {runs} run order by device, block_size, id",
+    (batch: List<Summary>) => {
+      for run in batch {
+        sheet.write_record(run) catch e { panic("every field of a Summary fits a cell: {e}") }
+      }
+    },
+  )
+
+  sheets.download("runs.csv", sheet)
 }
