@@ -3,6 +3,7 @@ import csv
 import json
 import keys { FakeKeys }
 import tasks
+import server/access_test { Customer }
 import server/db { Schema }
 import server/scenarios { Reply, TestClient, anonymous, as_user, becomes_true, kill, start, wait }
 import server/sheets
@@ -459,4 +460,37 @@ test "of runs that are sent at once, the accepted all appear and the rejected ne
       expect devices.sorted() == ["disk0", "disk2", "disk5"]
     }
   })
+}
+
+// ## Every route
+
+fn set_up_member(name: Str) -> Customer {
+  member = add_member(name)
+  reviewer = add_member("reviewer of {name}", :reviewer)
+  for speed in [100, 200] {
+    _ = record(
+      member,
+      run_json(["0+512 1024+512", "{name.size << 40}+512"], "{name} disk", bytes_per_second: speed),
+    )
+  }
+
+  _ = member.get("/runs?after={member.get("/runs?limit=1").text_at("next")}")
+  new_password =
+    json.object().put("old_password", password_of(name)).put("new_password", password_of(name))
+  _ = member.post("/password", new_password.finish())
+  Customer {
+    people: [sign_in(name), sign_in(name)],
+    staff: [sign_in("root"), reviewer],
+    staff_only: ["/members/*", "/comparison", "/runs.csv"],
+    refused: [(reviewer, "/members/*")],
+  }
+}
+
+// This finds each route by itself, including any that's added later, and fails if one member can
+// see or change another's data.
+test "each route keeps members apart" {
+  set_time_limit(5m)
+  access_test.run(with_server, set_up_member, [
+    :shared_input("POST /join", "code"),  // A code works for whoever it was handed to.
+  ])
 }
