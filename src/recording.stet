@@ -7,9 +7,13 @@ import server/verbs { Verbs }
 import ./access
 import ./verdict { Rejection, Run }
 
-// A run lists every I/O, so it's far larger than any other request. Some clients round a number
-// past 2^53, so they may send it in quotes.
-const large_runs = http.Options { max_body: 32 << 20, cpu: 5s, accepts_quoted_numbers: true }
+const large_runs = http.Options {
+  // A run lists every I/O, so it's far larger than any other request.
+  max_body: 32 << 20,
+  cpu: 5s,
+  memory: 768 << 20,             // A body of the shortest lists takes about ten times its size.
+  accepts_quoted_numbers: true,  // Some clients would round a bare number past 2^53.
+}
 
 pub fn add_routes(edit router: http.Router<Text>) {
   router.with(large_runs, group => group.change("POST /runs", record))

@@ -1,0 +1,93 @@
+#!/usr/bin/env python3
+# Sends the built server the largest runs that it takes, over a real socket. It needs the program's
+# path in PROGRAM, a free port in PORT, and an empty database in DATABASE_URL.
+import csv
+import http.client
+import json
+import os
+import random
+import socket
+import subprocess
+import time
+
+PORT = int(os.environ["PORT"])
+ADMIN = {"name": "root", "password": "the password of root"}
+MAX_BODY = 32 << 20
+
+
+def start():
+    """Starts the server, and waits until it's listening."""
+    settings = {"ADMIN_NAME": ADMIN["name"], "ADMIN_PASSWORD": ADMIN["password"]}
+    server = subprocess.Popen([os.environ["PROGRAM"]], env={**os.environ, **settings})
+    while server.poll() is None:
+        try:
+            socket.create_connection(("127.0.0.1", PORT)).close()
+            return server
+        except ConnectionRefusedError:
+            time.sleep(0.05)
+    raise AssertionError("the server didn't start")
+
+
+def call(method, path, token=None, body=None):
+    """Returns the response's status and its text."""
+    headers = {"Content-Type": "application/json"}
+    if token:
+        headers["Authorization"] = f"Bearer {token}"
+    began = time.monotonic()
+    connection = http.client.HTTPConnection("127.0.0.1", PORT, timeout=60)
+    connection.request(method, path, body, headers)
+    response = connection.getresponse()
+    text = response.read().decode("utf-8-sig")
+    connection.close()
+    print(f"{method} {path}: {response.status} in {time.monotonic() - began:.2f} s")
+    return response.status, text
+
+
+def record(token, lists):
+    """Sends a run that's padded to the largest body, and returns the status and the reply."""
+    run = {"device": "nvme0n1", "block_size": 8, "alignment": 8, "bytes_per_second": 1, "lists": lists}
+    body = json.dumps(run, separators=(",", ":"))
+    assert 0.95 * MAX_BODY < len(body) <= MAX_BODY, len(body)
+    status, text = call("POST", "/runs", token, body.ljust(MAX_BODY))
+    return status, json.loads(text)
+
+
+server = start()
+try:
+    token = json.loads(call("POST", "/sessions", body=json.dumps(ADMIN))[1])["token"]
+
+    # The longest list, in an order that has to be sorted.
+    longest = [{"offset": 8 * i, "length": 8} for i in range(1_120_000)]
+    random.Random(1).shuffle(longest)
+    last = len(longest)
+    status, one_list = record(token, [longest])
+    assert status == 201, one_list
+
+    for extra, code in [
+        (longest[7], "overlap"),
+        ({"offset": 1 << 40, "length": 4}, "misaligned"),
+        ({"offset": 1 << 40, "length": 2**64 - 8 * last}, "total_overflow"),
+    ]:
+        status, reply = record(token, [longest + [extra]])
+        assert (status, reply["code"], reply["segment"]) == (422, code, last), reply
+
+    # The most lists.
+    status, many_lists = record(token, [[{"offset": 0, "length": 8}]] * 1_290_000)
+    assert status == 201, many_lists
+
+    # The densest malformed bodies are refused like any other.
+    for item in ["[]", "[{}]"]:
+        items = ",".join([item] * (MAX_BODY // (len(item) + 1) - 10))
+        assert call("POST", "/runs", token, f'{{"lists":[{items}]}}')[0] == 400
+
+    # What was accepted, and the session, are still there after a kill.
+    server.kill()
+    server.wait()
+    server = start()
+    assert json.loads(call("GET", f"/runs/{one_list['id']}/lists", token)[1]) == [longest]
+    sheet = csv.DictReader(call("GET", "/runs.csv", token)[1].splitlines())
+    sizes = [(row["list_count"], row["segment_count"], row["total_bytes"]) for row in sheet]
+    assert sizes == [("1", "1120000", "8960000"), ("1290000", "1290000", "10320000")], sizes
+finally:
+    server.kill()
+    server.wait()
