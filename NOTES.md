@@ -18,3 +18,26 @@
 6. Once I've signed out everywhere else, no host that I left can act as me, and I'm still signed in
    here.
 7. Nobody outside the lab sees or records a run, and only reviewers and admins see another's runs.
+
+## Other rules
+- A segment covers the bytes from its offset up to, but not including, offset + length. Segments
+  may touch and come in any order. An empty one overlaps nothing, but its offset has to be aligned.
+- Overlap and the total's limit apply within a list. Two lists may cover the same bytes.
+- A rejection names one fault. A total that's too large comes first. Otherwise it's in the first
+  faulty list: its first misaligned segment, or else the later of two that share its lowest
+  overlapped byte.
+- A run needs at least one list, and a list at least one segment. A malformed run gets 400, and so
+  does a negative number, an offset or a length past 2^64 − 1, or a throughput past 2^63 − 1.
+- Throughput is a whole number of bytes per second. A run's numbers may be sent in quotes, and
+  `total` and `total_bytes` are always returned in quotes, since they can pass 64 bits.
+- A device's name has 1 to 200 visible characters, with no space at either end. It's compared
+  exactly, so `sda` and `SDA` are two devices, and two hosts' `sda` are one.
+- An accepted run can't be changed or deleted, and stays when its member is disabled.
+- A comparison's median and mean are rounded to a whole number, with halves rounded up.
+- An export is in order of device, block size and id, and leaves out the lists. It puts a `'`
+  before a cell that a spreadsheet would run as a formula or round, such as a 16-digit number.
+- A session ends after 12 idle hours or 7 days. A member's 201st ends their least recently used.
+- A code works once, within 7 days. Inviting someone who hasn't joined yet replaces their code and
+  their role. A new code for a forgotten password ends the old password and its sessions.
+- An admin can't change, disable or get a code for an admin. They can use anyone else's code, and
+  so take over that account.

@@ -1,3 +1,70 @@
 # Benchmark Iovec Validator
 
-An HTTP service on Postgres where a storage lab records benchmark runs. SPEC.md describes it.
+An HTTP service on Postgres where a storage lab records benchmark runs. A run is accepted only if none of its scatter-gather lists has overlapping ranges, a misaligned offset or length, or a total length past 2^64 − 1. Reviewers compare accepted runs by device and export them. NOTES.md has the finer rules.
+
+## Running it
+Build it with `stet release`, and give it a database on Postgres 14 or later. It creates its tables and the first admin, and listens on `HOST` and `PORT`, or else 127.0.0.1:8080. To serve other hosts, put it behind TLS, and list its names in `HOSTS`.
+
+    export DATABASE_URL=postgres://lab:secret@localhost/lab
+    ADMIN_NAME=root ADMIN_PASSWORD='choose a long one' out/main
+
+Sign in, record a run, have one rejected, and review:
+
+    TOKEN=$(curl -s 127.0.0.1:8080/sessions --json '{"name": "root", "password": "choose a long one"}' | cut -d'"' -f4)
+    lab() { curl -s -H "Authorization: Bearer $TOKEN" "127.0.0.1:8080$@"; echo; }
+
+    lab /runs --json '{"device": "nvme0n1", "block_size": 4096, "alignment": 512, "bytes_per_second": 2100000000,
+      "lists": [[{"offset": 0, "length": 4096}, {"offset": 8192, "length": 4096}]]}'
+    # {"id":1}
+
+    lab /runs --json '{"device": "nvme0n1", "block_size": 4096, "alignment": 512, "bytes_per_second": 2100000000,
+      "lists": [[{"offset": 0, "length": 4096}, {"offset": 3584, "length": 4096}]]}'
+    # {"error":"segment 1 of list 0 overlaps segment 0","code":"overlap","list":0,"segment":1,"overlaps_segment":0}
+
+    lab '/comparison?device=nvme0n1'
+    lab /runs.csv
+    lab /sessions/others -X DELETE
+
+## Routes
+A role is `member`, `reviewer` or `admin`, and each includes those before it.
+
+| Route | Who | What it does |
+|-|-|-|
+| `POST /join` | anyone | Sets a `password`, given an admin's `code` |
+| `POST /sessions` | anyone | Signs in with a `name` and a `password`, and returns a bearer `token` |
+| `GET /sessions` | member | Lists your sessions |
+| `DELETE /sessions/current` | member | Signs you out here |
+| `DELETE /sessions/others` | member | Signs you out everywhere else |
+| `POST /password` | member | Takes `old_password` and `new_password`, ends all your sessions, and returns a new `token` |
+| `POST /runs` | member | Records a run. Send an `Idempotency-Key` header to make a retry safe |
+| `GET /runs` | member | Lists your runs, newest first. A reviewer sees everyone's |
+| `GET /runs/:id`, `GET /runs/:id/lists` | member | Shows one of those runs, or its lists |
+| `GET /comparison` | reviewer | Gives the `min`, `median`, `mean` and `max` bytes per second for each device and block size |
+| `GET /runs.csv` | reviewer | Exports a row for each run |
+| `GET /members` | admin | Lists the members |
+| `POST /members` | admin | Invites a `name`, with an optional `role`, and returns the `code` to hand over |
+| `PATCH /members/:id` | admin | Sets `role` or `disabled` |
+| `POST /members/:id/code` | admin | Replaces a forgotten password with a new `code` |
+| `GET /healthz` | anyone | Says whether the server is ready |
+
+A rejected run gets 422, with its `list` and `segment` counted from 0. Its `code` is `misaligned`, `overlap` (with `overlaps_segment`) or `total_overflow` (with the exact `total` up to and including that segment).
+
+`/runs`, `/comparison` and `/runs.csv` can be filtered, as in `?device=sda&device=sdb&block_size=4096`. The first two return up to 100 `items`, or `limit`, and a `next` to pass as `after`.
+
+A run's body can be up to 32 MiB, which is about a million segments. One that size takes about a second and a few hundred MB. Exporting a million runs takes under three seconds.
+
+## What's proved, and what's only tested
+Proved, for every run that has been read from a request:
+- It's accepted if, and only if, every list has no two segments that share a byte, only aligned offsets and lengths, and a true total of at most 2^64 − 1. The run that's accepted is the one that was checked.
+- The segment that the check names really has the fault that it gives.
+- If any list's total is too large, the check names the first such list, and its first segment that crosses the limit, with the exact sum.
+- The `total_bytes` that's worked out for an accepted run is the exact sum of its lengths.
+
+The compiler checks that the one function that saves a run is only given an accepted one. Ranges of numbers, and roles, are checked on every request.
+
+Only tested, mostly against the whole server and a real Postgres:
+- Reading a run's JSON, putting the fault in the reply, and saving a run and reading it back.
+- That a rejected run is in no list, comparison or export, and that a retry records a run once.
+- The comparison's figures, and the CSV.
+- Sessions, including two hosts that sign each other out at once, and signing out during crashes.
+- Invitations and roles, and that no route shows one member another's runs.
