@@ -39,5 +39,5 @@
 - A session ends after 12 idle hours or 7 days. A member's 201st ends their least recently used.
 - A code works once, within 7 days. Inviting someone who hasn't joined yet replaces their code and
   their role. A new code for a forgotten password ends the old password and its sessions.
-- An admin can't change, disable or get a code for an admin. They can use anyone else's code, and
-  so take over that account.
+- An admin can change, disable or get a code for anyone but themselves, so one admin always remains.
+  Whoever gets a code can use it, so an admin can take over any account.

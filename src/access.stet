@@ -1,6 +1,7 @@
 // Who is calling, and which rows they may reach. A statement takes each table from one of these
 // functions, and the library adds the owner's condition, so a handler can't forget it.
 
+import error
 import json { Json }
 import sql
 import server/db { Tx }
@@ -30,8 +31,17 @@ pub Admin is verbs.Caller<Text> {
   }
 }
 
-// It covers the members below the admin's own rank, so the lab can't lose its last admin.
-pub fn Admin.permission(self) -> members.Permission { members.as_staff(@staff) }
+pub fn Admin.permission_to_invite(self) -> members.Permission { members.as_staff(@staff) }
+
+// It covers other admins, since they can leave the lab too. It doesn't cover the caller, whose role
+// the library checks again in the transaction, so the lab can't lose its last admin.
+pub fn Admin.permission_over(self, member_id: Str) -> members.Permission {
+  if member_id == @staff.id {
+    fail error.forbidden("only another admin can change your account")
+  }
+
+  members.allowed_by_app()
+}
 
 // ## Runs
 

@@ -200,6 +200,28 @@ test "only an admin manages the roster, and can't lower or disable themselves" {
   })
 }
 
+test "an admin can replace another admin's password, but not their own" {
+  with_server(() => {
+    ada = add_member("ada", :admin)
+    (root_path, ada_path) = (member_path(0), member_path(1))
+    expect ada.post("{ada_path}/code", "").status() == 403
+    expect join(ada.post("{root_path}/code", "").text_at("code"), "a new password").status() == 204
+    expect try_sign_in("root", "a new password").status() == 201
+  })
+}
+
+test "if two admins remove each other at once, exactly one is left" {
+  body = each(`{"disabled":true}`, `{"role":"member"}`)
+  with_server(() => {
+    admins = [sign_in("root"), add_member("ada", :admin)]
+    paths = [member_path(1), member_path(0)]
+    statuses =
+      simulate(only: [], () => tasks.map_index(2, i => admins[i].patch(paths[i], body).status()))
+    expect statuses.count(status => status == 204) == 1
+    expect admins.count(admin => admin.get("/members").status() == 200) == 1
+  })
+}
+
 test "a disabled member is signed out, and can't sign in until they're enabled" {
   with_server(() => {
     (root, ann) = (sign_in("root"), add_member("ann"))

@@ -43,30 +43,31 @@ data Changes is Json { role: Role? = none, disabled: Bool? = none }
 // Someone who leaves is disabled and not removed, so that their runs keep their name.
 fn change_member(admin: Admin, edit tx: Tx, id: Str, changes: Changes) {
   error.check(changes != Changes {}, "give a role or disabled")
-  if changes.disabled == true { members.disable(edit tx, id, admin.permission(), accounts) }
-  if changes.disabled == false { members.enable(edit tx, id, admin.permission(), accounts) }
-
-  // This comes last, since a new admin is beyond the caller's permission.
+  permission = admin.permission_over(id)
+  if changes.disabled == true { members.disable(edit tx, id, permission, accounts) }
+  if changes.disabled == false { members.enable(edit tx, id, permission, accounts) }
   if changes.role is some(role) {
-    members.set_role(edit tx, id, Int(role), admin.permission(), accounts)
+    members.set_role(edit tx, id, Int(role), permission, accounts)
   }
 }
 
 data Invitee is Json { name: Text, role: Role = :member }
 
 fn invite(admin: Admin, edit tx: Tx, invitee: Invitee) -> Response {
+  permission = admin.permission_to_invite()
   code = auth.new_token()
-  member = password_reset.invite_by_hand(edit tx, invitee.name, code, admin.permission(), accounts)
-  members.set_role(edit tx, member.id, Int(invitee.role), admin.permission(), accounts)
+  member = password_reset.invite_by_hand(edit tx, invitee.name, code, permission, accounts)
+  members.set_role(edit tx, member.id, Int(invitee.role), permission, accounts)
   http.json(201, json.object().put("id", member.id).finish()).with_token("code", code)
 }
 
 // For a lost code or a forgotten password. The member's old password and sessions end.
 fn invite_again(admin: Admin, edit tx: Tx, id: Str) -> Response {
+  permission = admin.permission_over(id)
   member = error.found(tx.find<members_sql.MemberName>(members_sql.member_names(), id))
-  members.set_password(edit tx, id, members.no_password(), admin.permission(), accounts)
+  members.set_password(edit tx, id, members.no_password(), permission, accounts)
   code = auth.new_token()
-  _ = password_reset.invite_by_hand(edit tx, member.name, code, admin.permission(), accounts)
+  _ = password_reset.invite_by_hand(edit tx, member.name, code, permission, accounts)
   http.json_with_token(201, "code", code)
 }
 
