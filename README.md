@@ -54,9 +54,9 @@ A rejected run gets 422, with its `list` and `segment` counted from 0. Its `code
 A run's body can be up to 32 MiB, which is about a million segments. One that size takes about a second and a few hundred MB. Exporting a million runs takes under three seconds.
 
 ## What's proved, and what's only tested
-Proved, for every run that has been read from a request:
+Proved, for every run that has been read from a request, and trusting the standard library:
 - It's accepted if, and only if, every list has no two segments that share a byte, only aligned offsets and lengths, and a true total of at most 2^64 − 1. The run that's accepted is the one that was checked.
-- The segment that the check names really has the fault that it gives.
+- The check never panics, and the segment that it names really has the fault that it gives.
 - If any list's total is too large, the check names the first such list, and its first segment that crosses the limit, with the exact sum.
 - The `total_bytes` that's worked out for an accepted run is the exact sum of its lengths.
 

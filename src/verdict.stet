@@ -54,6 +54,7 @@ spec fn is_true_of(rejection: Rejection, run: Run) -> Bool {
 pub type Verdict = accepted(AcceptedRun) | rejected(Rejection)
 
 pub fn judge(take run: Run) -> Verdict {
+  claim never panics
   claim (result is :accepted(_)) == is_sound(old run)
   claim if result is :accepted(accepted) { accepted.run == old run }
   claim if result is :rejected(rejection) { is_true_of(rejection, old run) }
