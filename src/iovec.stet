@@ -86,6 +86,7 @@ pub fn find_overlap(list: [Segment]) -> Overlap? {
 
   order = nonempty_by_offset(list)
   for next in 1..order.size {
+    // Each segment so far ends before any later one begins, so the last reaches furthest.
     invariant every j in 0..next {
       every i in 0..j {
         list[order[i]].offset + list[order[i]].length <= list[order[j]].offset
