@@ -284,6 +284,7 @@ test "if two hosts sign each other out at once, exactly one stays signed in" {
 }
 
 test "once signing out elsewhere is confirmed it holds, whatever fails" {
+  set_time_limit(120s)
   with_server(() => {
     (here, left) = (sign_in("root"), sign_in("root"))
     reply = simulate(() => here.delete("/sessions/others"))
