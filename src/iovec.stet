@@ -45,14 +45,18 @@ pub spec fn is_aligned(segment: Segment, alignment: Alignment) -> Bool {
   segment.offset % alignment == 0 and segment.length % alignment == 0
 }
 
+pub spec fn all_aligned(list: [Segment], alignment: Alignment) -> Bool {
+  every segment in list { is_aligned(segment, alignment) }
+}
+
+pub spec fn is_first_misaligned(list: [Segment], alignment: Alignment, at: Int) -> Bool {
+  0 <= at < list.size and not is_aligned(list[at], alignment) and all_aligned(list[..at], alignment)
+}
+
 // Finds the first segment whose offset or length isn't a multiple of `alignment`.
 pub fn find_misaligned(list: [Segment], alignment: Alignment) -> Int? {
-  claim (result is none) == every segment in list { is_aligned(segment, alignment) }
-  claim if result is some(at) {
-    0 <= at < list.size
-      and not is_aligned(list[at], alignment)
-      and every segment in list[..at] { is_aligned(segment, alignment) }
-  }
+  claim (result is none) == all_aligned(list, alignment)
+  claim if result is some(at) { is_first_misaligned(list, alignment, at) }
 
   unit = u64(alignment)
   list.find_where(segment => segment.offset % unit != 0 or segment.length % unit != 0)
@@ -79,10 +83,24 @@ pub spec fn is_overlap(list: [Segment], overlap: Overlap) -> Bool {
     and share_a_byte(list[overlap.earlier], list[overlap.later])
 }
 
-// Finds two segments that share a byte. In order of offset, it's enough to compare neighbors.
+// Two segments that overlap do so from the larger of their offsets.
+pub spec fn is_lowest_overlap(list: [Segment], overlap: Overlap) -> Bool {
+  if not is_overlap(list, overlap) { return false }
+  lowest = max(list[overlap.earlier].offset, list[overlap.later].offset)
+  every later in 0..list.size {
+    every earlier in 0..later {
+      if share_a_byte(list[earlier], list[later]) {
+        lowest <= max(list[earlier].offset, list[later].offset)
+      }
+    }
+  }
+}
+
+// Finds two segments that share the lowest byte that any do. In order of offset, it's enough to
+// compare neighbors.
 pub fn find_overlap(list: [Segment]) -> Overlap? {
   claim (result is none) == is_disjoint(list)
-  claim if result is some(overlap) { is_overlap(list, overlap) }
+  claim if result is some(overlap) { is_lowest_overlap(list, overlap) }
 
   order = nonempty_by_offset(list)
   for next in 1..order.size {

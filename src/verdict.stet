@@ -25,12 +25,12 @@ pub data Run is Json {
   lists: Lists,
 }
 
+spec fn is_sound_list(list: [Segment], alignment: Alignment) -> Bool {
+  iovec.fits_64_bits(list) and iovec.is_disjoint(list) and iovec.all_aligned(list, alignment)
+}
+
 spec fn is_sound(run: Run) -> Bool {
-  every list in run.lists {
-    iovec.fits_64_bits(list)
-      and iovec.is_disjoint(list)
-      and every segment in list { iovec.is_aligned(segment, run.alignment) }
-  }
+  every list in run.lists { is_sound_list(list, run.alignment) }
 }
 
 pub type AcceptedRun { pub readonly run: Run }
@@ -51,6 +51,23 @@ spec fn is_true_of(rejection: Rejection, run: Run) -> Bool {
   }
 }
 
+// A run may have many faults, and NOTES.md says which one is named.
+spec fn is_first_fault(rejection: Rejection, run: Run) -> Bool {
+  if not 0 <= rejection.list < run.lists.size { return false }
+  (earlier_lists, list) = (run.lists[..rejection.list], run.lists[rejection.list])
+  is_first_faulty_list = (every each in run.lists { iovec.fits_64_bits(each) })
+    and every each in earlier_lists { is_sound_list(each, run.alignment) }
+
+  match rejection.fault {
+    :total_overflow(crossing) => iovec.is_first_crossing(list, crossing)
+      and every each in earlier_lists { iovec.fits_64_bits(each) }
+    :misaligned(at) => is_first_faulty_list and iovec.is_first_misaligned(list, run.alignment, at)
+    :overlap(pair) => is_first_faulty_list
+      and iovec.all_aligned(list, run.alignment)
+      and iovec.is_lowest_overlap(list, pair)
+  }
+}
+
 pub type Verdict = accepted(AcceptedRun) | rejected(Rejection)
 
 pub fn judge(take run: Run) -> Verdict {
@@ -58,6 +75,7 @@ pub fn judge(take run: Run) -> Verdict {
   claim (result is :accepted(_)) == is_sound(old run)
   claim if result is :accepted(accepted) { accepted.run == old run }
   claim if result is :rejected(rejection) { is_true_of(rejection, old run) }
+  claim if result is :rejected(rejection) { is_first_fault(rejection, old run) }
 
   // The first list whose total is too large is always the one that's named.
   claim every at, list in old run.lists {
