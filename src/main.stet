@@ -19,6 +19,12 @@ import ./results
 import ./review
 import ./roster
 import ./sessions
+import ./verdict { Run }
+
+// The run that's judged is the one that was read from this request.
+claim before verdict.judge(judged) inside http.run_route {
+  any http.has_read<Run>(_, _, sent) returned _ { judged == sent }
+}
 
 fn add_routes(edit router: http.Router<Text>) {
   sessions.add_routes(edit router)

@@ -24,6 +24,13 @@ type Outcome = recorded(Recorded) | rejected(Rejection)
 
 Outcome is http.Reply {
   fn respond(take self) -> Response {
+    claim result.status == if old self is :recorded(_) { 201 } else { 422 }
+    claim if old self is :rejected(rejection) {
+      result.bytes() is some(body)
+        and json.try_decode<Explanation>(body) is some(explanation)
+        and explanation.gives(rejection)
+    }
+
     match self {
       :recorded(recorded) => http.json(201, json.encode(recorded))
       :rejected(rejection) => http.json(422, json.encode(explain(rejection)))
@@ -32,20 +39,38 @@ Outcome is http.Reply {
 }
 
 fn record(member: SignedIn<Text>, edit tx: Tx, take run: Run) -> Outcome {
+  // A sound run is recorded unless the database fails, and any other is always told its fault.
+  claim if verdict.is_sound(old run) {
+    if succeeds { result is :recorded(_) }
+  } else {
+    succeeds and result is :rejected(rejection) and verdict.is_first_fault(rejection, old run)
+  }
+
   match verdict.judge(run) {
     :accepted(accepted) => :recorded(Recorded { id: access.save_run(edit tx, member, accepted) })
     :rejected(rejection) => :rejected(rejection)
   }
 }
 
+type Code = total_overflow | misaligned | overlap
+
 // `error` and `code` are as in the server's other errors. Positions count from 0.
 data Explanation is Json {
   error: Text,
-  code: Literal,
+  code: Code,
   list: Int,
   segment: Int,
   overlaps_segment: Int? = none,
   total: U128? = none,
+}
+
+spec fn Explanation.gives(self, rejection: Rejection) -> Bool {
+  named = (@code, @segment, @overlaps_segment, @total)
+  @list == rejection.list and match rejection.fault {
+    :total_overflow(crossing) => named == (:total_overflow, crossing.segment, none, crossing.total)
+    :misaligned(segment) => named == (:misaligned, segment, none, none)
+    :overlap(pair) => named == (:overlap, pair.later, pair.earlier, none)
+  }
 }
 
 fn explain(rejection: Rejection) -> Explanation {
@@ -53,20 +78,20 @@ fn explain(rejection: Rejection) -> Explanation {
   match fault {
     :total_overflow(crossing) => Explanation {
       error: "segment {crossing.segment} takes the total length of list {list} past 2^64 - 1",
-      code: "total_overflow",
+      code: :total_overflow,
       list,
       segment: crossing.segment,
       total: crossing.total,
     }
     :misaligned(segment) => Explanation {
       error: "segment {segment} of list {list} has an offset or a length that isn't a multiple of the alignment",
-      code: "misaligned",
+      code: :misaligned,
       list,
       segment,
     }
     :overlap(pair) => Explanation {
       error: "segment {pair.later} of list {list} overlaps segment {pair.earlier}",
-      code: "overlap",
+      code: :overlap,
       list,
       segment: pair.later,
       overlaps_segment: pair.earlier,

@@ -29,7 +29,7 @@ spec fn is_sound_list(list: [Segment], alignment: Alignment) -> Bool {
   iovec.fits_64_bits(list) and iovec.is_disjoint(list) and iovec.all_aligned(list, alignment)
 }
 
-spec fn is_sound(run: Run) -> Bool {
+pub spec fn is_sound(run: Run) -> Bool {
   every list in run.lists { is_sound_list(list, run.alignment) }
 }
 
@@ -52,7 +52,7 @@ spec fn is_true_of(rejection: Rejection, run: Run) -> Bool {
 }
 
 // A run may have many faults, and NOTES.md says which one is named.
-spec fn is_first_fault(rejection: Rejection, run: Run) -> Bool {
+pub spec fn is_first_fault(rejection: Rejection, run: Run) -> Bool {
   if not 0 <= rejection.list < run.lists.size { return false }
   (earlier_lists, list) = (run.lists[..rejection.list], run.lists[rejection.list])
   is_first_faulty_list = (every each in run.lists { iovec.fits_64_bits(each) })
