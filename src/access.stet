@@ -4,13 +4,15 @@
 import error
 import json { Json }
 import sql
+import u128 { U128 }
 import server/db { Tx }
 import server/http { MaybeStaff, SignedIn, Staff }
 import server/members
 import server/row
 import server/tables
 import server/verbs
-import ./verdict { AcceptedRun }
+import ./iovec
+import ./verdict { AcceptedRun, Run }
 
 // ## Callers
 
@@ -62,18 +64,54 @@ pub fn visible_runs(user: MaybeStaff<Text>) -> sql.Rows<Runs> {
   Runs.readable(user.caller.owner())
 }
 
-// Returns the new run's id. This is the only write to the table, and no other module can get
-// writable rows. So a run that wasn't accepted can't be saved, and no read has to filter it out.
+// A run as the table holds it, with a field for each column.
+pub data RunRow {
+  device: Text,
+  block_size: Int,
+  alignment: Int,
+  bytes_per_second: Int,
+  list_count: Int,
+  segment_count: Int,
+  total_bytes: U128,
+  lists: Text,
+}
+
+pub spec fn RunRow.holds(self, run: Run) -> Bool {
+  @device == run.device
+    and @block_size == run.block_size
+    and @alignment == run.alignment
+    and @bytes_per_second == run.bytes_per_second
+    and @list_count == run.lists.size
+    and @segment_count == run.lists.sum(list => list.size)
+    and @total_bytes.value() == run.lists.sum(list => iovec.true_total(list))
+    and json.spells(@lists, run.lists)
+}
+
+// Returns the new run's id.
 pub fn save_run(edit tx: Tx, member: SignedIn<Text>, accepted: AcceptedRun) -> Int {
   run = accepted.run
+  insert_run(edit tx, member, RunRow {
+    device: run.device,
+    block_size: run.block_size,
+    alignment: run.alignment,
+    bytes_per_second: run.bytes_per_second,
+    list_count: run.lists.size,
+    segment_count: run.lists.sum(list => list.size),
+    total_bytes: accepted.total_bytes(),
+    lists: json.encode(run.lists),
+  })
+}
+
+// This is the only write to the table, and main.stet claims that it's only given a sound run. So no
+// read has to filter out the others. A proof can't see into SQL, so keep any logic out of this.
+fn insert_run(edit tx: Tx, member: SignedIn<Text>, run: RunRow) -> Int {
   row.required(tx.execute_one<Int>("""
     insert into {Runs.writable(member.owner())} (
       device, block_size, alignment, bytes_per_second,
       list_count, segment_count, total_bytes, lists)
     values (
       {run.device}, {run.block_size}, {run.alignment}, {run.bytes_per_second},
-      {run.lists.size}, {run.lists.sum(list => list.size)}, {accepted.total_bytes()},
-      {json.encode(run.lists)})
+      {run.list_count}, {run.segment_count}, {run.total_bytes}, {run.lists})
     returning id
     """))
 }

@@ -26,6 +26,14 @@ claim before verdict.judge(judged) inside http.run_route {
   any http.has_read<Run>(_, _, sent) returned _ { judged == sent }
 }
 
+// A row is only saved for a sound run that was read from this request, and holds exactly that run.
+claim before access.insert_run(_, _, row) inside http.run_route {
+  any http.has_read<Run>(_, _, sent) returned _ { verdict.is_sound(sent) and row.holds(sent) }
+}
+
+// Nothing else writes to the database, apart from the library, for its members and sessions.
+claim never uses Db.write except [access.insert_run]
+
 fn add_routes(edit router: http.Router<Text>) {
   sessions.add_routes(edit router)
   roster.add_routes(edit router)

@@ -41,10 +41,14 @@ Outcome is http.Reply {
 fn record(member: SignedIn<Text>, edit tx: Tx, take run: Run) -> Outcome {
   // A sound run is recorded unless the database fails, and any other is always told its fault.
   claim if verdict.is_sound(old run) {
-    if succeeds { result is :recorded(_) }
+    if succeeds {
+      result is :recorded(recorded) and access.insert_run returned recorded.id
+    }
   } else {
     succeeds and result is :rejected(rejection) and verdict.is_first_fault(rejection, old run)
   }
+
+  claim access.insert_run.calls.size <= if verdict.is_sound(old run) { 1 } else { 0 }
 
   match verdict.judge(run) {
     :accepted(accepted) => :recorded(Recorded { id: access.save_run(edit tx, member, accepted) })
