@@ -1,5 +1,6 @@
 // The tables, and the settings for the members and sessions that the library keeps in them.
 import server/db
+import server/db_rules
 import server/idempotency_sql
 import server/jobs_sql
 import server/members
@@ -44,5 +45,10 @@ pub Migrations is db.Schema {
     ),
     members_sql.create_reset_table,
     jobs_sql.create_calls_table,  // Invitations need this, though no job runs.
+
+    // A row that was sound when it was saved stays so, whichever program is writing. No rule checks
+    // a new row's lists again, since the largest run would then take ten seconds and not one.
+    db_rules.on_update("run_is_never_changed", "run", "false").ignorable(),
+    db_rules.on_delete("run_is_never_deleted", "run", "false").ignorable(),
   ]
 }

@@ -2,6 +2,7 @@
 import csv
 import json
 import keys { FakeKeys }
+import sql
 import tasks
 import server/access_test { Customer }
 import server/db { Schema }
@@ -140,6 +141,22 @@ test "a retry with the same idempotency key doesn't record a run twice" {
     _ = simulate(only: [:lost_reply], () => root.post("/runs", run_json(["0+512"])))
     expect root.post("/runs", run_json(["0+512"])).status() == 201
     expect count_saved_runs() == 1
+  })
+}
+
+test "the database refuses to change or delete a run, even for another program" {
+  with_server(() => {
+    expect sign_in("root").post("/runs", run_json(["0+512"])).status() == 201
+    saved = test_db.rows("select * from run")
+
+    with db.Pool = db.new_pool(), Db = test_db.of_scene() {
+      expect db.execute(db.unchecked<sql.Statement>("update run set alignment = 7")) fails e
+        and "{e}".contains("run_is_never_changed")
+      expect db.execute(db.unchecked<sql.Statement>("delete from run")) fails e
+        and "{e}".contains("run_is_never_deleted")
+    }
+
+    expect test_db.rows("select * from run") == saved
   })
 }
 
