@@ -37,6 +37,8 @@
 - An export is in order of device, block size and id, and leaves out the lists. It puts a `'`
   before a cell that a spreadsheet would run as a formula or round, such as a 16-digit number.
 - A session ends after 12 idle hours or 7 days. A member's 201st ends their least recently used.
+- If a host changes my password as I sign it out, only one of us succeeds. If it's that host,
+  I get 401. A run that it's sending is either saved before I get my reply, or refused.
 - A code works once, within 7 days. Inviting someone who hasn't joined yet replaces their code and
   their role. A new code for a forgotten password ends the old password and its sessions.
 - An admin can change, disable or get a code for anyone but themselves, so one admin always remains.

@@ -6,7 +6,9 @@ import sql
 import tasks
 import server/access_test { Customer }
 import server/db { Schema }
-import server/scenarios { Reply, TestClient, anonymous, as_user, becomes_true, kill, start, wait }
+import server/scenarios {
+  Reply, TestClient, anonymous, as_user, becomes_true, kill, set_peer, start, wait,
+}
 import server/sheets
 import server/test_db
 import ./iovec { Segment }
@@ -297,6 +299,120 @@ test "if two hosts sign each other out at once, exactly one stays signed in" {
     )
     expect statuses.sorted() == [204, 401]
     for i, host in hosts { expect is_signed_in(host) == (statuses[i] == 204) }
+  })
+}
+
+// In `race`, the rival wins with the longest of these leads, and loses with the shortest.
+const leads = List.filled_by(61, step => 5ms * (step - 30))
+
+// Starts `rival` ahead of `sign_out` by `lead`. The database is slow meanwhile, so each lead
+// shifts one call's statements along the other's by less than a statement takes.
+fn race(
+  lead: Duration,
+  sign_out: fn() -> Reply,
+  rival: concurrent fn() -> Reply,
+) -> (Reply, Reply) {
+  set_peer("sql", :slow(10ms))
+  replies = tasks.all(
+    () => {
+      wait(max(lead, 0s))
+      sign_out()
+    },
+    () => {
+      wait(max(-lead, 0s))
+      rival()
+    },
+  )
+  set_peer("sql", :ok)
+  replies
+}
+
+const password_change = `{"old_password":"the password of root","new_password":"a better password"}`
+
+// The sessions are found in one step and ended in another, and a new password starts a new session.
+test "a host that I left can't stay signed in by changing my password as I sign it out" {
+  lead = each(leads)
+  with_server(() => {
+    (here, left) = (sign_in("root"), sign_in("root"))
+    (signed_out, changed) = race(
+      lead,
+      () => here.delete("/sessions/others"),
+      () => left.post("/password", password_change),
+    )
+
+    if signed_out.status() == 204 {
+      // The library gives the 403 if the session ends just before it looks up the old password.
+      expect changed.status() == 401
+        or changed.status() == 403 and changed.text_at("code") == "bad_password"
+      expect here.get("/sessions").int_at("items.size") == 1
+      expect try_sign_in("root", password_of("root")).status() == 201
+      expect lead != leads.last()
+    } else {
+      expect signed_out.status() == 401 and changed.status() == 201
+      expect is_signed_in(as_user("root").with_login(changed)) and not is_signed_in(here)
+      expect lead != leads.first()
+    }
+
+    expect not is_signed_in(left)
+  })
+}
+
+test "a host that I left saves no run once I've been told that it's signed out" {
+  lead = each(leads)
+  with_server(() => {
+    (here, left) = (sign_in("root"), sign_in("root"))
+    var saved_by_then = 0
+    (signed_out, recorded) = race(
+      lead,
+      () => {
+        reply = here.delete("/sessions/others")
+        set_peer("sql", :ok)
+        saved_by_then = count_saved_runs()
+        reply
+      },
+      () => left.post("/runs", run_json(["0+512"])),
+    )
+
+    expect signed_out.status() == 204 and is_signed_in(here) and not is_signed_in(left)
+    expect count_saved_runs() == saved_by_then
+    if saved_by_then == 1 {
+      expect recorded.status() == 201 and lead != leads.first()
+    } else {
+      expect recorded.status() == 401 and lead != leads.last()
+    }
+  })
+}
+
+test "of two hosts that sign each other out, one stays signed in, whichever starts first" {
+  lead = each(leads)
+  with_server(() => {
+    (one, other) = (sign_in("root"), sign_in("root"))
+    replies =
+      race(lead, () => one.delete("/sessions/others"), () => other.delete("/sessions/others"))
+    statuses = (replies.0.status(), replies.1.status())
+    expect statuses is (204, 401) | (401, 204)
+    expect (is_signed_in(one), is_signed_in(other)) == (statuses.0 == 204, statuses.1 == 204)
+  })
+}
+
+test "a request that's still arriving from a host that I sign out does nothing" {
+  // A 401 comes from the write itself. A small body that takes 5 s doesn't get that far, since the
+  // library drops it with 503 before its handler starts.
+  invitation = `{"name":"eve","role":"admin"}`
+  (path, body, sending_time, refusal) = each(
+    ("/runs", run_json(["0+512"]), 5s, 401),
+    ("/members", invitation, 2s, 401),
+    ("/members", invitation, 5s, 503),
+    ("/password", password_change, 2s, 401),
+    ("/password", password_change, 5s, 503),
+  )
+  with_server(() => {
+    (here, left) = (sign_in("root"), sign_in("root").with_slow_body(sending_time))
+    (signed_out, late) =
+      race(1s, () => here.delete("/sessions/others"), () => left.post(path, body))
+    expect signed_out.status() == 204 and late.status() == refusal
+    expect count_saved_runs() == 0 and here.get("/members").int_at("items.size") == 1
+    expect try_sign_in("root", password_of("root")).status() == 201
   })
 }
 
