@@ -1,6 +1,9 @@
 # Notes
 
 ## Open questions about the spec
+- **May a member learn how many runs others have recorded?** Ids count everyone's runs, so the gaps
+  between a member's own ids tell them that, though nothing about those runs. The spec doesn't say
+  that it's secret. Hiding it would take ids that aren't consecutive, which clients would notice.
 - **May a range end past 2^64?** The spec limits a list's total length, and not offset + length. So
   such a segment is accepted. Its end is worked out exactly, and never wraps round to offset 0.
 - **Must a run's block size or alignment be a power of two, or fit each other?** The spec doesn't

@@ -11,6 +11,7 @@ import server/scenarios {
 }
 import server/sheets
 import server/test_db
+import server/two_worlds
 import ./iovec { Segment }
 
 with scenarios
@@ -146,18 +147,20 @@ test "a retry with the same idempotency key doesn't record a run twice" {
   })
 }
 
+// Sends a statement straight to the scene's database, as another program could.
+fn execute(statement: Sql) {
+  with db.Pool = db.new_pool(), Db = test_db.of_scene() {
+    _ = db.execute(db.unchecked<sql.Statement>(statement))
+  }
+}
+
 test "the database refuses to change or delete a run, even for another program" {
   with_server(() => {
     expect sign_in("root").post("/runs", run_json(["0+512"])).status() == 201
     saved = test_db.rows("select * from run")
-
-    with db.Pool = db.new_pool(), Db = test_db.of_scene() {
-      expect db.execute(db.unchecked<sql.Statement>("update run set alignment = 7")) fails e
-        and "{e}".contains("run_is_never_changed")
-      expect db.execute(db.unchecked<sql.Statement>("delete from run")) fails e
-        and "{e}".contains("run_is_never_deleted")
-    }
-
+    expect execute("update run set alignment = 7") fails e
+      and "{e}".contains("run_is_never_changed")
+    expect execute("delete from run") fails e and "{e}".contains("run_is_never_deleted")
     expect test_db.rows("select * from run") == saved
   })
 }
@@ -510,6 +513,24 @@ test "reviewers see every run, and a member only their own" {
   })
 }
 
+test "a reviewer or an admin who's made a member loses the sight of others' runs at once" {
+  role = each(Role.reviewer, :admin)
+  with_server(() => {
+    (root, ann, rae) = (sign_in("root"), add_member("ann"), add_member("rae", role))
+    anns = [record(ann, run_json(["0+512"])), record(ann, run_json(["0+512"]))]
+    raes = record(rae, run_json(["0+512"]))
+    next_page = "/runs?after={rae.get("/runs?limit=1").text_at("next")}"
+    paths = ["/runs/{anns[0]}", "/runs/{anns[0]}/lists", "/comparison", "/runs.csv"]
+    expect paths.map(path => rae.get(path).status()) == [200, 200, 200, 200]
+    expect listed_ids(rae.get(next_page)) == [anns[1], anns[0]]
+
+    // She keeps her session, and a cursor from when she could see more.
+    expect root.patch(member_path(2), `{"role":"member"}`).status() == 204
+    expect paths.map(path => rae.get(path).status()) == [404, 404, 403, 403]
+    expect listed_ids(rae.get("/runs")) == [raes] and listed_ids(rae.get(next_page)) == []
+  })
+}
+
 test "runs are listed newest first, by page, device and block size" {
   with_server(() => {
     ann = add_member("ann")
@@ -743,4 +764,28 @@ test "each route keeps members apart" {
   access_test.run(with_server, set_up_member, [
     :shared_input("POST /join", "code"),  // A code works for whoever it was handed to.
   ])
+}
+
+// Ann's run is saved in one world and not in the other, and Bo must be sent the same bytes by every
+// route. Ids count everyone's runs (see NOTES.md), so the other world uses up an id too.
+test "a member's replies don't depend on another's run, apart from the id that it took" {
+  set_time_limit(5m)
+  two_worlds.run(with_server, worlds => {
+    (ann, bo) = (add_member("ann"), add_member("bo"))
+    _ = record(bo, run_json(["0+512"], "sda"))
+    _ = worlds.secretly_either(
+      owner: ann,
+      outsiders: [bo, anonymous()],
+      () => ann.post("/runs", run_json(["0+512"], "sda")),
+      () => {
+        execute("select nextval('run_id_seq')") catch e { panic("no id was taken: {e}") }
+        ann.post("/runs", run_json(["1+512"], "sda"))
+      },
+    )
+
+    // This is the same run as Ann's, in case a duplicate is treated differently.
+    _ = record(bo, run_json(["0+512"], "sda"))
+    _ = bo.get("/runs?after={bo.get("/runs?limit=1").text_at("next")}")
+    worlds.also_get(["/runs/2", "/runs/2/lists", "/runs?device=sda&block_size=4096&limit=2"])
+  })
 }
