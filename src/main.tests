@@ -137,6 +137,34 @@ test "a malformed run gets 400" {
   })
 }
 
+test "a device's name may have 200 characters, however many bytes they take, but not 201" {
+  letter = each("a", "é", "𐐀")
+  with_server(() => {
+    root = sign_in("root")
+    expect root.post("/runs", run_json(["0+512"], letter.repeat(201))).status() == 400
+    id = record(root, run_json(["0+512"], letter.repeat(200)))
+    expect root.get("/runs/{id}").text_at("device") == letter.repeat(200)
+    expect count_saved_runs() == 1
+  })
+}
+
+test "a throughput, a block size and an alignment go up to 2^63 - 1, with or without quotes" {
+  (field, quote) = (each("bytes_per_second", "block_size", "alignment"), each("", `"`))
+  with_server(() => {
+    root = sign_in("root")
+    body = run_json(["0+0"], block_size: 1, bytes_per_second: 1, alignment: 1)
+    ones = "\"{field}\":1"
+    for number in ["-1", half, most, "18446744073709551617"] {
+      changed = body.replace(ones, "\"{field}\":{quote}{number}{quote}")
+      expect root.post("/runs", changed).status() == 400
+    }
+
+    id = record(root, body.replace(ones, "\"{field}\":{quote}{Int.max_value()}{quote}"))
+    expect root.get("/runs/{id}").int_at(field) == Int.max_value()
+    expect count_saved_runs() == 1
+  })
+}
+
 // This runs many times, and loses a different reply inside `simulate` each time.
 test "a retry with the same idempotency key doesn't record a run twice" {
   with_server(() => {
@@ -531,6 +559,19 @@ test "a reviewer or an admin who's made a member loses the sight of others' runs
   })
 }
 
+test "a disabled member's runs stay, under their name" {
+  with_server(() => {
+    root = sign_in("root")
+    id = record(add_member("ann"), run_json(["0+512"]))
+    paths = ["/runs", "/runs/{id}", "/runs/{id}/lists", "/comparison", "/runs.csv"]
+    before = paths.map(path => root.get(path).body)
+
+    expect root.patch(member_path(1), `{"disabled":true}`).status() == 204
+    expect paths.map(path => root.get(path).body) == before
+    expect root.get("/runs/{id}").text_at("member") == "ann" and exported(root)[1][1] == "ann"
+  })
+}
+
 test "runs are listed newest first, by page, device and block size" {
   with_server(() => {
     ann = add_member("ann")
@@ -586,6 +627,36 @@ test "a comparison is exact at the largest throughput" {
   })
 }
 
+test "a median or a mean that ends in a half is rounded up, and less than a half is rounded down" {
+  top = Int.max_value()
+  (speeds, median, mean): (List<Int>, Int, Int) = each(
+    ([0, 1], 1, 1),
+    ([2, 3], 3, 3),  // Rounding a half to even would give 2.
+    ([0, 0, 1], 0, 0),
+    ([0, 1, 1], 1, 1),
+    ([top - 1, top], top, top),
+    ([top - 1, top - 1, top], top - 1, top - 1),
+  )
+  with_server(() => {
+    root = sign_in("root")
+    for speed in speeds {
+      _ = record(root, run_json(["0+512"], bytes_per_second: speed))
+    }
+
+    figures = root.get("/comparison")
+    expect figures.int_at("items.0.median") == median and figures.int_at("items.0.mean") == mean
+  })
+}
+
+test "devices whose names differ only by case are kept apart" {
+  with_server(() => {
+    root = sign_in("root")
+    ids = ["sda", "SDA"].map(device => record(root, run_json(["0+512"], device)))
+    expect root.get("/comparison").int_at("items.size") == 2
+    expect listed_ids(root.get("/runs?device=sda")) == [ids[0]]
+  })
+}
+
 // Returns the sheet's rows, with its header first.
 fn exported(reviewer: TestClient, query: Str = "") -> List<List<Text>> {
   sheet = reviewer.get("/runs.csv{query}")
@@ -608,6 +679,23 @@ test "reviewers export runs in order of device" {
 
     expect exported(rae, "?block_size=1") == [header]
     expect ann.get("/runs.csv").status() == 403 and anonymous().get("/runs.csv").status() == 401
+  })
+}
+
+test "an export is in order of device, then block size, then id" {
+  with_server(() => {
+    root = sign_in("root")
+
+    // As text, 4096 would come before 512, and id 10 before 2. Each run is slower than the last, so
+    // the order of the device's index is wrong too.
+    runs = [("sdb", 512), ("sda", 4096), ("sda", 512)].repeat(4)
+    for at, (device, block_size) in runs {
+      expect record(root, run_json(["0+512"], device, block_size, 100 - at)) == at + 1
+    }
+
+    for query in ["", "?device=sdb&device=sda"] {
+      expect exported(root, query)[1..].map(row => row[0]).join(" ") == "3 6 9 12 2 5 8 11 1 4 7 10"
+    }
   })
 }
 

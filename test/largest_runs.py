@@ -43,10 +43,14 @@ def call(method, path, token=None, body=None):
     return response.status, text
 
 
+def run_json(lists):
+    run = {"device": "nvme0n1", "block_size": 8, "alignment": 8, "bytes_per_second": 1, "lists": lists}
+    return json.dumps(run, separators=(",", ":"))
+
+
 def record(token, lists):
     """Sends a run that's padded to the largest body, and returns the status and the reply."""
-    run = {"device": "nvme0n1", "block_size": 8, "alignment": 8, "bytes_per_second": 1, "lists": lists}
-    body = json.dumps(run, separators=(",", ":"))
+    body = run_json(lists)
     assert 0.95 * MAX_BODY < len(body) <= MAX_BODY, len(body)
     status, text = call("POST", "/runs", token, body.ljust(MAX_BODY))
     return status, json.loads(text)
@@ -74,6 +78,9 @@ try:
     # The most lists.
     status, many_lists = record(token, [[{"offset": 0, "length": 8}]] * 1_290_000)
     assert status == 201, many_lists
+
+    # One more byte is too many, even for a sound run. The export below shows that it isn't saved.
+    assert call("POST", "/runs", token, run_json([longest]).ljust(MAX_BODY + 1))[0] == 413
 
     # The densest malformed bodies are refused like any other.
     for item in ["[]", "[{}]"]:
