@@ -297,6 +297,29 @@ test "a new code replaces a forgotten password, and keeps the member's role" {
   })
 }
 
+// Time passes quickest while the server is off.
+fn skip_time(duration: Duration) {
+  kill()
+  wait(duration)
+  start([])
+}
+
+test "a code works for 7 days, whether it's an invitation or for a forgotten password" {
+  with_server(() => {
+    root = sign_in("root")
+    for name in ["ann", "bo"] { _ = add_member(name) }
+    resets = [1, 2].map(at => root.post("{member_path(at)}/code", "").text_at("code"))
+    invitations = ["cy", "di"].map(name => invite(root, name).text_at("code"))
+
+    skip_time(24h * 7 - 1m)
+    for code in [resets[0], invitations[0]] { expect join(code, "just in time").status() == 204 }
+    skip_time(2m)
+    for code in [resets[1], invitations[1]] { expect join(code, "just in time").status() == 403 }
+    expect ["ann", "bo", "cy", "di"].map(name => try_sign_in(name, "just in time").status())
+      == [201, 401, 201, 401]
+  })
+}
+
 // ## Sessions
 
 fn is_signed_in(host: TestClient) -> Bool {
@@ -467,13 +490,6 @@ test "signing out ends only this session, and the others outlast a restart" {
   })
 }
 
-// Time passes quickest while the server is off.
-fn skip_time(duration: Duration) {
-  kill()
-  wait(duration)
-  start([])
-}
-
 test "a session ends after 12 idle hours, or after a week in any case" {
   with_server(() => {
     (busy, idle) = (sign_in("root"), sign_in("root"))
@@ -489,6 +505,24 @@ test "a session ends after 12 idle hours, or after a week in any case" {
 
     skip_time(2h)
     expect not is_signed_in(busy)
+  })
+}
+
+test "a member's 201st session ends their least recently used, and no other" {
+  set_time_limit(120s)
+  unused = each(0, 7, 31, 32, 199)
+  with_server(() => {
+    bo = add_member("bo")
+    _ = add_member("ann").delete("/sessions/current")
+    hosts = List.filled_by(200, _ => sign_in("ann"))
+    skip_time(1h)
+    for at, host in hosts {
+      if at != unused { expect is_signed_in(host) }
+    }
+
+    newest = sign_in("ann")
+    expect newest.get("/sessions").int_at("items.size") == 200 and is_signed_in(bo)
+    expect hosts.find_where(host => not is_signed_in(host)) == unused
   })
 }
 
