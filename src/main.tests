@@ -420,8 +420,9 @@ test "a host that I left saves no run once I've been told that it's signed out" 
       lead,
       () => {
         reply = here.delete("/sessions/others")
-        set_peer("sql", :ok)
-        saved_by_then = count_saved_runs()
+
+        // This read isn't slowed, so it's over before the server's next statement.
+        saved_by_then = test_db.read_rows().count(row => row.table == "run")
         reply
       },
       () => left.post("/runs", run_json(["0+512"])),
@@ -450,8 +451,7 @@ test "of two hosts that sign each other out, one stays signed in, whichever star
 }
 
 test "a request that's still arriving from a host that I sign out does nothing" {
-  // A 401 comes from the write itself. A small body that takes 5 s doesn't get that far, since the
-  // library drops it with 503 before its handler starts.
+  // If a small body takes 5 s, the library refuses it before its handler starts, and with 503.
   invitation = `{"name":"eve","role":"admin"}`
   (path, body, sending_time, refusal) = each(
     ("/runs", run_json(["0+512"]), 5s, 401),
