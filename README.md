@@ -54,17 +54,24 @@ A rejected run gets 422, with its `list` and `segment` counted from 0. Its `code
 A run's body can be up to 32 MiB, which is about a million segments. One that size takes about a second and a few hundred MB. Exporting a million runs takes under three seconds.
 
 ## What's proved, and what's only tested
-Proved, for every run that has been read from a request, and trusting the standard library:
-- It's accepted if, and only if, every list has no two segments that share a byte, only aligned offsets and lengths, and a true total of at most 2^64 − 1. The run that's accepted is the one that was checked.
-- The check never panics, and the segment that it names really has the fault that it gives.
-- If any list's total is too large, the check names the first such list, and its first segment that crosses the limit, with the exact sum.
-- The `total_bytes` that's worked out for an accepted run is the exact sum of its lengths.
+Proved, for every run that has been read from a request, and trusting the standard and server libraries:
+- It's accepted if, and only if, every list has no two segments that share a byte, only aligned offsets and lengths, and a true total of at most 2^64 − 1. The run that's checked is the one that was read, and the check never panics.
+- If any list's total is too large, the check names the first such list, and its first segment that crosses the limit, with the exact sum. Otherwise it names the first faulty list, and its first misaligned segment, or else two segments that share its lowest overlapped byte.
+- For a rejected run, the handler saves nothing. It answers 422, with JSON whose `code`, `list`, `segment`, `overlaps_segment` and `total` give that fault. For an accepted run, it makes one insert and answers 201, unless the database fails.
+- Whichever route makes that insert, it's only given a run that was read from the same request and has none of those faults. Its device, numbers and lists are as they were read, and its `list_count`, `segment_count` and `total_bytes` are exact.
 
-The compiler checks that the one function that saves a run is only given an accepted one. Ranges of numbers, and roles, are checked on every request.
+The compiler checks that this insert is the program's only write to the database, apart from its migrations and the library's own, such as for members and sessions.
+
+The proofs start once the request's JSON has been read. They stop at the values that are handed to the insert, and at the reply that's handed to the library. They don't see what any SQL does, and don't cover a row that another program inserts.
+
+Checked at run time:
+- The ranges of a run's numbers, its device's name, and the caller's session and role, on every request.
+- That no saved run is updated or deleted. Postgres refuses that, whichever program asks.
 
 Only tested, mostly against the whole server and a real Postgres:
-- Reading a run's JSON, putting the fault in the reply, and saving a run and reading it back.
-- That a rejected run is in no list, comparison or export, and that a retry records a run once.
-- The comparison's figures, and the CSV.
-- Sessions, including two hosts that sign each other out at once, and signing out during crashes.
-- Invitations and roles, and that no route shows one member another's runs.
+- Reading a run's JSON, sending the reply, the `error` sentence, and saving a run under its member and reading it back. Generated runs are compared with a plain model, and a script sends the largest body and one byte more.
+- That lists, comparisons and exports show just the saved runs, and that a retry records a run once.
+- The comparison's figures and their rounding, and the CSV and its order.
+- Sessions and their limits. That includes signing out elsewhere during crashes, and while the other host changes the password, records a run or signs this one out.
+- Invitations, codes and roles, including a reviewer who's made a member.
+- That no route shows one member another's runs, and that a member's replies don't depend on whether another has a run. The exception is that ids count everyone's runs (see NOTES.md). How long a reply takes isn't tested.
