@@ -57,7 +57,7 @@ A run's body can be up to 32 MiB, which is about a million segments. One that si
 Proved, for every run that has been read from a request, and trusting the standard and server libraries:
 - It's accepted if, and only if, every list has no two segments that share a byte, only aligned offsets and lengths, and a true total of at most 2^64 − 1. The run that's checked is the one that was read, and the check never panics.
 - If any list's total is too large, the check names the first such list, and its first segment that crosses the limit, with the exact sum. Otherwise it names the first faulty list, and its first misaligned segment, or else two segments that share its lowest overlapped byte.
-- For a rejected run, the handler saves nothing. It answers 422, with JSON whose `code`, `list`, `segment`, `overlaps_segment` and `total` give that fault. For an accepted run, it makes one insert and answers 201, unless the database fails.
+- For a rejected run, the handler saves nothing. It answers 422, with JSON whose `code`, `list`, `segment`, `overlaps_segment` and `total` give that fault. For an accepted run, it makes one insert, and answers 201 unless that insert fails.
 - Whichever route makes that insert, it's only given a run that was read from the same request and has none of those faults. Its device, numbers and lists are as they were read, and its `list_count`, `segment_count` and `total_bytes` are exact.
 
 The compiler checks that this insert is the program's only write to the database, apart from its migrations and the library's own, such as for members and sessions.
@@ -66,7 +66,7 @@ The proofs start once the request's JSON has been read. They stop at the values 
 
 Checked at run time:
 - The ranges of a run's numbers, its device's name, and the caller's session and role, on every request.
-- That no saved run is updated or deleted. Postgres refuses that, whichever program asks.
+- That a saved run stays as it is. Postgres refuses an `update` or a `delete` of one, whichever program sends it.
 
 Only tested, mostly against the whole server and a real Postgres:
 - Reading a run's JSON, sending the reply, the `error` sentence, and saving a run under its member and reading it back. Generated runs are compared with a plain model, and a script sends the largest body and one byte more.

@@ -64,7 +64,7 @@ pub fn visible_runs(user: MaybeStaff<Text>) -> sql.Rows<Runs> {
   Runs.readable(user.caller.owner())
 }
 
-// A run as the table holds it, with a field for each column.
+// The columns of a new row that come from the run itself.
 pub data RunRow {
   device: Text,
   block_size: Int,

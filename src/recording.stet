@@ -39,10 +39,12 @@ Outcome is http.Reply {
 }
 
 fn record(member: SignedIn<Text>, edit tx: Tx, take run: Run) -> Outcome {
-  // A sound run is recorded unless the database fails, and any other is always told its fault.
+  // A sound run is recorded unless its insert fails, and any other is always told its fault.
   claim if verdict.is_sound(old run) {
     if succeeds {
       result is :recorded(recorded) and access.insert_run returned recorded.id
+    } else {
+      access.insert_run failed _
     }
   } else {
     succeeds and result is :rejected(rejection) and verdict.is_first_fault(rejection, old run)
