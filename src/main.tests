@@ -344,6 +344,17 @@ test "signing out everywhere else ends my other sessions, and nobody else's" {
   })
 }
 
+test "signing out elsewhere works even if another host has used the same idempotency key" {
+  with_server(() => {
+    left = sign_in("root").with_header("idempotency-key", "1")
+    expect left.delete("/sessions/others").status() == 204
+
+    here = sign_in("root").with_header("idempotency-key", "1")
+    expect here.delete("/sessions/others").status() == 204
+    expect is_signed_in(here) and not is_signed_in(left)
+  })
+}
+
 test "if two hosts sign each other out at once, exactly one stays signed in" {
   with_server(() => {
     hosts = [sign_in("root"), sign_in("root")]
