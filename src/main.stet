@@ -12,6 +12,7 @@ import server/members
 import server/members_sql
 import server/session { Sessions }
 import server/session_sql
+import server/verbs { Verbs }
 import ./access { Role }
 import ./database { accounts }
 import ./recording
@@ -35,6 +36,12 @@ claim before access.insert_run(_, _, row) inside http.run_route {
 claim never uses Db.write except [access.insert_run]
 
 fn add_routes(edit router: http.Router<Text>) {
+  // Only one route, which records a run, is skipped for a repeated idempotency key. Elsewhere, a
+  // stored reply could say that a host or a member had lost their access, and leave them with it.
+  claim before Verbs.change_after(key: key) { key is :ignored }
+  claim before Verbs.change(key: key) { key is not :required }
+  claim Verbs.change(key: :optional).calls.size <= 1
+
   sessions.add_routes(edit router)
   roster.add_routes(edit router)
   recording.add_routes(edit router)
