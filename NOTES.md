@@ -36,6 +36,8 @@
 - A device's name has 1 to 200 visible characters, with no space at either end. It's compared
   exactly, so `sda` and `SDA` are two devices, and two hosts' `sda` are one.
 - An accepted run can't be changed or deleted, and stays when its member is disabled.
+- An `Idempotency-Key` stops a run being recorded twice for a day, and belongs to the member, on
+  whichever host. Signing out and an admin's changes ignore it, and are done each time.
 - A comparison's median and mean are rounded to a whole number, with halves rounded up.
 - An export is in order of device, block size and id, and leaves out the lists. It puts a `'`
   before a cell that a spreadsheet would run as a formula or round, such as a 16-digit number.

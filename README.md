@@ -60,7 +60,9 @@ Proved, for every run that has been read from a request, and trusting the standa
 - For a rejected run, the handler saves nothing. It answers 422, with JSON whose `code`, `list`, `segment`, `overlaps_segment` and `total` give that fault. For an accepted run, it makes one insert, and answers 201 unless that insert fails.
 - Whichever route makes that insert, it's only given a run that was read from the same request and has none of those faults. Its device, numbers and lists are as they were read, and its `list_count`, `segment_count` and `total_bytes` are exact.
 
-The compiler checks that this insert is the program's only write to the database, apart from its migrations and the library's own, such as for members and sessions.
+It's also proved that at most one route asks the library to answer a repeated `Idempotency-Key` with a stored reply. That it's `POST /runs` is only tested.
+
+The compiler checks that a run's insert is the program's only write to the database, apart from its migrations and the library's own, such as for members and sessions.
 
 The proofs start once the request's JSON has been read. They stop at the values that are handed to the insert, and at the reply that's handed to the library. They don't see what any SQL does, and don't cover a row that another program inserts.
 

@@ -285,6 +285,19 @@ test "a disabled member is signed out, and can't sign in until they're enabled" 
   })
 }
 
+test "disabling a member works even with an idempotency key that did so before" {
+  with_server(() => {
+    root = sign_in("root")
+    ann_path = "/members/{invite(root, "ann").text_at("id")}"
+    for _ in 0..2 {
+      expect root.patch(ann_path, `{"disabled":false}`).status() == 204
+      expect root.with_header("idempotency-key", "1").patch(ann_path, `{"disabled":true}`).status()
+        == 204
+      expect root.get("/members").json_at("items.1.disabled") == "true"
+    }
+  })
+}
+
 test "a new code replaces a forgotten password, and keeps the member's role" {
   with_server(() => {
     (root, rae) = (sign_in("root"), add_member("rae", :reviewer))

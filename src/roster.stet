@@ -15,9 +15,7 @@ import ./database { accounts }
 
 pub fn add_routes(edit router: http.Router<Text>) {
   router.read("GET /members", list_members)
-  router.change("PATCH /members/:id", change_member)
-
-  // A code is never stored, so a retry can't be sent the same one.
+  router.change("PATCH /members/:id", change_member, key: :ignored)
   router.change("POST /members", invite, key: :ignored)
   router.change("POST /members/:id/code", invite_again, key: :ignored)
   router.with(members.slow, group => group.write("POST /join", join))

@@ -17,7 +17,7 @@ pub fn add_routes(edit router: http.Router<Text>) {
 
   router.read("GET /sessions", list_sessions)
   router.write("DELETE /sessions/current", sign_out)
-  router.change_after("DELETE /sessions/others", find_other_sessions, end_sessions)
+  router.change_after("DELETE /sessions/others", find_other_sessions, end_sessions, key: :ignored)
 }
 
 data Login is Json { name: Text, password: account.Password }
