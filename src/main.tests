@@ -231,6 +231,16 @@ test "only the latest invitation works, and only once" {
   })
 }
 
+test "an invitation as an admin can be replaced like any other" {
+  with_server(() => {
+    root = sign_in("root")
+    mistaken = invite(root, "ann", :admin).text_at("code")
+    expect invite(root, "ann").status() == 201
+    expect join(mistaken, password_of("ann")).status() == 403
+    expect root.get("/members").text_at("items.1.role") == "member"
+  })
+}
+
 test "only an admin manages the roster, and can't lower or disable themselves" {
   with_server(() => {
     callers = [add_member("ann"), add_member("rae", :reviewer)]
