@@ -75,5 +75,5 @@ Only tested, mostly against the whole server and a real Postgres:
 - That lists, comparisons and exports show just the saved runs, and that a retry records a run once.
 - The comparison's figures and their rounding, and the CSV and its order.
 - Sessions and their limits. That includes signing out elsewhere during crashes, and while the other host changes the password, records a run or signs this one out.
-- Invitations, codes and roles, including a reviewer who's made a member.
+- Invitations, codes and roles, including a reviewer who's made a member. Generated changes to the roster are compared with a plain model.
 - That no route shows one member another's runs, and that a member's replies don't depend on whether another has a run. The exception is that ids count everyone's runs (see NOTES.md). How long a reply takes isn't tested.

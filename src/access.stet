@@ -33,7 +33,9 @@ pub Admin is verbs.Caller<Text> {
   }
 }
 
-pub fn Admin.permission_to_invite(self) -> members.Permission { members.as_staff(@staff) }
+// It covers someone who was invited as an admin. An invitation can't touch the caller's own
+// account, or any other that has a password.
+pub fn Admin.permission_to_invite(self) -> members.Permission { members.allowed_by_app() }
 
 // It covers other admins, since they can leave the lab too. It doesn't cover the caller, whose role
 // the library checks again in the transaction, so the lab can't lose its last admin.

@@ -270,6 +270,17 @@ test "an admin can replace another admin's password, but not their own" {
   })
 }
 
+test "an admin who's made a member can't finish an invitation that they were sending" {
+  with_server(() => {
+    (root, ada) = (sign_in("root"), add_member("ada", :admin).with_slow_body(2s))
+    ada_path = member_path(1)
+    (demoted, late) =
+      race(1s, () => root.patch(ada_path, `{"role":"member"}`), () => invite(ada, "eve", :admin))
+    expect demoted.status() == 204 and late.status() == 403
+    expect root.get("/members").int_at("items.size") == 2
+  })
+}
+
 test "if two admins remove each other at once, exactly one is left" {
   body = each(`{"disabled":true}`, `{"role":"member"}`)
   with_server(() => {
