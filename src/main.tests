@@ -331,6 +331,18 @@ test "a new code replaces a forgotten password, and keeps the member's role" {
   })
 }
 
+test "inviting a namesake doesn't hand them the account of a member who forgot their password" {
+  with_server(() => {
+    root = sign_in("root")
+    _ = record(add_member("rae", :reviewer), run_json(["0+512"]))
+    code = root.post("{member_path(1)}/code", "").text_at("code")
+
+    expect invite(root, "Rae").status() == 409
+    expect join(code, password_of("rae")).status() == 204
+    expect sign_in("rae").get("/comparison").status() == 200
+  })
+}
+
 // Time passes quickest while the server is off.
 fn skip_time(duration: Duration) {
   kill()
