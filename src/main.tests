@@ -931,6 +931,7 @@ data ModelMember {
   id: Text,
   role: Role,
   is_disabled: Bool = false,
+  has_joined: Bool = false,
   has_password: Bool = false,
   code: Text = "",
   code_works: Bool = false,
@@ -954,7 +955,7 @@ fn RosterModel.as_admin(self, by: Person) -> TestClient? {
 
 fn RosterModel.invite(edit self, by: Person, whom: Person, role: Role) {
   reply = invite(@as_admin(by) else return, whom.name, role)
-  if @people.get(whom) is some(member) and (member.has_password or member.is_disabled) {
+  if @people.get(whom) is some(member) and (member.has_joined or member.is_disabled) {
     expect reply.status() == 409
     return
   }
@@ -1004,6 +1005,7 @@ fn RosterModel.join(edit self, whom: Person) {
 
   expect join(member.code, password_of(whom.name)).status()
     == if member.code_works { 204 } else { 403 }
+  if member.code_works { member.has_joined = true }
   member.has_password = member.code_works
   member.code_works = false
 }
@@ -1016,7 +1018,7 @@ test "admins' changes and their codes let in just the people that a plain model 
     var model = RosterModel { people: Map() }
     for at, person in [Person.root, :ada] {
       id = member_path(at).trim_prefix("/members/")
-      model.people[person] = ModelMember { id, role: :admin, has_password: true }
+      model.people[person] = ModelMember { id, role: :admin, has_joined: true, has_password: true }
     }
 
     for step in steps {
