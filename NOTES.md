@@ -45,6 +45,7 @@
 - If a host changes my password as I sign it out, only one of us succeeds. If it's that host,
   I get 401. A run that it's sending is either saved before I get my reply, or refused.
 - A code works once, within 7 days. Inviting someone who hasn't joined yet replaces their code and
-  their role. A new code for a forgotten password ends the old password and its sessions.
+  their role. A new code for a forgotten password ends the old password and its sessions. Inviting
+  the name of anyone who has ever joined gets 409, even while they have no password.
 - An admin can change, disable or get a code for anyone but themselves, so one admin always remains.
   Whoever gets a code can use it, so an admin can take over any account.

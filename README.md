@@ -62,7 +62,7 @@ Proved, for every run that has been read from a request, and trusting the standa
 
 It's also proved that at most one route asks the library to answer a repeated `Idempotency-Key` with a stored reply. That it's `POST /runs` is only tested.
 
-The compiler checks that a run's insert is the program's only write to the database, apart from its migrations and the library's own, such as for members and sessions.
+The compiler checks that a run's insert is the program's only write to the database, apart from its migrations, its records of codes in src/codes.stet, and the library's own, such as for members and sessions.
 
 The proofs start once the request's JSON has been read. They stop at the values that are handed to the insert, and at the reply that's handed to the library. They don't see what any SQL does, and don't cover a row that another program inserts.
 

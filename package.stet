@@ -8,4 +8,5 @@ limits src/main.stet
   // One file says which rows a statement can reach. Plain SQL can reach any (stet doc POSTGRES).
   only src/access may use server/tables
   only src/access may use members.allowed_by_app
+  only src/codes may use src/access.member_codes
   nobody may use db.unchecked

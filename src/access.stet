@@ -47,6 +47,14 @@ pub fn Admin.permission_over(self, member_id: Str) -> members.Permission {
   members.allowed_by_app()
 }
 
+// ## Codes
+
+pub type MemberCodes {}
+MemberCodes is tables.Shared { name = "member_code" }
+
+// These belong to the whole lab, and no route shows them.
+pub fn member_codes() -> sql.Writable<MemberCodes, sql.Everyone> { MemberCodes.rows() }
+
 // ## Runs
 
 pub type Runs {}

@@ -50,5 +50,16 @@ pub Migrations is db.Schema {
     // a new row's lists again, since the largest run would then take ten seconds and not one.
     db_rules.on_update("run_is_never_changed", "run", "false").ignorable(),
     db_rules.on_delete("run_is_never_deleted", "run", "false").ignorable(),
+
+    // A row for each member who has been given a code. Anyone who has a run must have joined.
+    db.step(
+      "create_member_code",
+      """
+        create table member_code (
+          member_id text primary key references st_member,
+          has_joined boolean not null);
+        insert into member_code select distinct member_id, true from run
+        """,
+    ),
   ]
 }

@@ -21,6 +21,7 @@ import ./review
 import ./roster
 import ./sessions
 import ./verdict { Run }
+import ./codes
 
 // The run that's judged is the one that was read from this request.
 claim before verdict.judge(judged) inside http.run_route {
@@ -32,8 +33,14 @@ claim before access.insert_run(_, _, row) inside http.run_route {
   any http.has_read<Run>(_, _, sent) returned _ { verdict.is_sound(sent) and row.holds(sent) }
 }
 
-// Nothing else writes to the database, apart from the library, for its members and sessions.
-claim never uses Db.write except [access.insert_run]
+// Nothing else writes to the database, apart from the library, for its members and sessions. The
+// functions in `codes` can't write a run, since `access` only lets other modules read them.
+claim never uses Db.write except [
+  access.insert_run,
+  codes.note_invitation,
+  codes.note_replacement,
+  codes.note_use,
+]
 
 fn add_routes(edit router: http.Router<Text>) {
   // Only one route, which records a run, is skipped for a repeated idempotency key. Elsewhere, a

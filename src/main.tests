@@ -19,8 +19,9 @@ with scenarios
 // The test database accepts any client, so its password is empty.
 with Keys, KeyChecks = FakeKeys.with_keys([("DATABASE_URL", "".bytes)])
 
+const first_admin = ["ADMIN_NAME=root", "ADMIN_PASSWORD=the password of root"]
+
 fn with_server(scene: fn()) {
-  first_admin = ["ADMIN_NAME=root", "ADMIN_PASSWORD={password_of("root")}"]
   test_db.run(main, database.Migrations.steps, settings: first_admin, scene)
 }
 
@@ -341,6 +342,31 @@ test "inviting a namesake doesn't hand them the account of a member who forgot t
     expect join(code, password_of("rae")).status() == 204
     expect sign_in("rae").get("/comparison").status() == 200
   })
+}
+
+test "someone who lost their invitation and was given a new code can still be invited again" {
+  with_server(() => {
+    root = sign_in("root")
+    expect root.post("/members/{invite(root, "ann").text_at("id")}/code", "").status() == 201
+    expect invite(root, "ann").status() == 201
+  })
+}
+
+test "a member who had runs before codes were recorded counts as having joined" {
+  earlier_steps = database.Migrations.steps[..9]
+  test_db.run(
+    main,
+    earlier_steps,
+    settings: first_admin,
+    inserts: [
+      "insert into st_member (id, name, login_name, stamp, login) values ('m1', 'ann', 'ann', 'unset$', 'invited'), ('m2', 'bo', 'bo', 'unset$', 'invited')",
+      "insert into run values (1, 'm1', now(), 'sda', 1, 1, 1, 1, 1, 0, '[]')",
+    ],
+    () => {
+      root = sign_in("root")
+      expect invite(root, "ann").status() == 409 and invite(root, "bo").status() == 201
+    },
+  )
 }
 
 // Time passes quickest while the server is off.

@@ -11,6 +11,7 @@ import server/members_sql
 import server/password_reset
 import server/verbs { Verbs }
 import ./access { Admin, Role }
+import ./codes
 import ./database { accounts }
 
 pub fn add_routes(edit router: http.Router<Text>) {
@@ -55,6 +56,7 @@ fn invite(admin: Admin, edit tx: Tx, invitee: Invitee) -> Response {
   permission = admin.permission_to_invite()
   code = auth.new_token()
   member = password_reset.invite_by_hand(edit tx, invitee.name, code, permission, accounts)
+  codes.note_invitation(edit tx, member.id)
   members.set_role(edit tx, member.id, Int(invitee.role), permission, accounts)
   http.json(201, json.object().put("id", member.id).finish()).with_token("code", code)
 }
@@ -66,17 +68,15 @@ fn invite_again(admin: Admin, edit tx: Tx, id: Str) -> Response {
   members.set_password(edit tx, id, members.no_password(), permission, accounts)
   code = auth.new_token()
   _ = password_reset.invite_by_hand(edit tx, member.name, code, permission, accounts)
+  codes.note_replacement(edit tx, id)
   http.json_with_token(201, "code", code)
 }
 
 data Joining is Json { code: Text, password: account.Password }
 
 fn join(_: Anyone<NoLimit>, request: Request, joining: Joining) -> Response {
-  password_reset.finish(
-    request,
-    joining.code,
-    joining.password,
-    accounts,
-    (_, _) => http.empty(204),
-  )
+  password_reset.finish(request, joining.code, joining.password, accounts, (tx, member) => {
+    codes.note_use(edit tx, member.id)
+    http.empty(204)
+  })
 }
