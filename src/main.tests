@@ -369,6 +369,23 @@ test "a member who had runs before codes were recorded counts as having joined" 
   )
 }
 
+test "an admin who has been removed can't come back with a code that they kept" {
+  removal = each(`{"disabled":true}`, `{"role":"member"}`)
+  with_server(() => {
+    (root, ada) = (sign_in("root"), add_member("ada", :admin))
+    _ = add_member("rae", :reviewer)
+    kept = [invite(ada, "eve", :admin), ada.post("{member_path(2)}/code", "")]
+    roots = invite(root, "bo").text_at("code")
+
+    expect root.patch(member_path(1), removal).status() == 204
+    for reply in kept {
+      expect join(reply.text_at("code"), "a way back in").status() == 403
+    }
+
+    expect join(roots, password_of("bo")).status() == 204
+  })
+}
+
 // Time passes quickest while the server is off.
 fn skip_time(duration: Duration) {
   kill()
