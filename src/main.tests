@@ -969,7 +969,7 @@ type RosterStep =
 
 type RosterSteps = List<RosterStep> where it.size <= 12
 
-// `code` is the last one that was made for them.
+// `code` is the last one that was made for them, and `code_from` is who made it, while it works.
 data ModelMember {
   id: Text,
   role: Role,
@@ -977,7 +977,7 @@ data ModelMember {
   has_joined: Bool = false,
   has_password: Bool = false,
   code: Text = "",
-  code_works: Bool = false,
+  code_from: Person? = none,
 }
 
 // It works out each reply from NOTES.md, with none of the server's code.
@@ -1008,7 +1008,7 @@ fn RosterModel.invite(edit self, by: Person, whom: Person, role: Role) {
     id: reply.text_at("id"),
     role,
     code: reply.text_at("code"),
-    code_works: true,
+    code_from: by,
   }
 }
 
@@ -1021,7 +1021,7 @@ fn RosterModel.new_code(edit self, by: Person, whom: Person) {
 
   member.has_password = false
   member.code = reply.text_at("code")
-  member.code_works = true
+  member.code_from = by
 }
 
 fn RosterModel.change(edit self, by: Person, whom: Person, role: Role?, disabled: Bool?) {
@@ -1033,7 +1033,15 @@ fn RosterModel.change(edit self, by: Person, whom: Person, role: Role?, disabled
 
   member.role = role else member.role
   member.is_disabled = disabled else member.is_disabled
-  if member.is_disabled { member.code_works = false }
+  if member.is_disabled { member.code_from = none }
+}
+
+// A code only works for as long as whoever made it stays an admin.
+fn RosterModel.end_unbacked_codes(edit self) {
+  admins = Person.all.filter(person => @is_admin(person))
+  for _, edit member in @people {
+    if member.code_from is some(giver) and not admins.has(giver) { member.code_from = none }
+  }
 }
 
 fn RosterModel.join(edit self, whom: Person) {
@@ -1046,11 +1054,11 @@ fn RosterModel.join(edit self, whom: Person) {
     return
   }
 
-  expect join(member.code, password_of(whom.name)).status()
-    == if member.code_works { 204 } else { 403 }
-  if member.code_works { member.has_joined = true }
-  member.has_password = member.code_works
-  member.code_works = false
+  works = member.code_from is not none
+  expect join(member.code, password_of(whom.name)).status() == if works { 204 } else { 403 }
+  if works { member.has_joined = true }
+  member.has_password = works
+  member.code_from = none
 }
 
 test "admins' changes and their codes let in just the people that a plain model does" (
@@ -1072,6 +1080,8 @@ test "admins' changes and their codes let in just the people that a plain model 
         :set_disabled(by, whom, disabled) => model.change(by, whom, none, disabled)
         :join(whom) => model.join(whom)
       }
+
+      model.end_unbacked_codes()
     }
 
     expect Person.all.any(person => model.as_admin(person) is not none)
