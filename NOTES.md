@@ -47,5 +47,8 @@
 - A code works once, within 7 days. Inviting someone who hasn't joined yet replaces their code and
   their role. A new code for a forgotten password ends the old password and its sessions. Inviting
   the name of anyone who has ever joined gets 409, even while they have no password.
+- When an admin is disabled or given a lower role, their unused codes end for good. Another admin
+  can make new ones. Disabling a member ends their own code too, and they can't be given another
+  (409) until they're enabled.
 - An admin can change, disable or get a code for anyone but themselves, so one admin always remains.
   Whoever gets a code can use it, so an admin can take over any account.

@@ -33,6 +33,8 @@ pub Admin is verbs.Caller<Text> {
   }
 }
 
+pub fn Admin.id(self) -> Str { @staff.id }
+
 // It covers someone who was invited as an admin. An invitation can't touch the caller's own
 // account, or any other that has a password.
 pub fn Admin.permission_to_invite(self) -> members.Permission { members.allowed_by_app() }

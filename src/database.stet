@@ -61,5 +61,12 @@ pub Migrations is db.Schema {
         insert into member_code select distinct member_id, true from run
         """,
     ),
+    db.step(
+      "add_code_maker",
+      """
+        alter table member_code add column made_by text references st_member;
+        create index member_code_by_maker on member_code (made_by)
+        """,
+    ),
   ]
 }

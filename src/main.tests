@@ -386,6 +386,23 @@ test "an admin who has been removed can't come back with a code that they kept" 
   })
 }
 
+test "removing an admin doesn't sign out those whom they invited, or end another's newer code" {
+  with_server(() => {
+    (root, ada) = (sign_in("root"), add_member("ada", :admin))
+    expect join(invite(ada, "ann").text_at("code"), password_of("ann")).status() == 204
+    ann = sign_in("ann")
+    _ = invite(ada, "bo")
+    _ = invite(ada, "cy")
+    newer = [invite(root, "bo"), root.post("{member_path(4)}/code", "")]
+
+    expect root.patch(member_path(1), `{"disabled":true}`).status() == 204
+    expect is_signed_in(ann)
+    for reply in newer {
+      expect join(reply.text_at("code"), "a new password").status() == 204
+    }
+  })
+}
+
 // Time passes quickest while the server is off.
 fn skip_time(duration: Duration) {
   kill()
@@ -534,6 +551,28 @@ test "a host that I left saves no run once I've been told that it's signed out" 
       expect recorded.status() == 201 and lead != leads.first()
     } else {
       expect recorded.status() == 401 and lead != leads.last()
+    }
+  })
+}
+
+test "a code that an admin makes as they're being removed doesn't work afterward" {
+  set_time_limit(120s)
+  lead = each(leads)
+  with_server(() => {
+    (root, ada) = (sign_in("root"), add_member("ada", :admin))
+    ada_path = member_path(1)
+    (removed, invited) = race(
+      lead * 2,
+      () => root.patch(ada_path, `{"disabled":true}`),
+      () => invite(ada, "eve", :admin),
+    )
+
+    expect removed.status() == 204
+    if invited.status() == 201 {
+      expect join(invited.text_at("code"), "a way back in").status() == 403
+      expect lead != leads.first()
+    } else {
+      expect invited.status() == 401 and lead != leads.last()
     }
   })
 }

@@ -48,6 +48,13 @@ fn change_member(admin: Admin, edit tx: Tx, id: Str, changes: Changes) {
   if changes.role is some(role) {
     members.set_role(edit tx, id, Int(role), permission, accounts)
   }
+
+  // An admin could come back with a code that they kept. Signing its member out ends the code.
+  if changes.disabled == true or changes.role is some(:member | :reviewer) {
+    for waiting in codes.unused_from(edit tx, id) {
+      members.end_sessions(edit tx, waiting, permission, accounts)
+    }
+  }
 }
 
 data Invitee is Json { name: Text, role: Role = :member }
@@ -56,7 +63,7 @@ fn invite(admin: Admin, edit tx: Tx, invitee: Invitee) -> Response {
   permission = admin.permission_to_invite()
   code = auth.new_token()
   member = password_reset.invite_by_hand(edit tx, invitee.name, code, permission, accounts)
-  codes.note_invitation(edit tx, member.id)
+  codes.note_invitation(edit tx, member.id, admin)
   members.set_role(edit tx, member.id, Int(invitee.role), permission, accounts)
   http.json(201, json.object().put("id", member.id).finish()).with_token("code", code)
 }
@@ -68,7 +75,7 @@ fn invite_again(admin: Admin, edit tx: Tx, id: Str) -> Response {
   members.set_password(edit tx, id, members.no_password(), permission, accounts)
   code = auth.new_token()
   _ = password_reset.invite_by_hand(edit tx, member.name, code, permission, accounts)
-  codes.note_replacement(edit tx, id)
+  codes.note_replacement(edit tx, id, admin)
   http.json_with_token(201, "code", code)
 }
 
