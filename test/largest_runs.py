@@ -1,46 +1,12 @@
 #!/usr/bin/env python3
-# Sends the built server the largest runs that it takes, over a real socket. It needs the program's
-# path in PROGRAM, a free port in PORT, and an empty database in DATABASE_URL.
+# Sends the built server the largest runs that it takes, over a real socket.
 import csv
-import http.client
 import json
-import os
 import random
-import socket
-import subprocess
-import time
 
-PORT = int(os.environ["PORT"])
-ADMIN = {"name": "root", "password": "the password of root"}
+from lab import call, sign_in, start
+
 MAX_BODY = 32 << 20
-
-
-def start():
-    """Starts the server, and waits until it's listening."""
-    settings = {"ADMIN_NAME": ADMIN["name"], "ADMIN_PASSWORD": ADMIN["password"]}
-    server = subprocess.Popen([os.environ["PROGRAM"]], env={**os.environ, **settings})
-    while server.poll() is None:
-        try:
-            socket.create_connection(("127.0.0.1", PORT)).close()
-            return server
-        except ConnectionRefusedError:
-            time.sleep(0.05)
-    raise AssertionError("the server didn't start")
-
-
-def call(method, path, token=None, body=None):
-    """Returns the response's status and its text."""
-    headers = {"Content-Type": "application/json"}
-    if token:
-        headers["Authorization"] = f"Bearer {token}"
-    began = time.monotonic()
-    connection = http.client.HTTPConnection("127.0.0.1", PORT, timeout=60)
-    connection.request(method, path, body, headers)
-    response = connection.getresponse()
-    text = response.read().decode("utf-8-sig")
-    connection.close()
-    print(f"{method} {path}: {response.status} in {time.monotonic() - began:.2f} s")
-    return response.status, text
 
 
 def run_json(lists):
@@ -58,7 +24,7 @@ def record(token, lists):
 
 server = start()
 try:
-    token = json.loads(call("POST", "/sessions", body=json.dumps(ADMIN))[1])["token"]
+    token = sign_in()
 
     # The longest list, in an order that has to be sorted.
     longest = [{"offset": 8 * i, "length": 8} for i in range(1_120_000)]

@@ -1,0 +1,44 @@
+# What the scripts share. They need the program's path in PROGRAM, a free port in PORT, and an empty
+# database in DATABASE_URL.
+import http.client
+import json
+import os
+import socket
+import subprocess
+import time
+
+PORT = int(os.environ["PORT"])
+ADMIN = {"name": "root", "password": "the password of root"}
+
+
+def start():
+    """Starts the server, and waits until it's listening."""
+    settings = {"ADMIN_NAME": ADMIN["name"], "ADMIN_PASSWORD": ADMIN["password"]}
+    server = subprocess.Popen([os.environ["PROGRAM"]], env={**os.environ, **settings})
+    while server.poll() is None:
+        try:
+            socket.create_connection(("127.0.0.1", PORT)).close()
+            return server
+        except ConnectionRefusedError:
+            time.sleep(0.05)
+    raise AssertionError("the server didn't start")
+
+
+def call(method, path, token=None, body=None):
+    """Returns the response's status and its text."""
+    headers = {"Content-Type": "application/json"}
+    if token:
+        headers["Authorization"] = f"Bearer {token}"
+    began = time.monotonic()
+    connection = http.client.HTTPConnection("127.0.0.1", PORT, timeout=60)
+    connection.request(method, path, body, headers)
+    response = connection.getresponse()
+    text = response.read().decode("utf-8-sig")
+    connection.close()
+    print(f"{method} {path}: {response.status} in {time.monotonic() - began:.2f} s")
+    return response.status, text
+
+
+def sign_in():
+    """Returns a token of the first admin's."""
+    return json.loads(call("POST", "/sessions", body=json.dumps(ADMIN))[1])["token"]
