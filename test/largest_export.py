@@ -28,11 +28,24 @@ def check_export(token, runs):
     assert ids == sorted(range(1, runs + 1), key=lambda n: (n % 3, n % 2, n))
 
 
+def peak_megabytes(process):
+    with open(f"/proc/{process.pid}/status") as status:
+        return next(int(line.split()[1]) for line in status if line.startswith("VmHWM:")) >> 10
+
+
 server = start()
 try:
     token = sign_in()
-    add_runs(1, RUNS)
-    check_export(token, RUNS)
+    before = peak_megabytes(server)
+
+    # No reply holds the whole table, so a higher limit isn't what lets the last one through.
+    for first, last in [(1, RUNS // 5), (RUNS // 5 + 1, RUNS)]:
+        add_runs(first, last)
+        check_export(token, last)
+        for path in ["/runs", "/comparison"]:
+            assert call("GET", path, token)[0] == 200
+        grown = peak_megabytes(server) - before
+        assert grown < 50, f"the server's memory grew by {grown} MB for {last} runs"
 finally:
     server.kill()
     server.wait()
