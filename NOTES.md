@@ -41,6 +41,9 @@
 - A comparison's median and mean are rounded to a whole number, with halves rounded up.
 - An export is in order of device, block size and id, and leaves out the lists. It puts a `'`
   before a cell that a spreadsheet would run as a formula or round, such as a 16-digit number.
+- An export shows the runs as they were when it began, and is sent as it's read. If it fails or takes
+  30 minutes, the download breaks off, which the client sees as an error. With the usual 16 database
+  connections, four are sent at once and the others wait, even for a client that has stalled.
 - A session ends after 12 idle hours or 7 days. A member's 201st ends their least recently used.
 - If a host changes my password as I sign it out, only one of us succeeds. If it's that host,
   I get 401. A run that it's sending is either saved before I get my reply, or refused.

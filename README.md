@@ -51,7 +51,7 @@ A rejected run gets 422, with its `list` and `segment` counted from 0. Its `code
 
 `/runs`, `/comparison` and `/runs.csv` can be filtered, as in `?device=sda&device=sdb&block_size=4096`. The first two return up to 100 `items`, or `limit`, and a `next` to pass as `after`.
 
-A run's body can be up to 32 MiB, which is about a million segments. One that size takes about a second and a few hundred MB. Exporting a million runs takes under three seconds.
+A run's body can be up to 32 MiB, which is about a million segments. One that size takes about a second and a few hundred MB. Exporting a million runs takes about three seconds, and the server's memory doesn't grow with their number.
 
 ## What's proved, and what's only tested
 Proved, for every run that has been read from a request, and trusting the standard and server libraries:
@@ -73,7 +73,7 @@ Checked at run time:
 Only tested, mostly against the whole server and a real Postgres:
 - Reading a run's JSON, sending the reply, the `error` sentence, and saving a run under its member and reading it back. Generated runs are compared with a plain model, and a script sends the largest body and one byte more.
 - That lists, comparisons and exports show just the saved runs, and that a retry records a run once.
-- The comparison's figures and their rounding, and the CSV and its order.
+- The comparison's figures and their rounding, and the CSV and its order. A script exports 350,000 runs with the longest names, and needs `psql`.
 - Sessions and their limits. That includes signing out elsewhere during crashes, and while the other host changes the password, records a run or signs this one out.
 - Invitations, codes and roles, including a reviewer who's made a member. Generated changes to the roster are compared with a plain model.
 - That no route shows one member another's runs, and that a member's replies don't depend on whether another has a run. The exception is that ids count everyone's runs (see NOTES.md). How long a reply takes isn't tested.

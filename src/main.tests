@@ -872,6 +872,35 @@ test "an export is in order of device, then block size, then id" {
   })
 }
 
+const many_runs: Sql = """
+  insert into run (
+    member_id, device, block_size, alignment, bytes_per_second,
+    list_count, segment_count, total_bytes, lists)
+  select (select id from st_member), 'sda', 512, 1, 1, 1, 1, 0, '[]' from generate_series(1, 4000)
+  """
+
+test "an export that's sent in batches has each run once, and is a file that Excel can read" {
+  with_server(() => {
+    execute(many_runs)
+    root = sign_in("root")
+    expect exported(root)[1..].map(row => row[0]) == List.filled_by(4000, at => "{at + 1}")
+
+    sheet = root.get("/runs.csv")
+    expect sheet.body.starts_with("\u{feff}id,")
+    expect sheet.header("content-disposition").contains("runs.csv")
+  })
+}
+
+test "an export whose read fails partway doesn't look complete" {
+  with_server(() => {
+    execute(many_runs)
+
+    // This is the last in order, and its total can't be read.
+    execute("insert into run select 0, id, now(), 'sdz', 512, 1, 1, 1, 1, -1, '[]' from st_member")
+    expect sign_in("root").get("/runs.csv").end is :truncated
+  })
+}
+
 test "a spreadsheet neither runs a device's name nor rounds a large total" {
   with_server(() => {
     root = sign_in("root")

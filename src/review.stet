@@ -3,7 +3,7 @@ import csv
 import json { Json }
 import sql { Row }
 import server/db { Page }
-import server/http { Response }
+import server/http
 import server/sheets
 import server/verbs { Verbs }
 import ./access { Reviewer }
@@ -12,9 +12,8 @@ import ./results { Filter, Paging, Summary }
 pub fn add_routes(edit router: http.Router<Text>) {
   router.read("GET /comparison", compare)
 
-  // A sheet is made in memory, from one snapshot, so it's either whole or not sent at all.
-  whole_table = http.Options { time_limit: 2m, memory: 1 << 30, priority: :low }
-  router.with(whole_table, group => group.read("GET /runs.csv", export_runs))
+  whole_table = http.Options { time_limit: 30m, priority: :low }
+  router.with(whole_table, group => group.stream("GET /runs.csv", export_runs))
 }
 
 // One device's throughput, in bytes per second. Block sizes are kept apart, since throughput
@@ -44,19 +43,27 @@ fn compare(reviewer: Reviewer, filter: Filter, paging: Paging) -> Page<Figures> 
   db.page<Figures>(figures, "device, block_size", paging.page())
 }
 
-// The sheet is one for people, so that no device's or member's name can run as a formula.
-fn export_runs(reviewer: Reviewer, filter: Filter) -> Response {
+// The sheet is one for people, so that no device's or member's name can run as a formula. It's sent
+// as it's read, so it can be any size, and if the read fails the response breaks off before its
+// end. A slow client keeps a database connection, but exports only get a quarter of those. Reading
+// by pages would free it, but Postgres takes quadratic time over them if several devices are
+// picked.
+fn export_runs(reviewer: Reviewer, edit out: http.Stream, filter: Filter) {
   runs = results.summaries(filter.applied_to(access.all_runs(reviewer)))
   var sheet = csv.Writer.for_people(',')
   sheet.write_header<Summary>()
-  db.each_batch(
-    "select * from {runs} run order by device, block_size, id",
-    (batch: List<Summary>) => {
-      for run in batch {
-        sheet.write_record(run) catch e { panic("every field of a Summary fits a cell: {e}") }
-      }
-    },
-  )
 
-  sheets.download("runs.csv", sheet)
+  out.send_with(http.bytes(200, sheets.content_type, []).as_attachment("runs.csv"), to => {
+    to.add("\u{feff}{sheet.take_text()}")  // Excel needs this mark to show letters outside ASCII.
+    db.each_batch(
+      "select * from {runs} run order by device, block_size, id",
+      (batch: List<Summary>) => {
+        for run in batch {
+          sheet.write_record(run) catch e { panic("every field of a Summary fits a cell: {e}") }
+        }
+
+        to.add(sheet.take_text())
+      },
+    )
+  })
 }
