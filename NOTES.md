@@ -1,6 +1,15 @@
 # Notes
 
 ## Open questions about the spec
+- **Should an admin give their password to make a code?** Today a session is enough. So whoever finds
+  an admin's session on a shared host can invite an admin of their own, and signing out elsewhere
+  ends neither that code nor that account. An account that an admin joined under a second name also
+  outlasts their removal. Both show in `GET /members`. Asking for the password would change the API.
+- **Should there be a limit on what one member stores?** There's none, a run can be 32 MiB, and no
+  run can be deleted, so a runaway script can fill the database. A quota needs a number from the lab.
+- **Will any other program insert runs?** Only this service checks a run's lists, so a row that's
+  inserted by hand is shown and exported even if it's unsound. Postgres could check them too, but
+  the largest run would then take ten seconds and not one.
 - **May a member learn how many runs others have recorded?** Ids count everyone's runs, so the gaps
   between a member's own ids tell them that, though nothing about those runs. The spec doesn't say
   that it's secret. Hiding it would take ids that aren't consecutive, which clients would notice.
@@ -21,6 +30,7 @@
 6. Once I've signed out everywhere else, no host that I left can act as me, and I'm still signed in
    here.
 7. Nobody outside the lab sees or records a run, and only reviewers and admins see another's runs.
+8. An unused code stops working once whoever made it is no longer an admin.
 
 ## Other rules
 - A segment covers the bytes from its offset up to, but not including, offset + length. Segments
@@ -40,18 +50,19 @@
   whichever host. Signing out and an admin's changes ignore it, and are done each time.
 - A comparison's median and mean are rounded to a whole number, with halves rounded up.
 - An export is in order of device, block size and id, and leaves out the lists. It puts a `'`
-  before a cell that a spreadsheet would run as a formula or round, such as a 16-digit number.
-- An export shows the runs as they were when it began, and is sent as it's read. If it fails or takes
-  30 minutes, the download breaks off, which the client sees as an error. With the usual 16 database
-  connections, four are sent at once and the others wait, even for a client that has stalled.
+  before a cell that a spreadsheet would run as a formula or change as it opens it, such as a
+  16-digit number. One of 12 to 15 digits stays a number, which Excel shows and saves rounded.
+- An export shows the runs as they were when it began, and is sent as it's read. If it fails or
+  takes 30 minutes, the download breaks off, which the client sees as an error. With the usual 16
+  database connections, four are sent at once and the others wait, even for a stalled client.
 - A session ends after 12 idle hours or 7 days. A member's 201st ends their least recently used.
 - If a host changes my password as I sign it out, only one of us succeeds. If it's that host,
   I get 401. A run that it's sending is either saved before I get my reply, or refused.
+- A host that's signed out in mid-request may get 403 or 503 in place of 401. Nothing is changed.
 - A code works once, within 7 days. Inviting someone who hasn't joined yet replaces their code and
   their role. A new code for a forgotten password ends the old password and its sessions. Inviting
   the name of anyone who has ever joined gets 409, even while they have no password.
-- When an admin is disabled or given a lower role, their unused codes end for good. Another admin
-  can make new ones. Disabling a member ends their own code too, and they can't be given another
-  (409) until they're enabled.
+- An admin's codes don't work again if they're enabled or promoted later. Disabling a member ends
+  the code that was made for them too, and they can't be given another (409) until they're enabled.
 - An admin can change, disable or get a code for anyone but themselves, so one admin always remains.
   Whoever gets a code can use it, so an admin can take over any account.

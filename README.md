@@ -45,7 +45,7 @@ A role is `member`, `reviewer` or `admin`, and each includes those before it.
 | `POST /members` | admin | Invites a `name`, with an optional `role`, and returns the `code` to hand over |
 | `PATCH /members/:id` | admin | Sets `role` or `disabled` |
 | `POST /members/:id/code` | admin | Replaces a forgotten password with a new `code` |
-| `GET /healthz` | anyone | Says whether the server is ready |
+| `GET /healthz` | anyone | Says whether the server is up, without asking the database |
 
 A rejected run gets 422, with its `list` and `segment` counted from 0. Its `code` is `misaligned`, `overlap` (with `overlaps_segment`) or `total_overflow` (with the exact `total` up to and including that segment).
 
@@ -60,11 +60,11 @@ Proved, for every run that has been read from a request, and trusting the standa
 - For a rejected run, the handler saves nothing. It answers 422, with JSON whose `code`, `list`, `segment`, `overlaps_segment` and `total` give that fault. For an accepted run, it makes one insert, and answers 201 unless that insert fails.
 - Whichever route makes that insert, it's only given a run that was read from the same request and has none of those faults. Its device, numbers and lists are as they were read, and its `list_count`, `segment_count` and `total_bytes` are exact.
 
-It's also proved that at most one route asks the library to answer a repeated `Idempotency-Key` with a stored reply. That it's `POST /runs` is only tested.
+It's also proved that at most one of the routes that are added with `change` or `change_after` asks the library to answer a repeated `Idempotency-Key` with a stored reply. That it's `POST /runs` is only tested.
 
 The compiler checks that a run's insert is the program's only write to the database, apart from its migrations, its records of codes in src/codes.stet, and the library's own, such as for members and sessions.
 
-The proofs start once the request's JSON has been read. They stop at the values that are handed to the insert, and at the reply that's handed to the library. They don't see what any SQL does, and don't cover a row that another program inserts.
+The proofs start once the request's JSON has been read. They stop at the values that are handed to the insert, and at the reply that's handed to the library, which gives an error instead if the commit fails or the session has ended. They don't see what any SQL does, and don't cover a row that another program inserts.
 
 Checked at run time:
 - The ranges of a run's numbers, its device's name, and the caller's session and role, on every request.
@@ -75,5 +75,5 @@ Only tested, mostly against the whole server and a real Postgres:
 - That lists, comparisons and exports show just the saved runs, and that a retry records a run once.
 - The comparison's figures and their rounding, and the CSV and its order. A script exports 350,000 runs with the longest names, and needs `psql`.
 - Sessions and their limits. That includes signing out elsewhere during crashes, and while the other host changes the password, records a run or signs this one out.
-- Invitations, codes and roles, including a reviewer who's made a member. Generated changes to the roster are compared with a plain model.
+- Invitations, codes and roles, including a reviewer who's made a member, and an admin who's removed while they're making a code. Generated changes to the roster are compared with a plain model.
 - That no route shows one member another's runs, and that a member's replies don't depend on whether another has a run. The exception is that ids count everyone's runs (see NOTES.md). How long a reply takes isn't tested.

@@ -14,6 +14,7 @@ import server/session { Sessions }
 import server/session_sql
 import server/verbs { Verbs }
 import ./access { Role }
+import ./codes
 import ./database { accounts }
 import ./recording
 import ./results
@@ -21,7 +22,6 @@ import ./review
 import ./roster
 import ./sessions
 import ./verdict { Run }
-import ./codes
 
 // The run that's judged is the one that was read from this request.
 claim before verdict.judge(judged) inside http.run_route {
