@@ -426,6 +426,25 @@ test "a code works for 7 days, whether it's an invitation or for a forgotten pas
   })
 }
 
+// ## An admin's password
+
+test "a session that an admin left behind isn't enough to change who is in the lab" {
+  with_server(() => {
+    (bo, rae) = (add_member("bo"), add_member("rae", :reviewer))
+    (left, bo_path, rae_path) = (sign_in("root"), member_path(1), member_path(2))
+    roster = left.get("/members").body
+
+    replies = [
+      left.post("/members", `{"name":"eve","role":"admin"}`),
+      left.patch(bo_path, `{"role":"admin"}`),
+      left.post("{rae_path}/code", ""),
+      left.patch(rae_path, `{"disabled":true}`),
+    ]
+    expect replies.map(reply => reply.status()) == [400, 400, 400, 400]
+    expect left.get("/members").body == roster and is_signed_in(bo) and is_signed_in(rae)
+  })
+}
+
 // ## Sessions
 
 fn is_signed_in(host: TestClient) -> Bool {
