@@ -33,6 +33,11 @@ claim before access.insert_run(_, _, row) inside http.run_route {
   any http.has_read<Run>(_, _, sent) returned _ { verdict.is_sound(sent) and row.holds(sent) }
 }
 
+// A session alone never changes who is in the lab. The library asks for a permission to invite
+// anyone, or to change their role, password or access, and a request only gets one once its
+// caller's password has been confirmed. package.stet rules out the library's other ways.
+claim before members.allowed_by_app() inside http.run_route { members.confirm_password returned _ }
+
 // Nothing else writes to the database, apart from the library, for its members and sessions. The
 // functions in `codes` can't write a run, since `access` only lets other modules read them.
 claim never uses Db.write except [
