@@ -1,10 +1,6 @@
 # Notes
 
 ## Open questions about the spec
-- **Should an admin give their password to make a code?** Today a session is enough. So whoever finds
-  an admin's session on a shared host can invite an admin of their own, and signing out elsewhere
-  ends neither that code nor that account. An account that an admin joined under a second name also
-  outlasts their removal. Both show in `GET /members`. Asking for the password would change the API.
 - **Should there be a limit on what one member stores?** There's none, a run can be 32 MiB, and no
   run can be deleted, so a runaway script can fill the database. A quota needs a number from the lab.
 - **Will any other program insert runs?** Only this service checks a run's lists, so a row that's
@@ -31,6 +27,8 @@
    here.
 7. Nobody outside the lab sees or records a run, and only reviewers and admins see another's runs.
 8. An unused code stops working once whoever made it is no longer an admin.
+9. Someone who has my session but not my password can't invite anyone, get a code, change a role, or
+   disable or enable a member, by any route.
 
 ## Other rules
 - A segment covers the bytes from its offset up to, but not including, offset + length. Segments
@@ -65,4 +63,10 @@
 - An admin's codes don't work again if they're enabled or promoted later. Disabling a member ends
   the code that was made for them too, and they can't be given another (409) until they're enabled.
 - An admin can change, disable or get a code for anyone but themselves, so one admin always remains.
-  Whoever gets a code can use it, so an admin can take over any account.
+  Whoever gets a code can use it, so an admin can take over any account, and an account that they
+  joined under a second name outlasts their removal.
+- An admin's change is refused first for the caller's session or role, then for a malformed body,
+  then for a wrong `admin_password`, and only then for what it asks. It may be dropped if the client
+  hangs up before the reply.
+- After five wrong passwords, as `admin_password` or `old_password`, a member gets one try every
+  30 seconds. One that comes sooner waits or gets 429. Each copy of the server counts for itself.

@@ -42,10 +42,14 @@ A role is `member`, `reviewer` or `admin`, and each includes those before it.
 | `GET /comparison` | reviewer | Gives the `min`, `median`, `mean` and `max` bytes per second for each device and block size |
 | `GET /runs.csv` | reviewer | Exports a row for each run |
 | `GET /members` | admin | Lists the members |
-| `POST /members` | admin | Invites a `name`, with an optional `role`, and returns the `code` to hand over |
-| `PATCH /members/:id` | admin | Sets `role` or `disabled` |
-| `POST /members/:id/code` | admin | Replaces a forgotten password with a new `code` |
+| `POST /members` | admin, with password | Invites a `name`, with an optional `role`, and returns the `code` to hand over |
+| `PATCH /members/:id` | admin, with password | Sets `role` or `disabled` |
+| `POST /members/:id/code` | admin, with password | Replaces a forgotten password with a new `code` |
 | `GET /healthz` | anyone | Says whether the server is up, without asking the database |
+
+A route that's "with password" needs the caller's own password every time, as `admin_password` in its JSON body. Without it the answer is 400, and a wrong one gets 403 `bad_password`.
+
+    lab /members --json '{"name": "ann", "role": "reviewer", "admin_password": "choose a long one"}'
 
 A rejected run gets 422, with its `list` and `segment` counted from 0. Its `code` is `misaligned`, `overlap` (with `overlaps_segment`) or `total_overflow` (with the exact `total` up to and including that segment).
 
@@ -59,6 +63,8 @@ Proved, for every run that has been read from a request, and trusting the standa
 - If any list's total is too large, the check names the first such list, and its first segment that crosses the limit, with the exact sum. Otherwise it names the first faulty list, and its first misaligned segment, or else two segments that share its lowest overlapped byte.
 - For a rejected run, the handler saves nothing. It answers 422, with JSON whose `code`, `list`, `segment`, `overlaps_segment` and `total` give that fault. For an accepted run, it makes one insert, and answers 201 unless that insert fails.
 - Whichever route makes that insert, it's only given a run that was read from the same request and has none of those faults. Its device, numbers and lists are as they were read, and its `list_count`, `segment_count` and `total_bytes` are exact.
+
+It's proved that no route invites anyone, makes a code, changes a role, or disables or enables a member, until the library has confirmed the caller's password in the same request. For that, package.stet refuses the library's functions that could do so without a permission. Joining with a code, and adding the first admin at startup, need no admin's password.
 
 It's also proved that at most one of the routes that are added with `change` or `change_after` asks the library to answer a repeated `Idempotency-Key` with a stored reply. That it's `POST /runs` is only tested.
 

@@ -5,12 +5,16 @@ import error
 import json { Json }
 import sql
 import u128 { U128 }
+import server/account
 import server/db { Tx }
-import server/http { MaybeStaff, SignedIn, Staff }
+import server/http { MaybeStaff, Request, SignedIn, Staff }
 import server/members
+import server/members_sql
 import server/row
+import server/rules
 import server/tables
 import server/verbs
+import ./database { accounts }
 import ./iovec
 import ./verdict { AcceptedRun, Run }
 
@@ -34,6 +38,18 @@ pub Admin is verbs.Caller<Text> {
 }
 
 pub fn Admin.id(self) -> Str { @staff.id }
+
+// A session may have been left on a shared host, so main.stet claims that this comes before either
+// permission below. Its route has to be under `members.slow`. The library counts wrong guesses
+// together with those on POST /password.
+pub fn Admin.confirm_password(self, request: Request, password: account.Password) {
+  caller = http.caller_of_staff(@staff)
+  members.confirm_password(request, caller, password, accounts) catch e {
+    // The library also calls the right password wrong, if the session has just ended.
+    live = members_sql.list_sessions(request, rules.caller(caller), accounts)
+    fail if live.any(each => each.is_current) { e } else { error.new(401, code: "session_ended") }
+  }
+}
 
 // It covers someone who was invited as an admin. An invitation can't touch the caller's own
 // account, or any other that has a password.

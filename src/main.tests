@@ -196,8 +196,24 @@ test "the database refuses to change or delete a run, even for another program" 
 
 // ## The roster
 
+// Adds `admin_password` to a JSON object.
+fn with_password(body: Str, password: Str) -> Text {
+  comma = if body == `{}` { "" } else { "," }
+  "\{\"admin_password\":{json.quote(password)}{comma}{body.trim_prefix(`{`)}"
+}
+
+// This and the next two send the caller's own password.
 fn invite(admin: TestClient, name: Str, role: Role = :member) -> Reply {
-  admin.post("/members", json.object().put("name", name).put("role", role).finish())
+  body = json.object().put("name", name).put("role", role).finish()
+  admin.post("/members", with_password(body, password_of(admin.name)))
+}
+
+fn change(admin: TestClient, path: Str, changes: Str) -> Reply {
+  admin.patch(path, with_password(changes, password_of(admin.name)))
+}
+
+fn new_code(admin: TestClient, path: Str) -> Reply {
+  admin.post("{path}/code", with_password(`{}`, password_of(admin.name)))
 }
 
 fn join(code: Str, password: Str) -> Reply {
@@ -249,14 +265,14 @@ test "only an admin manages the roster, and can't lower or disable themselves" {
     for caller in callers {
       expect caller.get("/members").status() == 403
       expect invite(caller, "eve").status() == 403
-      expect caller.patch(ann_path, `{"role":"reviewer"}`).status() == 403
-      expect caller.post("{ann_path}/code", "").status() == 403
+      expect change(caller, ann_path, `{"role":"reviewer"}`).status() == 403
+      expect new_code(caller, ann_path).status() == 403
     }
 
     root = sign_in("root")
-    expect root.patch(member_path(0), `{"role":"member"}`).status() == 403
-    expect root.patch(member_path(0), `{"disabled":true}`).status() == 403
-    expect root.patch(ann_path, `{"role":"admin"}`).status() == 204
+    expect change(root, member_path(0), `{"role":"member"}`).status() == 403
+    expect change(root, member_path(0), `{"disabled":true}`).status() == 403
+    expect change(root, ann_path, `{"role":"admin"}`).status() == 204
     expect callers[0].get("/members").status() == 200
   })
 }
@@ -265,8 +281,8 @@ test "an admin can replace another admin's password, but not their own" {
   with_server(() => {
     ada = add_member("ada", :admin)
     (root_path, ada_path) = (member_path(0), member_path(1))
-    expect ada.post("{ada_path}/code", "").status() == 403
-    expect join(ada.post("{root_path}/code", "").text_at("code"), "a new password").status() == 204
+    expect new_code(ada, ada_path).status() == 403
+    expect join(new_code(ada, root_path).text_at("code"), "a new password").status() == 204
     expect try_sign_in("root", "a new password").status() == 201
   })
 }
@@ -276,7 +292,7 @@ test "an admin who's made a member can't finish an invitation that they were sen
     (root, ada) = (sign_in("root"), add_member("ada", :admin).with_slow_body(2s))
     ada_path = member_path(1)
     (demoted, late) =
-      race(1s, () => root.patch(ada_path, `{"role":"member"}`), () => invite(ada, "eve", :admin))
+      race(1s, () => change(root, ada_path, `{"role":"member"}`), () => invite(ada, "eve", :admin))
     expect demoted.status() == 204 and late.status() == 403
     expect root.get("/members").int_at("items.size") == 2
   })
@@ -288,7 +304,7 @@ test "if two admins remove each other at once, exactly one is left" {
     admins = [sign_in("root"), add_member("ada", :admin)]
     paths = [member_path(1), member_path(0)]
     statuses =
-      simulate(only: [], () => tasks.map_index(2, i => admins[i].patch(paths[i], body).status()))
+      simulate(only: [], () => tasks.map_index(2, i => change(admins[i], paths[i], body).status()))
     expect statuses.count(status => status == 204) == 1
     expect admins.count(admin => admin.get("/members").status() == 200) == 1
   })
@@ -297,11 +313,11 @@ test "if two admins remove each other at once, exactly one is left" {
 test "a disabled member is signed out, and can't sign in until they're enabled" {
   with_server(() => {
     (root, ann) = (sign_in("root"), add_member("ann"))
-    expect root.patch(member_path(1), `{"disabled":true}`).status() == 204
+    expect change(root, member_path(1), `{"disabled":true}`).status() == 204
     expect ann.post("/runs", run_json(["0+512"])).status() == 401
     expect try_sign_in("ann", password_of("ann")).status() == 403
 
-    expect root.patch(member_path(1), `{"disabled":false}`).status() == 204
+    expect change(root, member_path(1), `{"disabled":false}`).status() == 204
     expect ann.post("/runs", run_json(["0+512"])).status() == 401
     expect sign_in("ann").post("/runs", run_json(["0+512"])).status() == 201
   })
@@ -310,11 +326,11 @@ test "a disabled member is signed out, and can't sign in until they're enabled" 
 test "disabling a member works even with an idempotency key that did so before" {
   with_server(() => {
     root = sign_in("root")
+    with_key = root.with_header("idempotency-key", "1")
     ann_path = "/members/{invite(root, "ann").text_at("id")}"
     for _ in 0..2 {
-      expect root.patch(ann_path, `{"disabled":false}`).status() == 204
-      expect root.with_header("idempotency-key", "1").patch(ann_path, `{"disabled":true}`).status()
-        == 204
+      expect change(root, ann_path, `{"disabled":false}`).status() == 204
+      expect change(with_key, ann_path, `{"disabled":true}`).status() == 204
       expect root.get("/members").json_at("items.1.disabled") == "true"
     }
   })
@@ -323,7 +339,7 @@ test "disabling a member works even with an idempotency key that did so before" 
 test "a new code replaces a forgotten password, and keeps the member's role" {
   with_server(() => {
     (root, rae) = (sign_in("root"), add_member("rae", :reviewer))
-    code = root.post("{member_path(1)}/code", "").text_at("code")
+    code = new_code(root, member_path(1)).text_at("code")
     expect rae.post("/runs", run_json(["0+512"])).status() == 401
     expect try_sign_in("rae", password_of("rae")).status() == 401
     expect join(code, "a password to remember").status() == 204
@@ -336,7 +352,7 @@ test "inviting a namesake doesn't hand them the account of a member who forgot t
   with_server(() => {
     root = sign_in("root")
     _ = record(add_member("rae", :reviewer), run_json(["0+512"]))
-    code = root.post("{member_path(1)}/code", "").text_at("code")
+    code = new_code(root, member_path(1)).text_at("code")
 
     expect invite(root, "Rae").status() == 409
     expect join(code, password_of("rae")).status() == 204
@@ -347,7 +363,7 @@ test "inviting a namesake doesn't hand them the account of a member who forgot t
 test "someone who lost their invitation and was given a new code can still be invited again" {
   with_server(() => {
     root = sign_in("root")
-    expect root.post("/members/{invite(root, "ann").text_at("id")}/code", "").status() == 201
+    expect new_code(root, "/members/{invite(root, "ann").text_at("id")}").status() == 201
     expect invite(root, "ann").status() == 201
   })
 }
@@ -374,10 +390,10 @@ test "an admin who has been removed can't come back with a code that they kept" 
   with_server(() => {
     (root, ada) = (sign_in("root"), add_member("ada", :admin))
     _ = add_member("rae", :reviewer)
-    kept = [invite(ada, "eve", :admin), ada.post("{member_path(2)}/code", "")]
+    kept = [invite(ada, "eve", :admin), new_code(ada, member_path(2))]
     roots = invite(root, "bo").text_at("code")
 
-    expect root.patch(member_path(1), removal).status() == 204
+    expect change(root, member_path(1), removal).status() == 204
     for reply in kept {
       expect join(reply.text_at("code"), "a way back in").status() == 403
     }
@@ -393,9 +409,9 @@ test "removing an admin doesn't sign out those whom they invited, or end another
     ann = sign_in("ann")
     _ = invite(ada, "bo")
     _ = invite(ada, "cy")
-    newer = [invite(root, "bo"), root.post("{member_path(4)}/code", "")]
+    newer = [invite(root, "bo"), new_code(root, member_path(4))]
 
-    expect root.patch(member_path(1), `{"disabled":true}`).status() == 204
+    expect change(root, member_path(1), `{"disabled":true}`).status() == 204
     expect is_signed_in(ann)
     for reply in newer {
       expect join(reply.text_at("code"), "a new password").status() == 204
@@ -414,7 +430,7 @@ test "a code works for 7 days, whether it's an invitation or for a forgotten pas
   with_server(() => {
     root = sign_in("root")
     for name in ["ann", "bo"] { _ = add_member(name) }
-    resets = [1, 2].map(at => root.post("{member_path(at)}/code", "").text_at("code"))
+    resets = [1, 2].map(at => new_code(root, member_path(at)).text_at("code"))
     invitations = ["cy", "di"].map(name => invite(root, name).text_at("code"))
 
     skip_time(24h * 7 - 1m)
@@ -582,7 +598,7 @@ test "a code that an admin makes as they're being removed doesn't work afterward
     ada_path = member_path(1)
     (removed, invited) = race(
       lead * 2,
-      () => root.patch(ada_path, `{"disabled":true}`),
+      () => change(root, ada_path, `{"disabled":true}`),
       () => invite(ada, "eve", :admin),
     )
 
@@ -610,7 +626,7 @@ test "of two hosts that sign each other out, one stays signed in, whichever star
 
 test "a request that's still arriving from a host that I sign out does nothing" {
   // If a small body takes 5 s, the library refuses it before its handler starts, and with 503.
-  invitation = `{"name":"eve","role":"admin"}`
+  invitation = with_password(`{"name":"eve","role":"admin"}`, password_of("root"))
   (path, body, sending_time, refusal) = each(
     ("/runs", run_json(["0+512"]), 5s, 401),
     ("/members", invitation, 2s, 401),
@@ -745,7 +761,7 @@ test "a reviewer or an admin who's made a member loses the sight of others' runs
     expect listed_ids(rae.get(next_page)) == [anns[1], anns[0]]
 
     // She keeps her session, and a cursor from when she could see more.
-    expect root.patch(member_path(2), `{"role":"member"}`).status() == 204
+    expect change(root, member_path(2), `{"role":"member"}`).status() == 204
     expect paths.map(path => rae.get(path).status()) == [404, 404, 403, 403]
     expect listed_ids(rae.get("/runs")) == [raes] and listed_ids(rae.get(next_page)) == []
   })
@@ -758,7 +774,7 @@ test "a disabled member's runs stay, under their name" {
     paths = ["/runs", "/runs/{id}", "/runs/{id}/lists", "/comparison", "/runs.csv"]
     before = paths.map(path => root.get(path).body)
 
-    expect root.patch(member_path(1), `{"disabled":true}`).status() == 204
+    expect change(root, member_path(1), `{"disabled":true}`).status() == 204
     expect paths.map(path => root.get(path).body) == before
     expect root.get("/runs/{id}").text_at("member") == "ann" and exported(root)[1][1] == "ann"
   })
@@ -1102,7 +1118,7 @@ fn RosterModel.invite(edit self, by: Person, whom: Person, role: Role) {
 fn RosterModel.new_code(edit self, by: Person, whom: Person) {
   admin = @as_admin(by) else return
   edit member = @people.get(whom) else return
-  reply = admin.post("/members/{member.id}/code", "")
+  reply = new_code(admin, "/members/{member.id}")
   expect reply.status() == if by == whom { 403 } else if member.is_disabled { 409 } else { 201 }
   if reply.status() != 201 { return }
 
@@ -1115,7 +1131,7 @@ fn RosterModel.change(edit self, by: Person, whom: Person, role: Role?, disabled
   admin = @as_admin(by) else return
   edit member = @people.get(whom) else return
   body = json.object().put("role", role).put("disabled", disabled).finish()
-  expect admin.patch("/members/{member.id}", body).status() == if by == whom { 403 } else { 204 }
+  expect change(admin, "/members/{member.id}", body).status() == if by == whom { 403 } else { 204 }
   if by == whom { return }
 
   member.role = role else member.role
@@ -1202,9 +1218,15 @@ fn set_up_member(name: Str) -> Customer {
   new_password =
     json.object().put("old_password", password_of(name)).put("new_password", password_of(name))
   _ = member.post("/password", new_password.finish())
+
+  // The test can't make up an admin's password, so it needs requests to copy.
+  root = sign_in("root")
+  invited = "/members/{invite(root, "guest of {name}").text_at("id")}"
+  _ = change(root, invited, `{"role":"reviewer"}`)
+  _ = new_code(root, invited)
   Customer {
     people: [sign_in(name), sign_in(name)],
-    staff: [sign_in("root"), reviewer],
+    staff: [root, reviewer],
     staff_only: ["/members/*", "/comparison", "/runs.csv"],
     refused: [(reviewer, "/members/*")],
   }

@@ -16,10 +16,12 @@ import ./database { accounts }
 
 pub fn add_routes(edit router: http.Router<Text>) {
   router.read("GET /members", list_members)
-  router.change("PATCH /members/:id", change_member, key: :ignored)
-  router.change("POST /members", invite, key: :ignored)
-  router.change("POST /members/:id/code", invite_again, key: :ignored)
-  router.with(members.slow, group => group.write("POST /join", join))
+  router.with(members.slow, group => {
+    group.write("PATCH /members/:id", change_member)
+    group.write("POST /members", invite)
+    group.write("POST /members/:id/code", invite_again)
+    group.write("POST /join", join)
+  })
 }
 
 data Member is Json { id: Text, name: Text, role: Role, disabled: Bool, invited: Bool }
@@ -37,46 +39,61 @@ fn list_members(_: Admin) -> Roster {
   }
 }
 
-data Changes is Json { role: Role? = none, disabled: Bool? = none }
+data Changes is Json {
+  admin_password: account.Password,
+  role: Role? = none,
+  disabled: Bool? = none,
+}
 
 // Someone who leaves is disabled and not removed, so that their runs keep their name.
-fn change_member(admin: Admin, edit tx: Tx, id: Str, changes: Changes) {
-  error.check(changes != Changes {}, "give a role or disabled")
+fn change_member(admin: Admin, request: Request, id: Str, changes: Changes) {
+  admin.confirm_password(request, changes.admin_password)
+  error.check(changes.role is not none or changes.disabled is not none, "give a role or disabled")
   permission = admin.permission_over(id)
-  if changes.disabled == true { members.disable(edit tx, id, permission, accounts) }
-  if changes.disabled == false { members.enable(edit tx, id, permission, accounts) }
-  if changes.role is some(role) {
-    members.set_role(edit tx, id, Int(role), permission, accounts)
-  }
-
-  // An admin could come back with a code that they kept. Signing its member out ends the code.
-  if changes.disabled == true or changes.role is some(:member | :reviewer) {
-    for waiting in codes.unused_from(edit tx, id) {
-      members.end_sessions(edit tx, waiting, permission, accounts)
+  db.transaction(tx => {
+    if changes.disabled == true { members.disable(edit tx, id, permission, accounts) }
+    if changes.disabled == false { members.enable(edit tx, id, permission, accounts) }
+    if changes.role is some(role) {
+      members.set_role(edit tx, id, Int(role), permission, accounts)
     }
-  }
+
+    // An admin could come back with a code that they kept. Signing its member out ends the code.
+    if changes.disabled == true or changes.role is some(:member | :reviewer) {
+      for waiting in codes.unused_from(edit tx, id) {
+        members.end_sessions(edit tx, waiting, permission, accounts)
+      }
+    }
+  })
 }
 
-data Invitee is Json { name: Text, role: Role = :member }
+data Invitee is Json { admin_password: account.Password, name: Text, role: Role = :member }
 
-fn invite(admin: Admin, edit tx: Tx, invitee: Invitee) -> Response {
+fn invite(admin: Admin, request: Request, invitee: Invitee) -> Response {
+  admin.confirm_password(request, invitee.admin_password)
   permission = admin.permission_to_invite()
-  code = auth.new_token()
-  member = password_reset.invite_by_hand(edit tx, invitee.name, code, permission, accounts)
-  codes.note_invitation(edit tx, member.id, admin)
-  members.set_role(edit tx, member.id, Int(invitee.role), permission, accounts)
-  http.json(201, json.object().put("id", member.id).finish()).with_token("code", code)
+  db.transaction(tx => {
+    code = auth.new_token()
+    member = password_reset.invite_by_hand(edit tx, invitee.name, code, permission, accounts)
+    codes.note_invitation(edit tx, member.id, admin)
+    members.set_role(edit tx, member.id, Int(invitee.role), permission, accounts)
+    http.json(201, json.object().put("id", member.id).finish()).with_token("code", code)
+  })
 }
+
+data Confirmation is Json { admin_password: account.Password }
 
 // For a lost code or a forgotten password. The member's old password and sessions end.
-fn invite_again(admin: Admin, edit tx: Tx, id: Str) -> Response {
+fn invite_again(admin: Admin, request: Request, id: Str, given: Confirmation) -> Response {
+  admin.confirm_password(request, given.admin_password)
   permission = admin.permission_over(id)
-  member = error.found(tx.find<members_sql.MemberName>(members_sql.member_names(), id))
-  members.set_password(edit tx, id, members.no_password(), permission, accounts)
-  code = auth.new_token()
-  _ = password_reset.invite_by_hand(edit tx, member.name, code, permission, accounts)
-  codes.note_replacement(edit tx, id, admin)
-  http.json_with_token(201, "code", code)
+  db.transaction(tx => {
+    member = error.found(tx.find<members_sql.MemberName>(members_sql.member_names(), id))
+    members.set_password(edit tx, id, members.no_password(), permission, accounts)
+    code = auth.new_token()
+    _ = password_reset.invite_by_hand(edit tx, member.name, code, permission, accounts)
+    codes.note_replacement(edit tx, id, admin)
+    http.json_with_token(201, "code", code)
+  })
 }
 
 data Joining is Json { code: Text, password: account.Password }
