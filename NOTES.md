@@ -68,5 +68,5 @@
 - An admin's change is refused first for the caller's session or role, then for a malformed body,
   then for a wrong `admin_password`, and only then for what it asks. It may be dropped if the client
   hangs up before the reply.
-- After five wrong passwords, as `admin_password` or `old_password`, a member gets one try every
-  30 seconds. One that comes sooner waits or gets 429. Each copy of the server counts for itself.
+- Wrong passwords count together, whether they're sent as `admin_password` or `old_password`. After
+  five, a try is held back or gets 429, even if it's right. Each copy of the server counts for itself.

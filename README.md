@@ -82,4 +82,5 @@ Only tested, mostly against the whole server and a real Postgres:
 - The comparison's figures and their rounding, and the CSV and its order. A script exports 350,000 runs with the longest names, and needs `psql`.
 - Sessions and their limits. That includes signing out elsewhere during crashes, and while the other host changes the password, records a run or signs this one out.
 - Invitations, codes and roles, including a reviewer who's made a member, and an admin who's removed while they're making a code. Generated changes to the roster are compared with a plain model.
+- That an admin's password has to be their own, that a wrong one changes nothing and is slowed down, and that it's never saved, logged or sent back.
 - That no route shows one member another's runs, and that a member's replies don't depend on whether another has a run. The exception is that ids count everyone's runs (see NOTES.md). How long a reply takes isn't tested.

@@ -7,7 +7,8 @@ import tasks
 import server/access_test { Customer }
 import server/db { Schema }
 import server/scenarios {
-  Reply, TestClient, anonymous, as_user, becomes_true, kill, set_peer, start, wait,
+  Reply, TestClient, anonymous, as_user, becomes_true, checkpoint, count_writes_containing, kill,
+  set_peer, start, wait,
 }
 import server/sheets
 import server/test_db
@@ -458,6 +459,192 @@ test "a session that an admin left behind isn't enough to change who is in the l
     ]
     expect replies.map(reply => reply.status()) == [400, 400, 400, 400]
     expect left.get("/members").body == roster and is_signed_in(bo) and is_signed_in(rae)
+  })
+}
+
+fn is_bad_password(reply: Reply) -> Bool {
+  reply.status() == 403 and reply.text_at("code") == "bad_password"
+}
+
+const wrong = "not anyone's password"
+
+test "an invitation needs the caller's own password, every time" {
+  with_server(() => {
+    _ = add_member("ada", :admin)
+    (root, eve) = (sign_in("root"), `{"name":"eve","role":"admin"}`)
+    expect root.post("/members", eve).status() == 400
+    expect is_bad_password(root.post("/members", with_password(eve, password_of("ada"))))
+    expect not root.get("/members").contains(`"eve"`)
+
+    invited = invite(root, "eve", :admin)
+    expect invited.status() == 201 and root.post("/members", eve).status() == 400
+    expect invited.text_at("id") == root.get("/members").text_at("items.2.id")
+    expect join(invited.text_at("code"), password_of("eve")).status() == 204
+  })
+}
+
+test "a new code needs the password, and without it the member keeps theirs and their session" {
+  with_server(() => {
+    (root, bo, bo_path) = (sign_in("root"), add_member("bo"), member_path(1))
+    expect root.post("{bo_path}/code", "").status() == 400
+    expect is_bad_password(root.post("{bo_path}/code", with_password(`{}`, wrong)))
+    expect is_signed_in(bo) and is_signed_in(sign_in("bo"))
+
+    replaced = new_code(root, bo_path)
+    expect replaced.status() == 201 and not replaced.text_at("code").is_empty()
+    expect not is_signed_in(bo)
+  })
+}
+
+test "changing a member needs the password, and something to change" {
+  with_server(() => {
+    (root, bo, bo_path) = (sign_in("root"), add_member("bo"), member_path(1))
+    roster = root.get("/members").body
+    expect root.patch(bo_path, `{"role":"admin"}`).status() == 400
+    expect is_bad_password(root.patch(bo_path, with_password(`{"disabled":true}`, wrong)))
+    expect change(root, bo_path, `{}`).status() == 400
+    expect root.get("/members").body == roster and bo.get("/comparison").status() == 403
+
+    expect change(root, bo_path, `{"role":"reviewer"}`).status() == 204
+    expect bo.get("/comparison").status() == 200
+  })
+}
+
+test "a request with a wrong password ends no code" {
+  with_server(() => {
+    (root, ada) = (sign_in("root"), add_member("ada", :admin))
+    code = invite(ada, "kim").text_at("code")
+    expect is_bad_password(ada.post("/members", with_password(`{"name":"kim"}`, wrong)))
+    expect is_bad_password(root.patch(member_path(1), with_password(`{"disabled":true}`, wrong)))
+    expect is_bad_password(root.post("{member_path(2)}/code", with_password(`{}`, wrong)))
+    expect join(code, password_of("kim")).status() == 204
+  })
+}
+
+test "a wrong password is refused before a taken name, an unknown id or the caller's own" {
+  with_server(() => {
+    (root, _) = (sign_in("root"), add_member("bo"))
+    expect is_bad_password(root.post("/members", with_password(`{"name":"bo"}`, wrong)))
+    taken = invite(root, "bo")
+    expect taken.status() == 409 and taken.text_at("code") == "taken"
+
+    for (path, refusal) in [("/members/nobody", 404), (member_path(0), 403)] {
+      expect is_bad_password(root.patch(path, with_password(`{"disabled":true}`, wrong)))
+      expect is_bad_password(root.post("{path}/code", with_password(`{}`, wrong)))
+      for reply in [change(root, path, `{"disabled":true}`), new_code(root, path)] {
+        expect reply.status() == refusal and not reply.contains("bad_password")
+      }
+    }
+  })
+}
+
+// The routes that take a signed-in caller's password.
+type PasswordRoute = invite | new_code | change_member | change_password
+
+fn PasswordRoute.send(self, caller: TestClient, target_path: Str, password: Str) -> Reply {
+  match self {
+    :invite => caller.post("/members", with_password(`{"name":"eve"}`, password))
+    :new_code => caller.post("{target_path}/code", with_password(`{}`, password))
+    :change_member => caller.patch(target_path, with_password(`{"role":"admin"}`, password))
+    :change_password => caller.post(
+      "/password",
+      json.object().put("old_password", password).put("new_password", "a better password").finish(),
+    )
+  }
+}
+
+const roster_routes: List<PasswordRoute> = [:invite, :new_code, :change_member]
+
+test "someone who isn't an admin is refused, whichever password they send" {
+  route = each(roster_routes)
+  with_server(() => {
+    (root, bo, rae) = (sign_in("root"), add_member("bo"), add_member("rae", :reviewer))
+    (bo_path, roster) = (member_path(1), root.get("/members").body)
+    for password in [password_of("rae"), password_of("root"), wrong] {
+      refused = route.send(rae, bo_path, password)
+      expect refused.status() == 403 and not refused.contains("bad_password")
+      expect route.send(anonymous(), bo_path, password).status() == 401
+    }
+
+    expect root.get("/members").body == roster and is_signed_in(bo)
+  })
+}
+
+// Returns whether each wrong password was held back for a second or more.
+fn guess_in_turn(caller: TestClient, target_path: Str, routes: [PasswordRoute]) -> List<Bool> {
+  routes.map(route => {
+    began = Clock.monotonic()
+    expect is_bad_password(route.send(caller, target_path, wrong))
+    Clock.monotonic() - began >= 1s
+  })
+}
+
+test "a sixth wrong password on any route is held back, just as on POST /password alone" {
+  first_five: List<PasswordRoute> = each(List.filled(5, PasswordRoute.change_password), [
+    :invite,
+    :change_password,
+    :new_code,
+    :change_member,
+    :invite,
+  ])
+  sixth = each(PasswordRoute.all)
+  with_server(() => {
+    (root, _) = (sign_in("root"), add_member("bo"))
+    expect guess_in_turn(root, member_path(1), first_five + [sixth])
+      == [false, false, false, false, false, true]
+    expect root.get("/members").status() == 200
+  })
+}
+
+test "guessing on every route at once, from two sessions, gives no more guesses" {
+  with_server(() => {
+    (hosts, _) = ([sign_in("root"), sign_in("root")], add_member("bo"))
+    (bo_path, began) = (member_path(1), Clock.monotonic())
+    was_answered_soon = tasks.map_index(16, i => {
+      reply = PasswordRoute.all[i % 4].send(hosts[i / 8], bo_path, wrong)
+      expect is_bad_password(reply) or reply.status() == 429
+      is_bad_password(reply) and Clock.monotonic() - began < 1s
+    })
+
+    expect was_answered_soon.count(it => it) == 5
+  })
+}
+
+test "an admin who loses their role or session while their password is held back changes nothing" {
+  route = each(roster_routes)
+  (removal, refusal) = each((`{"role":"reviewer"}`, 403), (`{"disabled":true}`, 401))
+  with_server(() => {
+    (root, ada, bo) = (sign_in("root"), add_member("ada", :admin), add_member("bo"))
+    (ada_path, bo_path) = (member_path(1), member_path(2))
+    _ = guess_in_turn(ada, bo_path, List.filled(5, route))
+    (removed, late) = race(
+      500ms,
+      () => change(root, ada_path, removal),
+      () => route.send(ada, bo_path, password_of("ada")),
+    )
+
+    expect removed.status() == 204 and late.status() == refusal
+    expect root.get("/members").int_at("items.size") == 3 and bo.get("/members").status() == 403
+  })
+}
+
+test "an admin's password is never saved, logged or sent back, whatever the answer" {
+  route = each(roster_routes)
+  with_server(() => {
+    (ada, _) = (add_member("ada", :admin).with_header("idempotency-key", "1"), add_member("bo"))
+    (bo_path, since, password) = (member_path(2), checkpoint(), password_of("ada"))
+    replies = [
+      route.send(ada, bo_path, password),
+      route.send(ada, bo_path, "{password}?"),
+      ada.post("/members", with_password(`{"name":"bo"}`, password)),
+      ada.post("/members", with_password(`{"name":7}`, password)),
+      ada.post("/members", with_password(`{"name":`, password)),
+    ]
+
+    expect replies[0].status() is 201 | 204
+    expect replies[1..].map(reply => reply.status()) == [403, 409, 400, 400]
+    expect not replies.any(reply => reply.contains(password))
+    expect since.places_reached(password) == [] and count_writes_containing(password) == 0
   })
 }
 
@@ -1069,8 +1256,9 @@ type RosterStep =
   | set_role(Person, Person, Role)
   | set_disabled(Person, Person, Bool)
   | join(Person)
+  | use_left_session(Person, Person, PasswordRoute)
 
-type RosterSteps = List<RosterStep> where it.size <= 12
+type RosterSteps = List<RosterStep> where it.size <= 14
 
 // `code` is the last one that was made for them, and `code_from` is who made it, while it works.
 data ModelMember {
@@ -1139,6 +1327,14 @@ fn RosterModel.change(edit self, by: Person, whom: Person, role: Role?, disabled
   if member.is_disabled { member.code_from = none }
 }
 
+// Without the password, nothing changes. The wait keeps the guesses under the library's limits.
+fn RosterModel.use_left_session(self, of: Person, whom: Person, route: PasswordRoute) {
+  admin = @as_admin(of) else return
+  member = @people.get(whom) else return
+  expect is_bad_password(route.send(admin, "/members/{member.id}", wrong))
+  wait(1m)
+}
+
 // A code only works for as long as whoever made it stays an admin.
 fn RosterModel.end_unbacked_codes(edit self) {
   admins = Person.all.filter(person => @is_admin(person))
@@ -1182,6 +1378,7 @@ test "admins' changes and their codes let in just the people that a plain model 
         :set_role(by, whom, role) => model.change(by, whom, role, none)
         :set_disabled(by, whom, disabled) => model.change(by, whom, none, disabled)
         :join(whom) => model.join(whom)
+        :use_left_session(of, whom, route) => model.use_left_session(of, whom, route)
       }
 
       model.end_unbacked_codes()
