@@ -1,21 +1,5 @@
 # Notes
 
-## Open questions about the spec
-- **Should there be a limit on what one member stores?** There's none, a run can be 32 MiB, and no
-  run can be deleted, so a runaway script can fill the database. A quota needs a number from the lab.
-- **Will any other program insert runs?** Only this service checks a run's lists, so a row that's
-  inserted by hand is shown and exported even if it's unsound. Postgres could check them too, but
-  the largest run would then take ten seconds and not one.
-- **May a member learn how many runs others have recorded?** Ids count everyone's runs, so the gaps
-  between a member's own ids tell them that, though nothing about those runs. The spec doesn't say
-  that it's secret. Hiding it would take ids that aren't consecutive, which clients would notice.
-- **May a range end past 2^64?** The spec limits a list's total length, and not offset + length. So
-  such a segment is accepted. Its end is worked out exactly, and never wraps round to offset 0.
-- **Must a run's block size or alignment be a power of two, or fit each other?** The spec doesn't
-  say so. Each may be from 1 to 2^63 − 1, and the block size isn't compared with the lists.
-- **Should rejected runs be kept?** The spec only says where they mustn't appear. Nothing of them is
-  saved, so the reply is the only record.
-
 ## Rules that must always hold
 1. No accepted run has a list in which two segments share a byte.
 2. No accepted run has an offset or a length that isn't a multiple of its declared alignment.
@@ -34,6 +18,9 @@
 - A segment covers the bytes from its offset up to, but not including, offset + length. Segments
   may touch and come in any order. An empty one overlaps nothing, but its offset has to be aligned.
 - Overlap and the total's limit apply within a list. Two lists may cover the same bytes.
+- A range may end past 2^64, since only a list's total is limited. Its end never wraps round to 0.
+- A block size and an alignment may each be from 1 to 2^63 − 1. They needn't be powers of two or fit
+  each other, since 520-byte sectors exist, and the block size isn't compared with the lists.
 - A rejection names one fault. A total that's too large comes first. Otherwise it's in the first
   faulty list: its first misaligned segment, or else the later of two that share its lowest
   overlapped byte.
@@ -43,7 +30,11 @@
   `total` and `total_bytes` are always returned in quotes, since they can pass 64 bits.
 - A device's name has 1 to 200 visible characters, with no space at either end. It's compared
   exactly, so `sda` and `SDA` are two devices, and two hosts' `sda` are one.
+- Rejected runs aren't kept, so the reply is the only record of one.
 - An accepted run can't be changed or deleted, and stays when its member is disabled.
+- There's no limit on what a member stores.
+- No other program inserts runs. Only this service checks a run's lists.
+- Ids are consecutive, and count everyone's runs. The number of runs is no secret in the lab.
 - An `Idempotency-Key` stops a run being recorded twice for a day, and belongs to the member, on
   whichever host. Signing out and an admin's changes ignore it, and are done each time.
 - A comparison's median and mean are rounded to a whole number, with halves rounded up.
