@@ -39,6 +39,19 @@ def call(method, path, token=None, body=None):
     return response.status, text
 
 
-def sign_in():
-    """Returns a token of the first admin's."""
-    return json.loads(call("POST", "/sessions", body=json.dumps(ADMIN))[1])["token"]
+def sign_in(login=ADMIN):
+    """Returns the token of a new session."""
+    return json.loads(call("POST", "/sessions", body=json.dumps(login))[1])["token"]
+
+
+def add_runs(first, last):
+    """Saves sound runs with these ids and the longest names. Sending each would take minutes."""
+    statement = f"""
+        insert into run (
+          id, member_id, device, block_size, alignment, bytes_per_second,
+          list_count, segment_count, total_bytes, lists)
+        select n, (select id from st_member), repeat(chr(66560), 199) || n % 3, 512 << n % 2, 1, n,
+          1, 1, 1, '[[{{"offset":0,"length":1}}]]'
+        from generate_series({first}, {last}) n
+        """
+    subprocess.run(["psql", os.environ["DATABASE_URL"], "-qc", statement], check=True)

@@ -1,24 +1,8 @@
 #!/usr/bin/env python3
 # Has the built server export a table of runs whose devices have the longest names.
-import os
-import subprocess
-
-from lab import call, sign_in, start
+from lab import add_runs, call, sign_in, start
 
 RUNS = 350_000
-
-
-def add_runs(first, last):
-    """Saves sound runs with these ids. Sending each one to the server would take minutes."""
-    statement = f"""
-        insert into run (
-          id, member_id, device, block_size, alignment, bytes_per_second,
-          list_count, segment_count, total_bytes, lists)
-        select n, (select id from st_member), repeat(chr(66560), 199) || n % 3, 512 << n % 2, 1, n,
-          1, 1, 1, '[[{{"offset":0,"length":1}}]]'
-        from generate_series({first}, {last}) n
-        """
-    subprocess.run(["psql", os.environ["DATABASE_URL"], "-qc", statement], check=True)
 
 
 def check_export(token, runs):

@@ -1,0 +1,64 @@
+#!/usr/bin/env python3
+# Has one reviewer stall downloads from the built server, on all of its cores, while another exports.
+import json
+import socket
+import time
+from concurrent.futures import ThreadPoolExecutor
+
+from lab import ADMIN, PORT, add_runs, call, sign_in, start
+
+RUNS = 20_000
+
+
+def add_reviewer(root, name):
+    """Returns their name and password."""
+    login = {"name": name, "password": f"the password of {name}"}
+    invitee = {"name": name, "role": "reviewer", "admin_password": ADMIN["password"]}
+    code = json.loads(call("POST", "/members", root, json.dumps(invitee))[1])["code"]
+    assert call("POST", "/join", body=json.dumps({"code": code, "password": login["password"]}))[0] == 204
+    return login
+
+
+def stall(token):
+    """Begins a full export, and returns its socket with nothing read."""
+    download = socket.socket()
+    download.setsockopt(socket.SOL_SOCKET, socket.SO_RCVBUF, 4096)
+    download.connect(("127.0.0.1", PORT))
+    download.sendall(f"GET /runs.csv HTTP/1.1\r\nHost: 127.0.0.1\r\nAuthorization: Bearer {token}\r\n\r\n".encode())
+    return download
+
+
+def export(token, query=""):
+    """Returns the sheet's lines, with its header first."""
+    status, text = call("GET", f"/runs.csv{query}", token)
+    assert status == 200, text
+    return text.splitlines()
+
+
+server = start()
+try:
+    root = sign_in()
+    add_runs(2, RUNS + 1)
+    run = {"device": "sda", "block_size": 1, "alignment": 1, "bytes_per_second": 1, "lists": [[{"offset": 0, "length": 1}]]}
+    assert call("POST", "/runs", root, json.dumps(run))[0] == 201
+    rae, sam = add_reviewer(root, "rae"), sign_in(add_reviewer(root, "sam"))
+    raes = [sign_in(rae), sign_in(rae)]
+
+    for count in [20, 500]:
+        stalled = [stall(raes[at % 2]) for at in range(count)]
+        time.sleep(0.5)  # so that they're ahead of Sam's
+        began = time.monotonic()
+        header, row = export(sam, "?device=sda")
+        assert time.monotonic() - began < 5, f"{count} stalled downloads held up another reviewer"
+        assert header.startswith("id,") and row.split(",")[3] == "sda"
+
+        for download in stalled:
+            download.close()
+        whole = export(raes[0])
+        assert len(whole) == 1 + RUNS + 1
+
+    with ThreadPoolExecutor() as pool:
+        assert list(pool.map(export, raes)) == [whole, whole]
+finally:
+    server.kill()
+    server.wait()
