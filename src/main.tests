@@ -7,8 +7,8 @@ import tasks
 import server/access_test { Customer }
 import server/db { Schema }
 import server/scenarios {
-  Reply, TestClient, anonymous, as_user, becomes_true, checkpoint, count_writes_containing, kill,
-  set_peer, start, wait,
+  Reply, TestClient, anonymous, as_user, becomes_true, checkpoint, close, count_writes_containing,
+  kill, set_peer, start, wait, write_bytes_until,
 }
 import server/sheets
 import server/test_db
@@ -1147,6 +1147,83 @@ test "of runs that are sent at once, the accepted all appear and the rejected ne
       page = root.get(path)
       devices = List.filled_by(page.int_at("items.size"), at => page.text_at("items.{at}.device"))
       expect devices.sorted() == ["disk0", "disk2", "disk5"]
+    }
+  })
+}
+
+// ## Stalled downloads
+
+// A scene's connection holds 64 KB, so an export of these stalls if it's left unread.
+const wide_runs: Sql = """
+  insert into run (
+    member_id, device, block_size, alignment, bytes_per_second,
+    list_count, segment_count, total_bytes, lists)
+  select (select id from st_member), repeat(chr(66560), 200), 512, 1, 1, 1, 1, 0, '[]'
+  from generate_series(1, 300)
+  """
+
+// Asks for a full export on a new connection with this name, and reads none of it.
+fn stall(reviewer: TestClient, connection: Str) {
+  headers = reviewer.headers.map(((name, value)) => "{name}: {value}\r\n").join("")
+  request = "GET /runs.csv HTTP/1.1\r\nhost: 127.0.0.1\r\nconnection: close\r\n{headers}\r\n"
+  _ = write_bytes_until(connection, request, 0s, _ => true)
+}
+
+fn read_to_end(connection: Str) -> Reply {
+  write_bytes_until(connection, "", 10s, reply => reply.is_closed())
+}
+
+fn can_export_within(limit: Duration, reviewer: TestClient) -> Bool {
+  sheet = reviewer.with_timeout(limit).get("/runs.csv")
+  sheet.end is :status(200) and sheet.body.lines().size == 301
+}
+
+type Burst = Int where 1 <= it <= 6
+
+// `time_out` waits until the server has given up on every download that's stalled.
+type DownloadStep =
+  | stall(count: Burst, in_new_session: Bool)
+  | finish_oldest
+  | hang_up_oldest
+  | hang_up_all
+  | time_out
+
+type DownloadSteps = List<DownloadStep> where it.size <= 6
+
+test "whatever one reviewer does with her downloads, another can export, and she can have two" (
+  steps: DownloadSteps,
+) {
+  set_time_limit(120s)
+  with_server(() => {
+    execute(wide_runs)
+    var rae = add_member("rae", :reviewer), unfinished = List<Text>()
+    sam = add_member("sam", :reviewer)
+
+    for at, step in steps {
+      match step {
+        :stall(count, in_new_session) => {
+          if in_new_session { rae = sign_in("rae") }
+          for n in 0..count {
+            unfinished.push("download {at}.{n}")
+            stall(rae, "download {at}.{n}")
+          }
+
+          wait(100ms)  // so that they're ahead of Sam's
+        }
+        :finish_oldest => if not unfinished.is_empty() {
+          expect read_to_end(unfinished.remove(0)).is_closed()
+        }
+        :hang_up_oldest => if not unfinished.is_empty() { close(unfinished.remove(0)) }
+        :hang_up_all => while unfinished.pop() is some(connection) { close(connection) }
+        :time_out => {
+          wait(3m)
+          unfinished.clear()
+        }
+      }
+
+      if unfinished.size < 2 { expect can_export_within(500ms, rae) }
+
+      expect can_export_within(5s, sam)
     }
   })
 }
