@@ -13,6 +13,7 @@
 8. An unused code stops working once whoever made it is no longer an admin.
 9. Someone who has my session but not my password can't invite anyone, get a code, change a role, or
    disable or enable a member, by any route.
+10. One reviewer's downloads, by themselves, never keep another reviewer from exporting.
 
 ## Other rules
 - A segment covers the bytes from its offset up to, but not including, offset + length. Segments
@@ -42,8 +43,7 @@
   before a cell that a spreadsheet would run as a formula or change as it opens it, such as a
   16-digit number. One of 12 to 15 digits stays a number, which Excel shows and saves rounded.
 - An export shows the runs as they were when it began, and is sent as it's read. If it fails or
-  takes 30 minutes, the download breaks off, which the client sees as an error. With the usual 16
-  database connections, four are sent at once and the others wait, even for a stalled client.
+  takes 30 minutes, the download breaks off, which the client sees as an error.
 - A session ends after 12 idle hours or 7 days. A member's 201st ends their least recently used.
 - If a host changes my password as I sign it out, only one of us succeeds. If it's that host,
   I get 401. A run that it's sending is either saved before I get my reply, or refused.

@@ -57,6 +57,8 @@ A rejected run gets 422, with its `list` and `segment` counted from 0. Its `code
 
 A run's body can be up to 32 MiB, which is about a million segments. One that size takes about a second and a few hundred MB. Exporting a million runs takes about three seconds, and the server's memory doesn't grow with their number.
 
+A reviewer can have two exports under way, counting all of their sessions. A third waits up to a second for one to end, and then gets 429 `too_many_exports`. Each copy of the server sends four exports at once and has the others wait, so two reviewers who each stall two downloads can hold up the rest. A download is broken off once its client has read nothing for 60 seconds (behind a proxy, when the proxy gives up), or after 30 minutes in all. Those four are a quarter of the 16 database connections, which `SQL_POOL` sets. Keep it at 12 or more, or one reviewer could hold up the rest.
+
 ## What's proved, and what's only tested
 Proved, for every run that has been read from a request, and trusting the standard and server libraries:
 - It's accepted if, and only if, every list has no two segments that share a byte, only aligned offsets and lengths, and a true total of at most 2^64 − 1. The run that's checked is the one that was read, and the check never panics.
@@ -79,7 +81,8 @@ Checked at run time:
 Only tested, mostly against the whole server and a real Postgres:
 - Reading a run's JSON, sending the reply, the `error` sentence, and saving a run under its member and reading it back. Generated runs are compared with a plain model, and a script sends the largest body and one byte more.
 - That lists, comparisons and exports show just the saved runs, and that a retry records a run once.
-- The comparison's figures and their rounding, and the CSV and its order. A script exports 350,000 runs with the longest names, and needs `psql`.
+- The comparison's figures and their rounding, and the CSV and its order. A script exports 350,000 runs with the longest names. The scripts on exports need `psql`.
+- That one reviewer's stalled downloads don't hold up another's export, and that their own exports work again once those end. Downloads are generated, and a script stalls up to 500 on the built server.
 - Sessions and their limits. That includes signing out elsewhere during crashes, and while the other host changes the password, records a run or signs this one out.
 - Invitations, codes and roles, including a reviewer who's made a member, and an admin who's removed while they're making a code. Generated changes to the roster are compared with a plain model.
 - That an admin's password has to be their own, that a wrong one changes nothing and is slowed down, and that it's never saved, logged or sent back.

@@ -1119,7 +1119,10 @@ test "an export whose read fails partway doesn't look complete" {
 
     // This is the last in order, and its total can't be read.
     execute("insert into run select 0, id, now(), 'sdz', 512, 1, 1, 1, 1, -1, '[]' from st_member")
-    expect sign_in("root").get("/runs.csv").end is :truncated
+    root = sign_in("root")
+
+    // A failed one doesn't count toward a reviewer's two.
+    for _ in 0..3 { expect root.get("/runs.csv").end is :truncated }
   })
 }
 
@@ -1176,6 +1179,31 @@ fn read_to_end(connection: Str) -> Reply {
 fn can_export_within(limit: Duration, reviewer: TestClient) -> Bool {
   sheet = reviewer.with_timeout(limit).get("/runs.csv")
   sheet.end is :status(200) and sheet.body.lines().size == 301
+}
+
+test "a reviewer's third export gets 429, unless one of her two ends in time" {
+  with_server(() => {
+    execute(wide_runs)
+    rae = add_member("rae", :reviewer)
+    for connection in ["one", "two"] { stall(rae, connection) }
+    wait(100ms)
+    refused = sign_in("rae").get("/runs.csv")
+    expect refused.status() == 429 and refused.text_at("code") == "too_many_exports"
+
+    (_, was_sent) = tasks.all(
+      () => {
+        wait(500ms)
+        close("one")
+      },
+      () => can_export_within(600ms, rae),
+    )
+    expect was_sent
+
+    // The other carries on, with the runs as they were when it began.
+    _ = record(rae, run_json(["0+512"], "𐐁"))
+    rest = read_to_end("two").body
+    expect rest.count(",root,") == 300 and not rest.contains(",rae,")
+  })
 }
 
 type Burst = Int where 1 <= it <= 6

@@ -1,10 +1,12 @@
 // What reviewers do with everyone's accepted runs.
 import csv
+import error
 import json { Json }
 import sql { Row }
 import server/db { Page }
 import server/http
 import server/sheets
+import server/slots
 import server/verbs { Verbs }
 import ./access { Reviewer }
 import ./results { Filter, Paging, Summary }
@@ -12,7 +14,8 @@ import ./results { Filter, Paging, Summary }
 pub fn add_routes(edit router: http.Router<Text>) {
   router.read("GET /comparison", compare)
 
-  whole_table = http.Options { time_limit: 30m, priority: :low }
+  // At a low priority, a burst of one reviewer's requests would get another's refused.
+  whole_table = http.Options { time_limit: 30m }
   router.with(whole_table, group => group.stream("GET /runs.csv", export_runs))
 }
 
@@ -43,12 +46,22 @@ fn compare(reviewer: Reviewer, filter: Filter, paging: Paging) -> Page<Figures> 
   db.page<Figures>(figures, "device, block_size", paging.page())
 }
 
+// A download keeps a database connection for as long as its client takes. Exports only get a
+// quarter of those, which is usually four, so one reviewer gets two.
+const max_exports_per_reviewer = 2
+
+// One more waits a moment, in case its client has just hung up on another.
+fn export_runs(reviewer: Reviewer, edit out: http.Stream, filter: Filter) {
+  slots.run_when_free("exports of {reviewer.id}", () => max_exports_per_reviewer, 1s, () => {
+    send_sheet(reviewer, edit out, filter)
+  }) else fail error.new(429, "you have too many exports under way", code: "too_many_exports")
+}
+
 // The sheet is one for people, so that no device's or member's name can run as a formula. It's sent
 // as it's read, so it can be any size, and if the read fails the response breaks off before its
-// end. A slow client keeps a database connection, but exports only get a quarter of those. Reading
-// by pages would free it, but Postgres takes quadratic time over them if several devices are
-// picked.
-fn export_runs(reviewer: Reviewer, edit out: http.Stream, filter: Filter) {
+// end. Reading by pages would free the connection, but Postgres takes quadratic time over them if
+// several devices are picked.
+fn send_sheet(reviewer: Reviewer, edit out: http.Stream, filter: Filter) {
   runs = results.summaries(filter.applied_to(access.all_runs(reviewer)))
   var sheet = csv.Writer.for_people(',')
   sheet.write_header<Summary>()

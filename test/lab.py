@@ -11,9 +11,9 @@ PORT = int(os.environ["PORT"])
 ADMIN = {"name": "root", "password": "the password of root"}
 
 
-def start():
+def start(**settings):
     """Starts the server, and waits until it's listening."""
-    settings = {"ADMIN_NAME": ADMIN["name"], "ADMIN_PASSWORD": ADMIN["password"]}
+    settings.update(ADMIN_NAME=ADMIN["name"], ADMIN_PASSWORD=ADMIN["password"])
     server = subprocess.Popen([os.environ["PROGRAM"]], env={**os.environ, **settings})
     while server.poll() is None:
         try:

@@ -35,6 +35,22 @@ def export(token, query=""):
     return text.splitlines()
 
 
+def check_stalling(count, raes, sam):
+    """Returns the export that Rae gets once she has hung up on them all."""
+    stalled = [stall(raes[at % 2]) for at in range(count)]
+    time.sleep(0.5)  # so that they're ahead of Sam's
+    began = time.monotonic()
+    header, row = export(sam, "?device=sda")
+    assert time.monotonic() - began < 5, f"{count} stalled downloads held up another reviewer"
+    assert header.startswith("id,") and row.split(",")[3] == "sda"
+
+    for download in stalled:
+        download.close()
+    whole = export(raes[0])
+    assert len(whole) == 1 + RUNS + 1
+    return whole
+
+
 server = start()
 try:
     root = sign_in()
@@ -44,21 +60,15 @@ try:
     rae, sam = add_reviewer(root, "rae"), sign_in(add_reviewer(root, "sam"))
     raes = [sign_in(rae), sign_in(rae)]
 
-    for count in [20, 500]:
-        stalled = [stall(raes[at % 2]) for at in range(count)]
-        time.sleep(0.5)  # so that they're ahead of Sam's
-        began = time.monotonic()
-        header, row = export(sam, "?device=sda")
-        assert time.monotonic() - began < 5, f"{count} stalled downloads held up another reviewer"
-        assert header.startswith("id,") and row.split(",")[3] == "sda"
-
-        for download in stalled:
-            download.close()
-        whole = export(raes[0])
-        assert len(whole) == 1 + RUNS + 1
-
+    whole = check_stalling(20, raes, sam)
     with ThreadPoolExecutor() as pool:
         assert list(pool.map(export, raes)) == [whole, whole]
+
+    # With so little memory, these are more downloads than the server has room for at once.
+    server.kill()
+    server.wait()
+    server = start(STET_MEMORY="128M")
+    assert check_stalling(500, raes, sam) == whole
 finally:
     server.kill()
     server.wait()
