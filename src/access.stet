@@ -45,9 +45,9 @@ pub fn Admin.id(self) -> Str { @staff.id }
 pub fn Admin.confirm_password(self, request: Request, password: account.Password) {
   caller = http.caller_of_staff(@staff)
   members.confirm_password(request, caller, password, accounts) catch e {
-    // The library also calls the right password wrong, if the session has just ended.
-    live = members_sql.list_sessions(request, rules.caller(caller), accounts)
-    fail if live.any(each => each.is_current) { e } else { error.new(401, code: "session_ended") }
+    // If the session has just ended, even the right password is refused. This then fails with 401.
+    _ = members_sql.list_sessions(request, rules.caller(caller), accounts)
+    fail e
   }
 }
 
