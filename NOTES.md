@@ -14,6 +14,9 @@
 9. Someone who has my session but not my password can't invite anyone, get a code, change a role, or
    disable or enable a member, by any route.
 10. One reviewer's downloads, by themselves, never keep another reviewer from exporting.
+11. Once made, a dataset never changes. Its description and figures stay the same, and so do its
+    downloads, byte for byte, whatever happens in the lab afterwards.
+12. A dataset holds just the accepted runs that were picked, less those that it lists as excluded.
 
 ## Other rules
 - A segment covers the bytes from its offset up to, but not including, offset + length. Segments
@@ -37,13 +40,23 @@
 - No other program inserts runs. Only this service checks a run's lists.
 - Ids are consecutive, and count everyone's runs. The number of runs is no secret in the lab.
 - An `Idempotency-Key` stops a run being recorded twice for a day, and belongs to the member, on
-  whichever host. Signing out and an admin's changes ignore it, and are done each time.
-- A comparison's median and mean are rounded to a whole number, with halves rounded up.
+  whichever host. Signing out and an admin's changes ignore it, and are done each time. So does
+  making a dataset, whose repeat gets 409.
+- A comparison's median, mean and standard deviation are rounded exactly to a whole number, with
+  halves rounded up.
 - An export is in order of device, block size and id, and leaves out the lists. It puts a `'`
   before a cell that a spreadsheet would run as a formula or change as it opens it, such as a
   16-digit number. One of 12 to 15 digits stays a number, which Excel shows and saves rounded.
 - An export shows the runs as they were when it began, and is sent as it's read. If it fails or
   takes 30 minutes, the download breaks off, which the client sees as an error.
+- A dataset is picked from the runs that were saved at one moment during its request. That's every
+  run that had been answered before, and no run that's sent after its reply.
+- A dataset's description gives `devices`, `members`, `from` and `until` as they were sent. A name
+  may be listed twice, and a time may be any of RFC 3339's, with or without a fraction.
+- A `null` in a new dataset is malformed, and so is a listed name that no device or member could
+  have, such as one that ends in a space.
+- `no_runs` names every listed device and member that has no run left, since one mistyped name can
+  leave the others with none too.
 - A session ends after 12 idle hours or 7 days. A member's 201st ends their least recently used.
 - If a host changes my password as I sign it out, only one of us succeeds. If it's that host,
   I get 401. A run that it's sending is either saved before I get my reply, or refused.
