@@ -39,7 +39,7 @@ A role is `member`, `reviewer` or `admin`, and each includes those before it.
 | `POST /runs` | member | Records a run. Send an `Idempotency-Key` header to make a retry safe |
 | `GET /runs` | member | Lists your runs, newest first. A reviewer sees everyone's |
 | `GET /runs/:id`, `GET /runs/:id/lists` | member | Shows one of those runs, or its lists |
-| `GET /comparison` | reviewer | Gives the `min`, `median`, `mean` and `max` bytes per second for each device and block size |
+| `GET /comparison` | reviewer | Gives the `min`, `median`, `mean`, `max` and `stddev` of bytes per second for each device and block size |
 | `GET /runs.csv` | reviewer | Exports a row for each run |
 | `GET /members` | admin | Lists the members |
 | `POST /members` | admin, with password | Invites a `name`, with an optional `role`, and returns the `code` to hand over |
@@ -54,6 +54,8 @@ A route that's "with password" needs the caller's own password every time, as `a
 A rejected run gets 422, with its `list` and `segment` counted from 0. Its `code` is `misaligned`, `overlap` (with `overlaps_segment`) or `total_overflow` (with the exact `total` up to and including that segment).
 
 `/runs`, `/comparison` and `/runs.csv` can be filtered, as in `?device=sda&device=sdb&block_size=4096`. The first two return up to 100 `items`, or `limit`, and a `next` to pass as `after`.
+
+`stddev` is the sample standard deviation, which divides by n − 1. It's `null` for a single run.
 
 A run's body can be up to 32 MiB, which is about a million segments. One that size takes about a second and a few hundred MB. Exporting a million runs takes about three seconds, and the server's memory doesn't grow with their number.
 

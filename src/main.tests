@@ -1,4 +1,5 @@
 // These tests run the real server beside an empty database, on a simulated network and clock.
+import big { Integer }
 import csv
 import json
 import keys { FakeKeys }
@@ -1040,6 +1041,68 @@ test "a median or a mean that ends in a half is rounded up, and less than a half
 
     figures = root.get("/comparison")
     expect figures.int_at("items.0.median") == median and figures.int_at("items.0.mean") == mean
+  })
+}
+
+test "a standard deviation is rounded exactly, with halves up, and a single run has none" {
+  top = Int.max_value()
+  (speeds, stddev): (List<Int>, Text) = each(
+    ([500], "null"),
+    ([7, 7], "0"),
+    ([100, 200], "71"),
+    ([100, 200, 600, 90_000], "44851"),
+    ([0, 0, 0, 1], "1"),     // 0.5
+    ([0, 0, 0, 5], "3"),     // 2.5
+    ([0, 0, 0, 0, 1], "0"),  // 0.447
+    ([0, 0, 0, top], "4611686018427387904"),
+    ([top, top, top, top - 1], "1"),
+    ([0, top], "6521908912666391105"),
+    // These two are within 1e-18 of a half, and on either side of it.
+    ([0, 2015874949414289041], "1425438846754932241"),
+    ([0, 4866752642924153522], "3441313796169221281"),
+  )
+  with_server(() => {
+    root = sign_in("root")
+    for speed in speeds {
+      _ = record(root, run_json(["0+512"], bytes_per_second: speed))
+    }
+
+    expect root.get("/comparison").json_at("items.0.stddev") == stddev
+  })
+}
+
+// It takes no root and rounds nothing. `stddev` is right if the variance is at least
+// (stddev - 0.5)^2 and less than (stddev + 0.5)^2, and here all three are scaled to whole numbers.
+fn is_stddev_of(stddev: Int, speeds: [Int]) -> Bool {
+  var squared_gaps = Integer.from_int(0)
+  for at, speed in speeds {
+    for earlier in speeds[..at] {
+      squared_gaps = squared_gaps.add(Integer.from_int(speed - earlier).pow(2))
+    }
+  }
+
+  variance = squared_gaps.mul_int(4)
+  [low, high] = [-1, 1].map(side => {
+    Integer.from_int(stddev)
+      .mul_int(2)
+      .add_int(side)
+      .pow(2)
+      .mul_int(speeds.size * (speeds.size - 1))
+  }) else panic("there are two sides")
+
+  (stddev == 0 or low.compare(variance) <= 0) and variance.compare(high) < 0
+}
+
+type Speeds = List<verdict.Throughput> where 2 <= it.size <= 6
+
+test "the standard deviation of any throughputs is the nearest whole number" (speeds: Speeds) {
+  with_server(() => {
+    root = sign_in("root")
+    for speed in speeds {
+      _ = record(root, run_json(["0+512"], bytes_per_second: speed))
+    }
+
+    expect is_stddev_of(root.get("/comparison").int_at("items.0.stddev"), speeds)
   })
 }
 

@@ -21,7 +21,7 @@ pub fn add_routes(edit router: http.Router<Text>) {
 
 // One device's throughput, in bytes per second. Block sizes are kept apart, since throughput
 // depends on them as much as on the device.
-data Figures is Json, Row {
+data Figures is Row {
   device: Text,
   block_size: Int,
   runs: Int,
@@ -29,9 +29,17 @@ data Figures is Json, Row {
   median: Int,
   mean: Int,
   max: Int,
+  stddev: Int?,  // A single run has none.
 }
 
+Figures is Json { writes_null = true }
+
 // The median averages the two middle runs as numerics, since percentile_cont would use floats.
+//
+// stddev_samp keeps too few digits to be rounded exactly. So the variance is worked out from whole
+// numbers, and cut to a multiple of 0.25. That doesn't change how its root rounds, since the square
+// of each k + 0.5 is such a multiple. A root that's below k + 0.5 is then below it by over 1e-20,
+// which the 25 places keep.
 fn compare(reviewer: Reviewer, filter: Filter, paging: Paging) -> Page<Figures> {
   figures: sql.Rows<Figures> = """
     select device, block_size, count(*) as runs,
@@ -39,7 +47,11 @@ fn compare(reviewer: Reviewer, filter: Filter, paging: Paging) -> Page<Figures> 
       round((percentile_disc(0.5) within group (order by bytes_per_second)::numeric
         + percentile_disc(0.5) within group (order by bytes_per_second desc)) / 2)::bigint as median,
       round(avg(bytes_per_second))::bigint as mean,
-      max(bytes_per_second) as max
+      max(bytes_per_second) as max,
+      round(sqrt((0.25 * div(
+        4 * (count(*) * sum(bytes_per_second::numeric * bytes_per_second)
+          - sum(bytes_per_second) * sum(bytes_per_second)),
+        nullif(count(*)::numeric * (count(*) - 1), 0)))::numeric(65, 25)))::bigint as stddev
     from {filter.applied_to(access.all_runs(reviewer))}
     group by device, block_size
     """
