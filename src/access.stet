@@ -143,3 +143,34 @@ fn insert_run(edit tx: Tx, member: SignedIn<Text>, run: RunRow) -> Int {
     returning id
     """))
 }
+
+// ## Datasets
+
+pub type Datasets {}
+Datasets is tables.Shared { name = "dataset" }
+
+pub type DatasetName = Text
+  where 1 <= it.size <= 64 and it.bytes.all(byte => byte is 'a'..='z' | '0'..='9' | '-'),
+    "needs 1 to 64 of a-z, 0-9 and -"
+
+pub fn all_datasets(_: Reviewer) -> sql.Rows<Datasets> { Datasets.rows().read_only() }
+
+pub data DatasetRow {
+  name: DatasetName,
+  made_at: Moment,
+  run_count: Int,
+  run_ids: Text,
+  description: Text,
+}
+
+// This is the only write to the table. Returns false if the name is in use.
+pub fn insert_dataset(edit tx: Tx, maker: Reviewer, dataset: DatasetRow) -> Bool {
+  added = tx.execute_and_count("""
+    insert into {Datasets.rows()} (name, made_by, made_at, run_count, run_ids, description)
+    values (
+      {dataset.name}, {maker.id}, {dataset.made_at}, {dataset.run_count},
+      {dataset.run_ids}::text::int8multirange, {dataset.description})
+    on conflict (name) do nothing
+    """)
+  added == 1
+}

@@ -68,5 +68,23 @@ pub Migrations is db.Schema {
         create index member_code_by_maker on member_code (made_by)
         """,
     ),
+
+    // A dataset is one row, so nothing can be added to it. `description` is the JSON that's sent.
+    db.step(
+      "create_dataset",
+      """
+        create table dataset (
+          id bigserial primary key,
+          name text not null unique,
+          made_by text not null references st_member,
+          made_at timestamptz not null,
+          run_count bigint not null check (run_count >= 1),
+          run_ids int8multirange not null,
+          description text not null);
+        create index dataset_by_time on dataset (made_at, id)
+        """,
+    ).ignorable(),
+    db_rules.on_update("dataset_is_never_changed", "dataset", "false").ignorable(),
+    db_rules.on_delete("dataset_is_never_deleted", "dataset", "false").ignorable(),
   ]
 }

@@ -16,6 +16,7 @@ import server/verbs { Verbs }
 import ./access { Role }
 import ./codes
 import ./database { accounts }
+import ./datasets
 import ./recording
 import ./results
 import ./review
@@ -42,6 +43,7 @@ claim before members.allowed_by_app() inside http.run_route { members.confirm_pa
 // functions in `codes` can't write a run, since `access` only lets other modules read them.
 claim never uses Db.write except [
   access.insert_run,
+  access.insert_dataset,
   codes.note_invitation,
   codes.note_replacement,
   codes.note_use,
@@ -59,6 +61,7 @@ fn add_routes(edit router: http.Router<Text>) {
   recording.add_routes(edit router)
   results.add_routes(edit router)
   review.add_routes(edit router)
+  datasets.add_routes(edit router)
   router.health("/healthz", () => true)
 }
 

@@ -1319,6 +1319,108 @@ test "whatever one reviewer does with her downloads, another can export, and she
   })
 }
 
+// ## Datasets
+
+data Lab { root: TestClient, rae: TestClient, sam: TestClient, ann: TestClient, bo: TestClient }
+
+// Its runs have the ids 1 to 6, and a seventh, on sdc, is rejected.
+fn set_up_lab() -> Lab {
+  (rae, sam) = (add_member("rae", :reviewer), add_member("sam", :reviewer))
+  (ann, bo) = (add_member("ann"), add_member("bo"))
+  for at, (member, device, block_size, speed) in [
+    (ann, "sda", 4096, 100),
+    (ann, "sda", 4096, 200),
+    (bo, "sda", 4096, 600),
+    (bo, "sda", 4096, 90_000),
+    (ann, "sdb", 4096, 500),
+    (bo, "sda", 512, 70),
+  ] {
+    expect record(member, run_json(["0+512"], device, block_size, speed)) == at + 1
+    wait(10ms)
+  }
+
+  expect ann.post("/runs", run_json(["0+512 0+512"], "sdc")).status() == 422
+  Lab { root: sign_in("root"), rae, sam, ann, bo }
+}
+
+// `fields` are the others of the body, as in `"block_size":512`.
+fn make(reviewer: TestClient, name: Str, fields: Str = "") -> Reply {
+  comma = if fields.is_empty() { "" } else { "," }
+  reviewer.post("/datasets", "\{\"name\":{json.quote(name)}{comma}{fields}}")
+}
+
+fn is_refused(reply: Reply, status: Int, code: Str) -> Bool {
+  reply.status() == status and reply.text_at("code") == code
+}
+
+fn listed_names(page: Reply) -> List<Text> {
+  List.filled_by(page.int_at("items.size"), at => page.text_at("items.{at}.name"))
+}
+
+test "a dataset is described to every reviewer as it was to its maker" {
+  with_server(() => {
+    Lab { root, rae, sam, .. } = set_up_lab()
+    made = make(rae, "x")
+    expect made.status() == 201 and made.text_at("name") == "x"
+    expect made.text_at("made_by") == "rae" and made.int_at("run_count") == 6
+    expect made.text_at("made_at") > rae.get("/runs/6").text_at("recorded_at")
+    for reviewer in [sam, root] { expect reviewer.get("/datasets/x").body == made.body }
+  })
+}
+
+test "datasets are listed newest first, by page" {
+  with_server(() => {
+    Lab { root, rae, sam, .. } = set_up_lab()
+    oldest = make(root, "b")
+    for name in ["c", "a"] { expect make(rae, name).status() == 201 }
+
+    first = sam.get("/datasets?limit=2")
+    expect listed_names(first) == ["a", "c"]
+    expect sam.get("/datasets?after={first.text_at("next")}").json_at("items")
+      == "[\{\"name\":\"b\",\"made_by\":\"root\",\"made_at\":{oldest.json_at("made_at")},\"run_count\":6}]"
+  })
+}
+
+test "a dataset needs a run, and a name that's well formed and free" {
+  with_server(() => {
+    root = sign_in("root")
+    expect is_refused(make(root, "x"), 422, "no_runs")
+    _ = record(root, run_json(["0+512"]))
+    for name in ["", "Paper 1", "a_b", "a.csv", "é", "a\n", "a".repeat(65)] {
+      expect make(root, name).status() == 400
+    }
+
+    expect root.post("/datasets", `{}`).status() == 400
+    longest = "az09-".pad_end(64, 'a')
+    for name in ["x", longest] { expect make(root, name).status() == 201 }
+    expect is_refused(make(root, "x"), 409, "taken")
+    expect listed_names(root.get("/datasets")) == [longest, "x"]
+  })
+}
+
+test "if two reviewers ask for the same name at once, exactly one gets it" {
+  with_server(() => {
+    reviewers = [sign_in("root"), add_member("rae", :reviewer)]
+    _ = record(reviewers[0], run_json(["0+512"]))
+    replies = simulate(only: [], () => tasks.map_index(2, i => make(reviewers[i], "x")))
+    expect replies.map(reply => reply.status()).sorted() == [201, 409]
+    for reply in replies {
+      expect is_refused(reply, 409, "taken") or reply.body == reviewers[0].get("/datasets/x").body
+    }
+  })
+}
+
+test "the database refuses to change or delete a dataset, even for another program" {
+  with_server(() => {
+    expect make(set_up_lab().rae, "x").status() == 201
+    saved = test_db.rows("select * from dataset")
+    expect execute("update dataset set run_ids = int8multirange()") fails e
+      and "{e}".contains("dataset_is_never_changed")
+    expect execute("delete from dataset") fails e and "{e}".contains("dataset_is_never_deleted")
+    expect test_db.rows("select * from dataset") == saved
+  })
+}
+
 // ## Against a plain model
 
 // With so few numbers, segments often touch, overlap or reach the limit.
@@ -1589,10 +1691,11 @@ fn set_up_member(name: Str) -> Customer {
   invited = "/members/{invite(root, "guest of {name}").text_at("id")}"
   _ = change(root, invited, `{"role":"reviewer"}`)
   _ = new_code(root, invited)
+  expect make(reviewer, "paper-of-{name.lower_ascii()}").status() == 201
   Customer {
     people: [sign_in(name), sign_in(name)],
     staff: [root, reviewer],
-    staff_only: ["/members/*", "/comparison", "/runs.csv"],
+    staff_only: ["/members/*", "/comparison", "/runs.csv", "/datasets/*"],
     refused: [(reviewer, "/members/*")],
   }
 }

@@ -1,0 +1,76 @@
+// Making and describing datasets, each a named and fixed set of runs that a paper can cite.
+import error
+import json { Json }
+import sql { Row }
+import server/db { Page, Tx }
+import server/http { Response }
+import server/members_sql
+import server/row
+import server/verbs { Verbs }
+import ./access { DatasetName, DatasetRow, Reviewer }
+import ./picking { Picked }
+import ./results { Paging }
+
+pub fn add_routes(edit router: http.Router<Text>) {
+  router.write("POST /datasets", make)
+  router.read("GET /datasets", list_datasets)
+  router.read("GET /datasets/:name", describe)
+}
+
+data NewDataset is Json { name: DatasetName }
+
+// `made_by` is a member's name.
+data Description is Json { name: Text, made_by: Text, made_at: Moment, run_count: Int }
+
+// Picking a million runs takes seconds, so it's done before the transaction, where it can't
+// conflict with the runs that are being recorded. A run never changes, so the pick stays true.
+fn make(reviewer: Reviewer, new: NewDataset) -> Response {
+  picked = db.snapshot(tx => {
+    taken = tx.one<Int>("select id from {access.all_datasets(reviewer)} where name = {new.name}")
+    if taken is not none { fail error.conflict(code: "taken") }
+    picking.pick(edit tx, access.all_runs(reviewer))
+  })
+
+  http.json(201, db.transaction(tx => save(edit tx, reviewer, new, picked)))
+}
+
+// Returns the description, which is kept as it's first sent.
+fn save(edit tx: Tx, reviewer: Reviewer, new: NewDataset, picked: Picked) -> Text {
+  maker = row.required(tx.find<members_sql.MemberName>(members_sql.member_names(), reviewer.id))
+  description = Description {
+    name: new.name,
+    made_by: maker.name,
+    made_at: row.required(tx.one<Moment>("select now()")),  // Runs are timed by this clock too.
+    run_count: picked.run_count,
+  }
+
+  dataset = DatasetRow {
+    name: new.name,
+    made_at: description.made_at,
+    run_count: picked.run_count,
+    run_ids: picked.run_ids,
+    description: json.encode(description),
+  }
+
+  if not access.insert_dataset(edit tx, reviewer, dataset) { fail error.conflict(code: "taken") }
+  dataset.description
+}
+
+// `id` only puts those that were made at the same time in order.
+data Listed is Row { id: Int = 0, name: Text, made_by: Text, made_at: Moment, run_count: Int }
+Listed is Json { skip id }
+
+fn list_datasets(reviewer: Reviewer, paging: Paging) -> Page<Listed> {
+  datasets: sql.Rows<Listed> = """
+    select dataset.id, dataset.name, maker.name as made_by, made_at, run_count
+    from {access.all_datasets(reviewer)}
+      join {members_sql.member_names()} maker on maker.id = dataset.made_by
+    """
+  db.page<Listed>(datasets, "made_at desc, id desc", paging.page())
+}
+
+fn describe(reviewer: Reviewer, name: DatasetName) -> Response {
+  description =
+    db.one<Text>("select description from {access.all_datasets(reviewer)} where name = {name}")
+  http.json(200, error.found(description))
+}
