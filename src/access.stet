@@ -155,6 +155,16 @@ pub type DatasetName = Text
 
 pub fn all_datasets(_: Reviewer) -> sql.Rows<Datasets> { Datasets.rows().read_only() }
 
+// Fails with 404 if there's no such dataset. The union gives Postgres an unpacked copy of the ids,
+// which it would otherwise read from storage again for each run.
+pub fn dataset_runs(reviewer: Reviewer, name: DatasetName) -> sql.Rows<Runs> {
+  datasets = all_datasets(reviewer)
+  id = error.found(db.one<Int>("select id from {datasets} where name = {name}"))
+  all_runs(reviewer).where("""
+    id <@ (select dataset.run_ids + int8multirange() from {datasets} where dataset.id = {id})
+    """)
+}
+
 pub data DatasetRow {
   name: DatasetName,
   made_at: Moment,

@@ -1117,7 +1117,10 @@ test "devices whose names differ only by case are kept apart" {
 
 // Returns the sheet's rows, with its header first.
 fn exported(reviewer: TestClient, query: Str = "") -> List<List<Text>> {
-  sheet = reviewer.get("/runs.csv{query}")
+  rows_of(reviewer.get("/runs.csv{query}"))
+}
+
+fn rows_of(sheet: Reply) -> List<List<Text>> {
   expect sheet.status() == 200 and sheet.header("content-type") == sheets.content_type
   csv.rows(sheet.body.trim_prefix("\u{feff}"), ',') catch e { panic("it isn't CSV: {e}") }
 }
@@ -1229,9 +1232,9 @@ const wide_runs: Sql = """
   """
 
 // Asks for a full export on a new connection with this name, and reads none of it.
-fn stall(reviewer: TestClient, connection: Str) {
+fn stall(reviewer: TestClient, connection: Str, path: Str = "/runs.csv") {
   headers = reviewer.headers.map(((name, value)) => "{name}: {value}\r\n").join("")
-  request = "GET /runs.csv HTTP/1.1\r\nhost: 127.0.0.1\r\nconnection: close\r\n{headers}\r\n"
+  request = "GET {path} HTTP/1.1\r\nhost: 127.0.0.1\r\nconnection: close\r\n{headers}\r\n"
   _ = write_bytes_until(connection, request, 0s, _ => true)
 }
 
@@ -1418,6 +1421,117 @@ test "the database refuses to change or delete a dataset, even for another progr
       and "{e}".contains("dataset_is_never_changed")
     expect execute("delete from dataset") fails e and "{e}".contains("dataset_is_never_deleted")
     expect test_db.rows("select * from dataset") == saved
+  })
+}
+
+const dataset_routes: List<Text> = ["", "/comparison", "/runs.csv", "/comparison.csv"]
+
+fn held_ids(reviewer: TestClient, name: Str, query: Str = "") -> List<Int> {
+  rows = rows_of(reviewer.get("/datasets/{name}/runs.csv{query}"))
+  rows[1..].map(row => row[0].to_int() else panic("it isn't an id"))
+}
+
+// Returns the rows of the dataset's comparison.csv, which have to agree with its comparison.
+fn compared(reviewer: TestClient, name: Str, query: Str = "") -> List<Text> {
+  rows = rows_of(reviewer.get("/datasets/{name}/comparison.csv{query}"))
+  expect rows[0].join(",") == "device,block_size,runs,min,median,mean,max,stddev"
+
+  page = reviewer.get("/datasets/{name}/comparison{query}")
+  expect page.int_at("items.size") == rows.size - 1
+  for at, row in rows[1..] {
+    for column, cell in row {
+      expect page.json_at("items.{at}.{rows[0][column]}").trim_chars(`"`)
+        == if cell.is_empty() { "null" } else { cell.trim_prefix("'") }
+    }
+  }
+
+  rows[1..].map(row => row.join(","))
+}
+
+test "a dataset's comparison and export are the lab's as they were when it was made" {
+  with_server(() => {
+    Lab { rae, sam, ann, .. } = set_up_lab()
+    expect make(rae, "x").status() == 201
+    next = sam.get("/comparison?limit=1").text_at("next")
+    paths = [
+      "/runs.csv",
+      "/runs.csv?device=sda&device=sdc&block_size=4096",
+      "/runs.csv?device=sdc",
+      "/comparison",
+      "/comparison?block_size=4096",
+      "/comparison?limit=1",
+      "/comparison?after={next}",
+    ]
+    before = paths.map(path => sam.get(path).body)
+
+    for device in ["sda", "sdc"] { _ = record(ann, run_json(["0+512"], device)) }
+    expect paths.map(path => sam.get("/datasets/x{path}").body) == before
+    expect compared(sam, "x", "?block_size=4096")
+      == ["sda,4096,4,100,400,22725,90000,44851", "sdb,4096,1,500,500,500,500,"]
+    expect compared(sam, "x", "?device=sdc") == []
+  })
+}
+
+test "comparison.csv has every page's rows, and is a file that a spreadsheet won't run" {
+  with_server(() => {
+    execute("""
+      insert into run
+      select n, (select id from st_member), now(), '=1+1', n, 1, 1, 1, 1, 0, '[]'
+      from generate_series(1, 250) n
+      """)
+    root = sign_in("root")
+    expect make(root, "x").status() == 201
+    sheet = root.get("/datasets/x/comparison.csv")
+    expect rows_of(sheet)[1..].map(row => row.join(","))
+      == List.filled_by(250, at => "'=1+1,{at + 1},1,1,1,1,1,")
+    expect sheet.body.starts_with("\u{feff}device,")
+    expect sheet.header("content-disposition").contains("comparison.csv")
+  })
+}
+
+test "only reviewers and admins reach datasets, and nobody changes or deletes one" {
+  with_server(() => {
+    Lab { root, rae, sam, ann, .. } = set_up_lab()
+    expect make(rae, "paper-1").status() == 201
+    for (caller, refusal) in [(ann, 403), (anonymous(), 401)] {
+      expect caller.get("/datasets").status() == refusal
+      for name in ["paper-1", "nope", "No%20pe"] {
+        expect make(caller, name).status() == refusal
+        for route in dataset_routes {
+          expect caller.get("/datasets/{name}{route}").status() == refusal
+        }
+      }
+    }
+
+    for route in dataset_routes {
+      expect root.get("/datasets/paper-1{route}").status() == 200
+      for name in ["nope", "No%20pe"] { expect sam.get("/datasets/{name}{route}").status() == 404 }
+    }
+
+    expect root.patch("/datasets/paper-1", `{"name":"y"}`).status() == 405
+    expect root.delete("/datasets/paper-1").status() == 405
+  })
+}
+
+test "a dataset's downloads count towards a reviewer's two exports" {
+  downloads = ["/runs.csv", "/datasets/all/runs.csv", "/datasets/all/comparison.csv"]
+  stalled = each(downloads)
+  with_server(() => {
+    Lab { rae, sam, .. } = set_up_lab()
+
+    // Each has its own row in the comparison, so that stalls too.
+    execute("""
+      insert into run
+      select n, (select min(id) from st_member), now(), repeat(chr(66560), 200), n, 1, 1, 1, 1, 0, '[]'
+      from generate_series(7, 306) n
+      """)
+    expect make(rae, "all").status() == 201
+    for connection in ["one", "two"] { stall(rae, connection, stalled) }
+    wait(100ms)
+
+    for path in downloads { expect is_refused(rae.get(path), 429, "too_many_exports") }
+    expect rae.get("/datasets/nope/runs.csv").status() == 404
+    expect held_ids(sam.with_timeout(5s), "all", "?device=sdb") == [5]
   })
 }
 

@@ -1,5 +1,5 @@
-// What reviewers do with everyone's accepted runs.
-import csv
+// What reviewers do with everyone's accepted runs, or with a dataset's.
+import csv { Csv }
 import error
 import json { Json }
 import sql { Row }
@@ -8,20 +8,25 @@ import server/http
 import server/sheets
 import server/slots
 import server/verbs { Verbs }
-import ./access { Reviewer }
+import ./access { DatasetName, Reviewer, Runs }
 import ./results { Filter, Paging, Summary }
 
 pub fn add_routes(edit router: http.Router<Text>) {
   router.read("GET /comparison", compare)
+  router.read("GET /datasets/:name/comparison", compare_dataset)
 
   // At a low priority, a burst of one reviewer's requests would get another's refused.
   whole_table = http.Options { time_limit: 30m }
-  router.with(whole_table, group => group.stream("GET /runs.csv", export_runs))
+  router.with(whole_table, group => {
+    group.stream("GET /runs.csv", export_runs)
+    group.stream("GET /datasets/:name/runs.csv", export_dataset)
+    group.stream("GET /datasets/:name/comparison.csv", export_comparison)
+  })
 }
 
 // One device's throughput, in bytes per second. Block sizes are kept apart, since throughput
 // depends on them as much as on the device.
-data Figures is Row {
+data Figures is Csv, Row {
   device: Text,
   block_size: Int,
   runs: Int,
@@ -40,8 +45,8 @@ Figures is Json { writes_null = true }
 // numbers, and cut to a multiple of 0.25. That doesn't change how its root rounds, since the square
 // of each k + 0.5 is such a multiple. A root that's below k + 0.5 is then below it by over 1e-20,
 // which the 25 places keep.
-fn compare(reviewer: Reviewer, filter: Filter, paging: Paging) -> Page<Figures> {
-  figures: sql.Rows<Figures> = """
+fn figures(runs: sql.Rows<Runs>) -> sql.Rows<Figures> {
+  """
     select device, block_size, count(*) as runs,
       min(bytes_per_second) as min,
       round((percentile_disc(0.5) within group (order by bytes_per_second)::numeric
@@ -52,10 +57,46 @@ fn compare(reviewer: Reviewer, filter: Filter, paging: Paging) -> Page<Figures> 
         4 * (count(*) * sum(bytes_per_second::numeric * bytes_per_second)
           - sum(bytes_per_second) * sum(bytes_per_second)),
         nullif(count(*)::numeric * (count(*) - 1), 0)))::numeric(65, 25)))::bigint as stddev
-    from {filter.applied_to(access.all_runs(reviewer))}
+    from {runs}
     group by device, block_size
     """
-  db.page<Figures>(figures, "device, block_size", paging.page())
+}
+
+fn compare(reviewer: Reviewer, filter: Filter, paging: Paging) -> Page<Figures> {
+  compare_runs(filter.applied_to(access.all_runs(reviewer)), paging)
+}
+
+fn compare_dataset(
+  reviewer: Reviewer,
+  name: DatasetName,
+  filter: Filter,
+  paging: Paging,
+) -> Page<Figures> {
+  compare_runs(filter.applied_to(access.dataset_runs(reviewer, name)), paging)
+}
+
+fn compare_runs(runs: sql.Rows<Runs>, paging: Paging) -> Page<Figures> {
+  db.page<Figures>(figures(runs), "device, block_size", paging.page())
+}
+
+fn export_runs(reviewer: Reviewer, edit out: http.Stream, filter: Filter) {
+  runs = filter.applied_to(access.all_runs(reviewer))
+  export(reviewer, edit out, "runs.csv", in_export_order(runs))
+}
+
+fn export_dataset(reviewer: Reviewer, edit out: http.Stream, name: DatasetName, filter: Filter) {
+  runs = filter.applied_to(access.dataset_runs(reviewer, name))
+  export(reviewer, edit out, "runs.csv", in_export_order(runs))
+}
+
+fn in_export_order(runs: sql.Rows<Runs>) -> sql.Statement<Summary> {
+  "select * from {results.summaries(runs)} run order by device, block_size, id"
+}
+
+fn export_comparison(reviewer: Reviewer, edit out: http.Stream, name: DatasetName, filter: Filter) {
+  runs = filter.applied_to(access.dataset_runs(reviewer, name))
+  rows: sql.Statement<Figures> = "select * from {figures(runs)} figures order by device, block_size"
+  export(reviewer, edit out, "comparison.csv", rows)
 }
 
 // A download keeps a database connection for as long as its client takes. Exports only get a
@@ -63,9 +104,14 @@ fn compare(reviewer: Reviewer, filter: Filter, paging: Paging) -> Page<Figures> 
 const max_exports_per_reviewer = 2
 
 // One more waits a moment, in case its client has just hung up on another.
-fn export_runs(reviewer: Reviewer, edit out: http.Stream, filter: Filter) {
+fn export<R: Csv + Row>(
+  reviewer: Reviewer,
+  edit out: http.Stream,
+  file_name: Str,
+  rows: sql.Statement<R>,
+) {
   slots.run_when_free("exports of {reviewer.id}", () => max_exports_per_reviewer, 1s, () => {
-    send_sheet(reviewer, edit out, filter)
+    send_sheet(edit out, file_name, rows)
   }) else fail error.new(429, "you have too many exports under way", code: "too_many_exports")
 }
 
@@ -73,22 +119,18 @@ fn export_runs(reviewer: Reviewer, edit out: http.Stream, filter: Filter) {
 // as it's read, so it can be any size, and if the read fails the response breaks off before its
 // end. Reading by pages would free the connection, but Postgres takes quadratic time over them if
 // several devices are picked.
-fn send_sheet(reviewer: Reviewer, edit out: http.Stream, filter: Filter) {
-  runs = results.summaries(filter.applied_to(access.all_runs(reviewer)))
+fn send_sheet<R: Csv + Row>(edit out: http.Stream, file_name: Str, rows: sql.Statement<R>) {
   var sheet = csv.Writer.for_people(',')
-  sheet.write_header<Summary>()
+  sheet.write_header<R>()
 
-  out.send_with(http.bytes(200, sheets.content_type, []).as_attachment("runs.csv"), to => {
+  out.send_with(http.bytes(200, sheets.content_type, []).as_attachment(file_name), to => {
     to.add("\u{feff}{sheet.take_text()}")  // Excel needs this mark to show letters outside ASCII.
-    db.each_batch(
-      "select * from {runs} run order by device, block_size, id",
-      (batch: List<Summary>) => {
-        for run in batch {
-          sheet.write_record(run) catch e { panic("every field of a Summary fits a cell: {e}") }
-        }
+    db.each_batch(rows, (batch: List<R>) => {
+      for row in batch {
+        sheet.write_record(row) catch e { panic("every field of an export fits a cell: {e}") }
+      }
 
-        to.add(sheet.take_text())
-      },
-    )
+      to.add(sheet.take_text())
+    })
   })
 }
