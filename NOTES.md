@@ -54,7 +54,7 @@
 - A dataset's description gives `devices`, `members`, `from` and `until` as they were sent. A name
   may be listed twice, and a time may be any of RFC 3339's, with or without a fraction.
 - A `null` in a new dataset is malformed, and so is a listed name that no device or member could
-  have, such as one that ends in a space.
+  have, such as an empty one.
 - `no_runs` names every listed device and member that has no run left, since one mistyped name can
   leave the others with none too.
 - A session ends after 12 idle hours or 7 days. A member's 201st ends their least recently used.

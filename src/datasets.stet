@@ -1,5 +1,6 @@
 // Making and describing datasets, each a named and fixed set of runs that a paper can cite.
 import error
+import format { Flat }
 import json { Json }
 import sql { Row }
 import server/db { Page, Tx }
@@ -8,7 +9,7 @@ import server/members_sql
 import server/row
 import server/verbs { Verbs }
 import ./access { DatasetName, DatasetRow, Reviewer }
-import ./picking { Picked }
+import ./picking { Choice, Picked, Refusal }
 import ./results { Paging }
 
 pub fn add_routes(edit router: http.Router<Text>) {
@@ -17,10 +18,16 @@ pub fn add_routes(edit router: http.Router<Text>) {
   router.read("GET /datasets/:name", describe)
 }
 
-data NewDataset is Json { name: DatasetName }
+data NewDataset is Json { name: DatasetName, choice: Flat<Choice> }
 
 // `made_by` is a member's name.
-data Description is Json { name: Text, made_by: Text, made_at: Moment, run_count: Int }
+data Description is Json {
+  name: Text,
+  made_by: Text,
+  made_at: Moment,
+  run_count: Int,
+  choice: Flat<Choice>,
+}
 
 // Picking a million runs takes seconds, so it's done before the transaction, where it can't
 // conflict with the runs that are being recorded. A run never changes, so the pick stays true.
@@ -28,10 +35,28 @@ fn make(reviewer: Reviewer, new: NewDataset) -> Response {
   picked = db.snapshot(tx => {
     taken = tx.one<Int>("select id from {access.all_datasets(reviewer)} where name = {new.name}")
     if taken is not none { fail error.conflict(code: "taken") }
-    picking.pick(edit tx, access.all_runs(reviewer))
-  })
+    picking.pick(edit tx, access.all_runs(reviewer), new.choice.value)
+  }) catch Refusal(refusal) {
+    return http.json(422, json.encode(explain(refusal)))
+  }
 
   http.json(201, db.transaction(tx => save(edit tx, reviewer, new, picked)))
+}
+
+// `error` and `code` are as in the server's other errors.
+data Explanation is Json { error: Text, code: Text }
+
+fn explain(refusal: Refusal) -> Explanation {
+  match refusal {
+    :no_runs(names) => Explanation {
+      error: if names.is_empty() {
+        "no run is left"
+      } else {
+        "no run is left for {names.join(", ")}"
+      },
+      code: "no_runs",
+    }
+  }
 }
 
 // Returns the description, which is kept as it's first sent.
@@ -42,6 +67,7 @@ fn save(edit tx: Tx, reviewer: Reviewer, new: NewDataset, picked: Picked) -> Tex
     made_by: maker.name,
     made_at: row.required(tx.one<Moment>("select now()")),  // Runs are timed by this clock too.
     run_count: picked.run_count,
+    choice: new.choice,
   }
 
   dataset = DatasetRow {

@@ -1535,6 +1535,109 @@ test "a dataset's downloads count towards a reviewer's two exports" {
   })
 }
 
+// ## Picking a dataset's runs
+
+fn recorded_at(reviewer: TestClient, id: Int) -> Text {
+  reviewer.get("/runs/{id}").text_at("recorded_at")
+}
+
+fn between(from: Str, until: Str) -> Text { "\"from\":\"{from}\",\"until\":\"{until}\"" }
+
+test "a dataset holds the runs that meet all of its fields, and its description has just those" {
+  with_server(() => {
+    Lab { rae, .. } = set_up_lab()
+    cases: List<(Text, List<Int>)> = [
+      (`"devices":["sda"],"members":["ann"]`, [1, 2]),
+      (between(recorded_at(rae, 2), recorded_at(rae, 5)), [2, 3, 4]),
+      (`"block_size":512`, [6]),
+      (
+        `"devices":["sdb","sda","sdb"],"members":["bo","ann","bo"],"block_size":4096`,
+        [1, 2, 3, 4, 5],
+      ),
+      (between("0000-01-01T00:00:00Z", "9999-12-31T23:59:59.999999999Z"), [6, 1, 2, 3, 4, 5]),
+      (`"until":"2100-01-01T02:00:00+02:00"`, [6, 1, 2, 3, 4, 5]),
+    ]
+    for at, (fields, ids) in cases {
+      made = make(rae, "{at}", fields)
+      expect made.body.ends_with("\"run_count\":{ids.size},{fields}}")
+      expect held_ids(rae, "{at}") == ids
+    }
+
+    expect compared(rae, "0") == ["sda,4096,2,100,150,150,200,71"]
+  })
+}
+
+test "from and until are exact, however little they differ from a run's time" {
+  with_server(() => {
+    execute("""
+      insert into run
+      select n, (select id from st_member), '2027-01-01T00:00:00Z'::timestamptz + n * interval '1 us',
+        'sda', 1, 1, 1, 1, 1, 0, '[]'
+      from generate_series(1, 5) n
+      """)
+    root = sign_in("root")
+    _ = make(root, "shown", between(recorded_at(root, 2), recorded_at(root, 4)))
+    expect held_ids(root, "shown") == [2, 3]
+    _ = make(
+      root,
+      "finer",
+      between("2027-01-01T00:00:00.000002001Z", "2027-01-01T00:00:00.000004001Z"),
+    )
+    expect held_ids(root, "finer") == [3, 4]
+  })
+}
+
+test "a malformed field gets 400, before a name that's in use gets 409" {
+  with_server(() => {
+    Lab { rae, .. } = set_up_lab()
+    expect make(rae, "paper-1").status() == 201
+    for fields in [
+      `"devices":[]`,
+      `"devices":null`,
+      `"devices":"sda"`,
+      `"devices":["sda "]`,
+      `"device":"sda"`,
+      `"members":[]`,
+      `"members":[""]`,
+      `"members":["a\u0000"]`,
+      `"block_size":0`,
+      `"block_size":[512]`,
+      `"from":"2027-03-01"`,
+      `"until":"2027-02-30T00:00:00Z"`,
+      `"until":null`,
+      `"choice":{}`,
+    ] {
+      for name in ["paper-1", "x"] { expect make(rae, name, fields).status() == 400 }
+    }
+
+    expect is_refused(make(rae, "paper-1", `"devices":["sdc"]`), 409, "taken")
+    expect listed_names(rae.get("/datasets")) == ["paper-1"]
+  })
+}
+
+test "each listed device and member that has no run left is named, and nothing is kept" {
+  with_server(() => {
+    Lab { rae, .. } = set_up_lab()
+    cases: List<(Text, Text)> = [
+      (`"devices":["sda","sdc"]`, " for device sdc"),
+      (`"members":["ann","anne"]`, " for member anne"),
+      (`"members":["ann","Bo","rae"]`, " for member Bo, member rae"),
+      (`"devices":["sda","sdb"],"members":["bo"]`, " for device sdb"),
+      (`"members":["ann","bo"],"block_size":512`, " for member ann"),
+      (`"devices":["sda"],"members":["anne"]`, " for device sda, member anne"),
+      (`"block_size":1`, ""),
+      (between(recorded_at(rae, 2), recorded_at(rae, 2)), ""),
+    ]
+    for (fields, named) in cases {
+      refused = make(rae, "x", fields)
+      expect is_refused(refused, 422, "no_runs")
+      expect refused.text_at("error") == "no run is left{named}"
+    }
+
+    expect make(rae, "x").int_at("run_count") == 6
+  })
+}
+
 // ## Against a plain model
 
 // With so few numbers, segments often touch, overlap or reach the limit.
@@ -1805,7 +1908,7 @@ fn set_up_member(name: Str) -> Customer {
   invited = "/members/{invite(root, "guest of {name}").text_at("id")}"
   _ = change(root, invited, `{"role":"reviewer"}`)
   _ = new_code(root, invited)
-  expect make(reviewer, "paper-of-{name.lower_ascii()}").status() == 201
+  expect make(reviewer, "paper-of-{name.lower_ascii()}", "\"members\":[\"{name}\"]").status() == 201
   Customer {
     people: [sign_in(name), sign_in(name)],
     staff: [root, reviewer],
