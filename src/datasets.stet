@@ -12,8 +12,14 @@ import ./access { DatasetName, DatasetRow, Reviewer }
 import ./picking { Choice, Picked, Refusal }
 import ./results { Paging }
 
+const long_lists = http.Options {
+  max_body: 8 << 20,  // A dataset of a million runs may exclude many of them.
+  cpu: 5s,
+  memory: 768 << 20,  // A list of the shortest names takes about fifty times its size.
+}
+
 pub fn add_routes(edit router: http.Router<Text>) {
-  router.write("POST /datasets", make)
+  router.with(long_lists, group => group.write("POST /datasets", make))
   router.read("GET /datasets", list_datasets)
   router.read("GET /datasets/:name", describe)
 }
@@ -44,10 +50,15 @@ fn make(reviewer: Reviewer, new: NewDataset) -> Response {
 }
 
 // `error` and `code` are as in the server's other errors.
-data Explanation is Json { error: Text, code: Text }
+data Explanation is Json { error: Text, code: Text, id: Int? = none }
 
 fn explain(refusal: Refusal) -> Explanation {
   match refusal {
+    :bad_exclusion(id) => Explanation {
+      error: "{id} is excluded, but isn't the id of a picked run",
+      code: "bad_exclusion",
+      id,
+    }
     :no_runs(names) => Explanation {
       error: if names.is_empty() {
         "no run is left"
@@ -62,12 +73,14 @@ fn explain(refusal: Refusal) -> Explanation {
 // Returns the description, which is kept as it's first sent.
 fn save(edit tx: Tx, reviewer: Reviewer, new: NewDataset, picked: Picked) -> Text {
   maker = row.required(tx.find<members_sql.MemberName>(members_sql.member_names(), reviewer.id))
+  choice = new.choice.value
   description = Description {
     name: new.name,
     made_by: maker.name,
     made_at: row.required(tx.one<Moment>("select now()")),  // Runs are timed by this clock too.
     run_count: picked.run_count,
-    choice: new.choice,
+    // allow(slow-guard): it's one more pass over the exclusions for each dataset.
+    choice: Flat(Choice { ..choice, exclude: choice.exclude.sorted_by(exclusion => exclusion.id) }),
   }
 
   dataset = DatasetRow {

@@ -1559,7 +1559,7 @@ test "a dataset holds the runs that meet all of its fields, and its description 
     ]
     for at, (fields, ids) in cases {
       made = make(rae, "{at}", fields)
-      expect made.body.ends_with("\"run_count\":{ids.size},{fields}}")
+      expect made.body.ends_with("\"run_count\":{ids.size},{fields},\"exclude\":[]}")
       expect held_ids(rae, "{at}") == ids
     }
 
@@ -1606,6 +1606,14 @@ test "a malformed field gets 400, before a name that's in use gets 409" {
       `"until":"2027-02-30T00:00:00Z"`,
       `"until":null`,
       `"choice":{}`,
+      `"exclude":null`,
+      `"exclude":[4]`,
+      `"exclude":[{"id":4}]`,
+      `"exclude":[{"id":4,"reason":""}]`,
+      `"exclude":[{"id":4,"reason":"slow "}]`,
+      `"exclude":[{"id":4,"reason":"slow","by":"rae"}]`,
+      `"exclude":[{"id":4,"reason":"slow"},{"id":1,"reason":"slow"},{"id":4,"reason":"hot"}]`,
+      excluding([4], "é".repeat(201)),
     ] {
       for name in ["paper-1", "x"] { expect make(rae, name, fields).status() == 400 }
     }
@@ -1625,6 +1633,9 @@ test "each listed device and member that has no run left is named, and nothing i
       (`"devices":["sda","sdb"],"members":["bo"]`, " for device sdb"),
       (`"members":["ann","bo"],"block_size":512`, " for member ann"),
       (`"devices":["sda"],"members":["anne"]`, " for device sda, member anne"),
+      ("\"devices\":[\"sdb\"],{excluding([5])}", " for device sdb"),
+      ("\"members\":[\"ann\",\"bo\"],{excluding([3, 4, 6])}", " for member bo"),
+      (excluding([1, 2, 3, 4, 5, 6]), ""),
       (`"block_size":1`, ""),
       (between(recorded_at(rae, 2), recorded_at(rae, 2)), ""),
     ]
@@ -1634,7 +1645,86 @@ test "each listed device and member that has no run left is named, and nothing i
       expect refused.text_at("error") == "no run is left{named}"
     }
 
-    expect make(rae, "x").int_at("run_count") == 6
+    made = make(rae, "x")
+    expect made.int_at("run_count") == 6 and made.json_at("exclude") == "[]"
+  })
+}
+
+fn excluding(ids: [Int], reason: Str = "mistyped throughput") -> Text {
+  exclusions = ids.map(id => json.object().put("id", id).put("reason", reason).finish())
+  "\"exclude\":[{exclusions.join(",")}]"
+}
+
+test "an excluded run is left out of that dataset, and of nothing else" {
+  with_server(() => {
+    Lab { rae, sam, .. } = set_up_lab()
+    made = make(rae, "paper-1", excluding([4]))
+    expect made.status() == 201 and made.text_at("made_by") == "rae"
+    expect made.body.ends_with(`"run_count":5,"exclude":[{"id":4,"reason":"mistyped throughput"}]}`)
+    expect sam.get("/datasets/paper-1").body == made.body
+
+    expect held_ids(sam, "paper-1") == [6, 1, 2, 3, 5]
+    expect rows_of(sam.get("/datasets/paper-1/runs.csv"))
+      == exported(sam).filter(row => row[0] != "4")
+    expect compared(sam, "paper-1") == [
+      "sda,512,1,70,70,70,70,",
+      "sda,4096,3,100,200,300,600,265",
+      "sdb,4096,1,500,500,500,500,",
+    ]
+    expect held_ids(sam, "paper-1", "?device=sdb") == [5]
+    expect compared(sam, "paper-1", "?device=sdb") == ["sdb,4096,1,500,500,500,500,"]
+
+    whole = sam.get("/comparison")
+    expect figures_at(whole, 1) == [4096, 4, 100, 400, 22_725, 90_000]
+    expect whole.int_at("items.1.stddev") == 44_851 and whole.json_at("items.2.stddev") == "null"
+    expect sam.get("/runs/4").status() == 200 and make(sam, "other").int_at("run_count") == 6
+  })
+}
+
+test "exclusions are described in order of id, and may fill a body of over 64 KiB" {
+  with_server(() => {
+    execute(many_runs)
+    (root, reason) = (sign_in("root"), "𐐀".repeat(200))
+    ids = List.filled_by(100, at => 2 * at + 1)
+    made = make(root, "x", excluding(ids.reversed(), reason))
+    expect made.body.ends_with("\"run_count\":3900,{excluding(ids, reason)}}")
+    expect held_ids(root, "x") == List.filled_by(4000, at => at + 1).filter(id => not ids.has(id))
+  })
+}
+
+test "the lowest excluded id that isn't a picked run's is named, after 409 and before no_runs" {
+  with_server(() => {
+    Lab { rae, .. } = set_up_lab()
+    expect make(rae, "paper-1").status() == 201
+    cases: List<(Text, List<Int>, Int)> = [
+      (`"devices":["sdb"],`, [99, 4], 4),
+      (`"devices":["sdb"],`, [5, 100, 99], 99),
+      (`"devices":["sdc"],`, [7], 7),
+      (`"members":["ann"],`, [1, 3], 3),
+      ("", [Int.max_value(), 1], Int.max_value()),
+      ("", [0, Int.min_value()], Int.min_value()),
+    ]
+    for (fields, ids, lowest) in cases {
+      refused = make(rae, "x", fields + excluding(ids))
+      expect is_refused(refused, 422, "bad_exclusion") and refused.int_at("id") == lowest
+      expect is_refused(make(rae, "paper-1", fields + excluding(ids)), 409, "taken")
+    }
+
+    expect listed_names(rae.get("/datasets")) == ["paper-1"]
+  })
+}
+
+test "a dataset's standard deviation is exact, and a spreadsheet doesn't round it" {
+  with_server(() => {
+    Lab { rae, ann, .. } = set_up_lab()
+    for (device, highest) in [("tiny", 1), ("huge", Int.max_value())] {
+      for speed in [0, 0, 0, highest] { _ = record(ann, run_json(["0+512"], device, 4096, speed)) }
+    }
+
+    expect make(rae, "x", `"devices":["tiny","huge"]`).status() == 201
+    expect compared(rae, "x").map(row => row.cut_last(',').1) == ["'4611686018427387904", "1"]
+    expect rae.get("/comparison?device=tiny&device=huge").body
+      == rae.get("/datasets/x/comparison").body
   })
 }
 
@@ -1908,7 +1998,16 @@ fn set_up_member(name: Str) -> Customer {
   invited = "/members/{invite(root, "guest of {name}").text_at("id")}"
   _ = change(root, invited, `{"role":"reviewer"}`)
   _ = new_code(root, invited)
-  expect make(reviewer, "paper-of-{name.lower_ascii()}", "\"members\":[\"{name}\"]").status() == 201
+
+  // Nor can it make up a dataset's fields so that they pick a run.
+  ids = listed_ids(sign_in(name).get("/runs"))
+  fields = [
+    "\"devices\":[\"{name} disk\",\"{name} disk\"],\"members\":[\"{name}\",\"{name}\"]",
+    between("2027-01-01T00:00:00Z", "2100-01-01T00:00:00Z"),
+    `"block_size":4096`,
+    excluding(ids[..1]),
+  ]
+  expect make(reviewer, "paper-of-{name.lower_ascii()}", fields.join(",")).status() == 201
   Customer {
     people: [sign_in(name), sign_in(name)],
     staff: [root, reviewer],

@@ -16,13 +16,20 @@ type Members = List<MemberName> where not it.is_empty(), "needs at least one mem
 // It's kept as text, so that a description has it as it was sent.
 type Time = Text where time.parse(it) is not none, "needs a time such as 2027-03-01T09:00:00Z"
 
-// A run is picked if it meets all of those that are given.
+type Reason = Device  // It follows the same rules.
+pub data Exclusion is Json { id: Int, reason: Reason }
+
+type Exclusions = List<Exclusion>
+  where Set.of(it.map(exclusion => exclusion.id)).size == it.size, "has an id more than once"
+
+// A run is picked if it meets all of those that are given, apart from `exclude`.
 pub data Choice {
   devices: Devices? = none,
   members: Members? = none,
   block_size: BlockSize? = none,
   from: Time? = none,
   until: Time? = none,
+  exclude: Exclusions = [],
 }
 
 // A dataset can't be deleted, so a null that was sent by mistake mustn't pick everything.
@@ -58,10 +65,10 @@ fn rounded_up(written: Time) -> Moment {
 pub data Picked is Row { run_count: Int, run_ids: Text }
 
 // `names` are the listed devices and members that have no run left, as in "device sdc".
-pub type Refusal = no_runs(names: List<Text>)
+pub type Refusal = bad_exclusion(id: Int) | no_runs(names: List<Text>)
 
 pub fn pick(edit tx: Tx, runs: sql.Rows<Runs>, choice: Choice) -> Picked {
-  kept = choice.applied_to(runs)
+  kept = without(edit tx, choice.applied_to(runs), choice.exclude.map(exclusion => exclusion.id))
   picked = row.required(tx.one<Picked>("""
     select count(*) as run_count,
       coalesce(range_agg(int8range(id, id + 1)), int8multirange())::text as run_ids
@@ -71,6 +78,22 @@ pub fn pick(edit tx: Tx, runs: sql.Rows<Runs>, choice: Choice) -> Picked {
   names = names_without_runs(edit tx, kept, choice)
   if picked.run_count == 0 or not names.is_empty() { fail Refusal.no_runs(names) }
   picked
+}
+
+// Fails unless each of the ids is one of the runs'.
+fn without(edit tx: Tx, take runs: sql.Rows<Runs>, ids: [Int]) -> sql.Rows<Runs> {
+  if ids.is_empty() { return runs }
+  stray = tx.one<Int>("""
+    select unnest({ids}::bigint[])
+    except select id from {runs} where id in (select unnest({ids}::bigint[]))
+    order by 1 limit 1
+    """)
+  if stray is some(id) { fail Refusal.bad_exclusion(id) }
+
+  // With `not in`, Postgres may go through a long list once for each run.
+  runs.where("""
+    not id <@ (select range_agg(int8range(gone.id, gone.id + 1)) from unnest({ids}::bigint[]) gone (id))
+    """)
 }
 
 fn names_without_runs(edit tx: Tx, kept: sql.Rows<Runs>, choice: Choice) -> List<Text> {
