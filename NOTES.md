@@ -51,6 +51,7 @@
   takes 30 minutes, the download breaks off, which the client sees as an error.
 - A dataset is picked from the runs that were saved at one moment during its request. That's every
   run that had been answered before, and no run that's sent after its reply.
+- Each copy of the server makes two datasets at once. Others wait, and get 503 after 4 minutes.
 - A dataset's description gives `devices`, `members`, `from` and `until` as they were sent. A name
   may be listed twice, and a time may be any of RFC 3339's, with or without a fraction.
 - A `null` in a new dataset is malformed, and so is a listed name that no device or member could

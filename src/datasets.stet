@@ -7,19 +7,21 @@ import server/db { Page, Tx }
 import server/http { Response }
 import server/members_sql
 import server/row
+import server/slots
 import server/verbs { Verbs }
 import ./access { DatasetName, DatasetRow, Reviewer }
 import ./picking { Choice, Picked, Refusal }
 import ./results { Paging }
 
-const long_lists = http.Options {
+const large_datasets = http.Options {
+  time_limit: 5m,     // That includes its wait for a turn.
   max_body: 8 << 20,  // A dataset of a million runs may exclude many of them.
   cpu: 5s,
   memory: 768 << 20,  // A list of the shortest names takes about fifty times its size.
 }
 
 pub fn add_routes(edit router: http.Router<Text>) {
-  router.with(long_lists, group => group.write("POST /datasets", make))
+  router.with(large_datasets, group => group.write("POST /datasets", make_in_turn))
   router.read("GET /datasets", list_datasets)
   router.read("GET /datasets/:name", describe)
 }
@@ -33,6 +35,15 @@ data Description is Json {
   made_at: Moment,
   run_count: Int,
   choice: Flat<Choice>,
+}
+
+// Each keeps a database connection while it's made, so they take turns, to leave some for
+// recording.
+const max_made_at_once = 2
+
+fn make_in_turn(reviewer: Reviewer, new: NewDataset) -> Response {
+  slots.run_when_free("making datasets", () => max_made_at_once, 4m, () => make(reviewer, new))
+    else fail error.new(503, "too many datasets are being made", code: "busy")
 }
 
 // Picking a million runs takes seconds, so it's done before the transaction, where it can't

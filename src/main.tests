@@ -1728,6 +1728,135 @@ test "a dataset's standard deviation is exact, and a spreadsheet doesn't round i
   })
 }
 
+// ## A dataset while the lab goes on
+
+// Returns the dataset's description, its comparison and both downloads.
+fn answers_of(reviewer: TestClient, name: Str) -> List<Text> {
+  dataset_routes.map(route => {
+    reply = reviewer.get("/datasets/{name}{route}")
+    expect reply.status() == 200
+    reply.body
+  })
+}
+
+test "a dataset's answers outlast new runs, changes to the roster and a restart" {
+  with_server(() => {
+    Lab { root, rae, sam, ann, .. } = set_up_lab()
+    expect make(rae, "paper-1", excluding([4])).status() == 201
+    expect make(rae, "open-ended", `"until":"2100-01-01T00:00:00Z"`).int_at("run_count") == 6
+    names = ["paper-1", "open-ended"]
+    saved = names.map(name => answers_of(sam, name))
+
+    _ = record(ann, run_json(["0+512"], "sda"))
+    expect change(root, member_path(4), `{"disabled":true}`).status() == 204
+    expect change(root, member_path(1), `{"role":"member"}`).status() == 204
+
+    // Inviting Ann again mustn't respell the name on her runs.
+    code = new_code(root, member_path(3)).text_at("code")
+    expect invite(root, "Ann").status() == 409 and join(code, password_of("ann")).status() == 204
+    kill()
+    start([])
+    expect names.map(name => answers_of(sam, name)) == saved
+    expect rae.get("/datasets/paper-1").status() == 403
+
+    expect make(sam, "by-bo", `"members":["bo"]`).status() == 201
+    expect held_ids(sam, "by-bo") == [6, 3, 4]
+    expect listed_names(sam.get("/datasets")) == ["by-bo", "open-ended", "paper-1"]
+  })
+}
+
+test "a run that's saved late never joins a dataset, though its id and its time are early" {
+  with_server(() => {
+    root = sign_in("root")
+    _ = record(root, run_json(["0+512"]))
+    execute("select nextval('run_id_seq')")
+    expect record(root, run_json(["0+512"])) == 3 and make(root, "x").status() == 201
+    saved = answers_of(root, "x")
+
+    execute("""
+      insert into run
+      select 2, member_id, recorded_at, device, block_size, 1, 1, 1, 1, 0, '[]' from run where id = 1
+      """)
+    expect answers_of(root, "x") == saved and held_ids(root, "x") == [1, 3]
+  })
+}
+
+test "a run that's being recorded as a dataset is made is in for good or out for good" {
+  set_time_limit(120s)
+  lead = each(leads)
+  with_server(() => {
+    (root, ann) = (sign_in("root"), add_member("ann"))
+    _ = record(ann, run_json(["0+512"]))
+    (made, recorded) = race(
+      lead,
+      () => make(root, "x", `"devices":["nvme0n1"],"members":["ann"]`),
+      () => ann.post("/runs", run_json(["0+512"])),
+    )
+
+    expect made.status() == 201 and recorded.status() == 201
+    if made.int_at("run_count") == 1 {
+      expect held_ids(root, "x") == [1] and lead != leads.last()
+    } else {
+      expect made.int_at("run_count") == 2
+      expect held_ids(root, "x") == [1, recorded.int_at("id")] and lead != leads.first()
+    }
+  })
+}
+
+test "a host that I left makes no dataset once I've been told that it's signed out" {
+  set_time_limit(120s)
+  lead = each(leads)
+  with_server(() => {
+    (here, left) = (sign_in("root"), sign_in("root"))
+    _ = record(here, run_json(["0+512"]))
+    var made_by_then = 0
+    (signed_out, made) = race(
+      lead * 2,
+      () => {
+        reply = here.delete("/sessions/others")
+        made_by_then = test_db.read_rows().count(row => row.table == "dataset")
+        reply
+      },
+      () => make(left, "x"),
+    )
+
+    expect signed_out.status() == 204 and listed_names(here.get("/datasets")).size == made_by_then
+    if made_by_then == 1 {
+      expect made.status() == 201 and lead != leads.first()
+    } else {
+      expect made.status() == 401 and lead != leads.last()
+    }
+  })
+}
+
+test "a reviewer who's made a member can't finish a dataset that they were sending" {
+  with_server(() => {
+    Lab { root, rae, .. } = set_up_lab()
+    (rae_path, slow) = (member_path(1), rae.with_slow_body(2s))
+    (demoted, late) =
+      race(1s, () => change(root, rae_path, `{"role":"member"}`), () => make(slow, "x"))
+    expect demoted.status() == 204 and late.status() == 403
+    expect listed_names(root.get("/datasets")) == []
+  })
+}
+
+test "a dataset is kept whole or not at all, whatever fails" {
+  set_time_limit(120s)
+  with_server(() => {
+    root = sign_in("root")
+    for _ in 0..3 { _ = record(root, run_json(["0+512"])) }
+    reply = simulate(() => make(root, "x", excluding([2])))
+    expect becomes_true(1m, () => root.get("/datasets").end is :status(200))
+
+    again = make(root, "x", excluding([2]))
+    if reply.end is :status(201) {
+      expect is_refused(again, 409, "taken") and root.get("/datasets/x").body == reply.body
+    }
+
+    expect root.get("/datasets/x").int_at("run_count") == 2 and held_ids(root, "x") == [1, 3]
+  })
+}
+
 // ## Against a plain model
 
 // With so few numbers, segments often touch, overlap or reach the limit.

@@ -9,6 +9,7 @@ import time
 
 PORT = int(os.environ["PORT"])
 ADMIN = {"name": "root", "password": "the password of root"}
+PSQL = ["psql", os.environ["DATABASE_URL"]]
 
 
 def start(**settings):
@@ -54,4 +55,24 @@ def add_runs(first, last):
           1, 1, 1, '[[{{"offset":0,"length":1}}]]'
         from generate_series({first}, {last}) n
         """
-    subprocess.run(["psql", os.environ["DATABASE_URL"], "-qc", statement], check=True)
+    subprocess.run([*PSQL, "-qc", statement], check=True)
+
+
+def add_reviewer(root, name):
+    """Returns their name and password."""
+    login = {"name": name, "password": f"the password of {name}"}
+    invitee = {"name": name, "role": "reviewer", "admin_password": ADMIN["password"]}
+    code = json.loads(call("POST", "/members", root, json.dumps(invitee))[1])["code"]
+    assert call("POST", "/join", body=json.dumps({"code": code, "password": login["password"]}))[0] == 204
+    return login
+
+
+def make_dataset(token, name, **fields):
+    """Returns the response's status and its JSON."""
+    body = json.dumps({"name": name, **fields}, separators=(",", ":"))
+    status, text = call("POST", "/datasets", token, body)
+    return status, json.loads(text)
+
+
+def ids_in(sheet):
+    return [int(line.partition(",")[0]) for line in sheet.splitlines()[1:]]

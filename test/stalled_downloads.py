@@ -5,18 +5,9 @@ import socket
 import time
 from concurrent.futures import ThreadPoolExecutor
 
-from lab import ADMIN, PORT, add_runs, call, sign_in, start
+from lab import PORT, add_reviewer, add_runs, call, sign_in, start
 
 RUNS = 20_000
-
-
-def add_reviewer(root, name):
-    """Returns their name and password."""
-    login = {"name": name, "password": f"the password of {name}"}
-    invitee = {"name": name, "role": "reviewer", "admin_password": ADMIN["password"]}
-    code = json.loads(call("POST", "/members", root, json.dumps(invitee))[1])["code"]
-    assert call("POST", "/join", body=json.dumps({"code": code, "password": login["password"]}))[0] == 204
-    return login
 
 
 def stall(token):
