@@ -76,3 +76,8 @@ def make_dataset(token, name, **fields):
 
 def ids_in(sheet):
     return [int(line.partition(",")[0]) for line in sheet.splitlines()[1:]]
+
+
+def peak_megabytes(process):
+    with open(f"/proc/{process.pid}/status") as status:
+        return next(int(line.split()[1]) for line in status if line.startswith("VmHWM:")) >> 10

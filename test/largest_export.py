@@ -1,6 +1,6 @@
 #!/usr/bin/env python3
 # Has the built server export a table of runs whose devices have the longest names.
-from lab import add_runs, call, sign_in, start
+from lab import add_runs, call, peak_megabytes, sign_in, start
 
 RUNS = 350_000
 
@@ -10,11 +10,6 @@ def check_export(token, runs):
     assert status == 200, text
     ids = [int(line.partition(",")[0]) for line in text.splitlines()[1:]]
     assert ids == sorted(range(1, runs + 1), key=lambda n: (n % 3, n % 2, n))
-
-
-def peak_megabytes(process):
-    with open(f"/proc/{process.pid}/status") as status:
-        return next(int(line.split()[1]) for line in status if line.startswith("VmHWM:")) >> 10
 
 
 server = start()

@@ -5,17 +5,17 @@ import socket
 import time
 from concurrent.futures import ThreadPoolExecutor
 
-from lab import PORT, add_reviewer, add_runs, call, sign_in, start
+from lab import PORT, add_reviewer, add_runs, call, ids_in, make_dataset, sign_in, start
 
 RUNS = 20_000
 
 
-def stall(token):
+def stall(token, path="/runs.csv"):
     """Begins a full export, and returns its socket with nothing read."""
     download = socket.socket()
     download.setsockopt(socket.SOL_SOCKET, socket.SO_RCVBUF, 4096)
     download.connect(("127.0.0.1", PORT))
-    download.sendall(f"GET /runs.csv HTTP/1.1\r\nHost: 127.0.0.1\r\nAuthorization: Bearer {token}\r\n\r\n".encode())
+    download.sendall(f"GET {path} HTTP/1.1\r\nHost: 127.0.0.1\r\nAuthorization: Bearer {token}\r\n\r\n".encode())
     return download
 
 
@@ -42,6 +42,21 @@ def check_stalling(count, raes, sam):
     return whole
 
 
+def check_stalling_a_dataset(rae, sam):
+    assert make_dataset(rae, "all")[1]["run_count"] == RUNS + 1
+    stalled = [stall(rae, "/datasets/all/runs.csv") for _ in range(2)]
+    time.sleep(0.5)  # so that they're ahead of the others
+    for path in ["/runs.csv", "/datasets/all/comparison.csv"]:
+        status, text = call("GET", path, rae)
+        assert (status, json.loads(text)["code"]) == (429, "too_many_exports")
+
+    began = time.monotonic()
+    status, sheet = call("GET", "/datasets/all/runs.csv?device=sda", sam)
+    assert status == 200 and ids_in(sheet) == [1] and time.monotonic() - began < 5
+    for download in stalled:
+        download.close()
+
+
 server = start()
 try:
     root = sign_in()
@@ -54,6 +69,7 @@ try:
     whole = check_stalling(20, raes, sam)
     with ThreadPoolExecutor() as pool:
         assert list(pool.map(export, raes)) == [whole, whole]
+    check_stalling_a_dataset(raes[0], sam)
 
     # With so little memory, these are more downloads than the server has room for at once.
     server.kill()
