@@ -1,6 +1,6 @@
 # Benchmark Iovec Validator
 
-An HTTP service on Postgres where a storage lab records benchmark runs. A run is accepted only if none of its scatter-gather lists has overlapping ranges, a misaligned offset or length, or a total length past 2^64 − 1. Reviewers compare accepted runs by device and export them. NOTES.md has the finer rules.
+An HTTP service on Postgres where a storage lab records benchmark runs. A run is accepted only if none of its scatter-gather lists has overlapping ranges, a misaligned offset or length, or a total length past 2^64 − 1. Reviewers compare accepted runs by device, export them, and fix a set of them as a dataset that a paper can cite. NOTES.md has the finer rules.
 
 ## Running it
 Build it with `stet release`, and give it a database on Postgres 14 or later. It creates its tables and the first admin, and listens on `HOST` and `PORT`, or else 127.0.0.1:8080. To serve other hosts, put it behind TLS, and list its names in `HOSTS`.
@@ -23,6 +23,8 @@ Sign in, record a run, have one rejected, and review:
 
     lab '/comparison?device=nvme0n1'
     lab /runs.csv
+    lab /datasets --json '{"name": "paper-1", "devices": ["nvme0n1"]}'
+    lab /datasets/paper-1/comparison.csv
     lab /sessions/others -X DELETE
 
 ## Routes
@@ -41,6 +43,11 @@ A role is `member`, `reviewer` or `admin`, and each includes those before it.
 | `GET /runs/:id`, `GET /runs/:id/lists` | member | Shows one of those runs, or its lists |
 | `GET /comparison` | reviewer | Gives the `min`, `median`, `mean`, `max` and `stddev` of bytes per second for each device and block size |
 | `GET /runs.csv` | reviewer | Exports a row for each run |
+| `POST /datasets` | reviewer | Makes a dataset, and returns its description |
+| `GET /datasets` | reviewer | Lists each dataset's `name`, `made_by`, `made_at` and `run_count`, newest first |
+| `GET /datasets/:name` | reviewer | Gives its description, which also has the fields that picked its runs |
+| `GET /datasets/:name/comparison`, `GET /datasets/:name/runs.csv` | reviewer | Work as `/comparison` and `/runs.csv` do, over just its runs |
+| `GET /datasets/:name/comparison.csv` | reviewer | Exports all of that comparison's rows |
 | `GET /members` | admin | Lists the members |
 | `POST /members` | admin, with password | Invites a `name`, with an optional `role`, and returns the `code` to hand over |
 | `PATCH /members/:id` | admin, with password | Sets `role` or `disabled` |
@@ -53,13 +60,32 @@ A route that's "with password" needs the caller's own password every time, as `a
 
 A rejected run gets 422, with its `list` and `segment` counted from 0. Its `code` is `misaligned`, `overlap` (with `overlaps_segment`) or `total_overflow` (with the exact `total` up to and including that segment).
 
-`/runs`, `/comparison` and `/runs.csv` can be filtered, as in `?device=sda&device=sdb&block_size=4096`. The first two return up to 100 `items`, or `limit`, and a `next` to pass as `after`.
+`/runs`, every comparison and every export can be filtered, as in `?device=sda&device=sdb&block_size=4096`. `/runs`, `/datasets` and a comparison return up to 100 `items`, or `limit`, and a `next` to pass as `after`.
 
 `stddev` is the sample standard deviation, which divides by n − 1. It's `null` for a single run.
 
 A run's body can be up to 32 MiB, which is about a million segments. One that size takes about a second and a few hundred MB. Exporting a million runs takes about three seconds, and the server's memory doesn't grow with their number.
 
-A reviewer can have two exports under way, counting all of their sessions. A third waits up to a second for one to end, and then gets 429 `too_many_exports`. Each copy of the server sends four exports at once and has the others wait, so two reviewers who each stall two downloads can hold up the rest. A download is broken off once its client has read nothing for 60 seconds (behind a proxy, when the proxy gives up), or after 30 minutes in all. Those four are a quarter of the 16 database connections, which `SQL_POOL` sets. Keep it at 12 or more, or one reviewer could hold up the rest.
+A reviewer can have two exports under way, counting all of their sessions, and a dataset's downloads too. A third waits up to a second for one to end, and then gets 429 `too_many_exports`. Each copy of the server sends four exports at once and has the others wait, so two reviewers who each stall two downloads can hold up the rest. A download is broken off once its client has read nothing for 60 seconds (behind a proxy, when the proxy gives up), or after 30 minutes in all. Those four are a quarter of the 16 database connections, which `SQL_POOL` sets. Keep it at 12 or more, or one reviewer could hold up the rest.
+
+## Datasets
+A dataset is a named set of runs that can't be changed or deleted. It holds the runs that met all of these fields when it was made, less those in `exclude`. Only `name` is needed.
+
+| Field | What it is |
+|-|-|
+| `name` | 1 to 64 of `a`-`z`, `0`-`9` and `-`, unique in the lab |
+| `devices`, `members` | Lists, not empty, of names exactly as `/runs` shows them. A disabled member's runs count |
+| `block_size` | One block size |
+| `from`, `until` | Times, written as `recorded_at` is. A run recorded at `from` is picked, and one at `until` isn't |
+| `exclude` | Picked runs to leave out, each once, as in `[{"id": 4, "reason": "mistyped throughput"}]`. A reason follows the rules for a device's name |
+
+It's refused for the first of these that applies, and nothing is kept:
+1. 400 for a malformed body or an unknown field.
+2. 409 `taken` if the name is in use.
+3. 422 `bad_exclusion`, with the lowest such `id`, if an excluded id isn't a picked run's.
+4. 422 `no_runs` if no run is left, or a listed device or member has none left, which `error` names.
+
+The body can be up to 8 MiB, which is about 180,000 exclusions with a reason like that one. Making a dataset of a million runs takes one to seven seconds, and runs are recorded as usual meanwhile.
 
 ## What's proved, and what's only tested
 Proved, for every run that has been read from a request, and trusting the standard and server libraries:
@@ -72,18 +98,21 @@ It's proved that no route invites anyone, makes a code, changes a role, or disab
 
 It's also proved that at most one of the routes that are added with `change` or `change_after` asks the library to answer a repeated `Idempotency-Key` with a stored reply. That it's `POST /runs` is only tested.
 
-The compiler checks that a run's insert is the program's only write to the database, apart from its migrations, its records of codes in src/codes.stet, and the library's own, such as for members and sessions.
+The compiler checks that a run's insert and a dataset's are the program's only writes to the database, apart from its migrations, its records of codes in src/codes.stet, and the library's own, such as for members and sessions.
 
 The proofs start once the request's JSON has been read. They stop at the values that are handed to the insert, and at the reply that's handed to the library, which gives an error instead if the commit fails or the session has ended. They don't see what any SQL does, and don't cover a row that another program inserts.
 
 Checked at run time:
 - The ranges of a run's numbers, its device's name, and the caller's session and role, on every request.
-- That a saved run stays as it is. Postgres refuses an `update` or a `delete` of one, whichever program sends it.
+- That a saved run stays as it is, and so do a dataset's description and its set of runs. Postgres refuses an `update` or a `delete` of either, whichever program sends it.
 
 Only tested, mostly against the whole server and a real Postgres:
 - Reading a run's JSON, sending the reply, the `error` sentence, and saving a run under its member and reading it back. Generated runs are compared with a plain model, and a script sends the largest body and one byte more.
 - That lists, comparisons and exports show just the saved runs, and that a retry records a run once.
-- The comparison's figures and their rounding, and the CSV and its order. A script exports 350,000 runs with the longest names. The scripts on exports need `psql`.
+- The comparison's figures and their rounding, and the CSV and its order. Generated standard deviations are checked in exact arithmetic. A script exports 350,000 runs with the longest names. The scripts on exports and datasets need `psql`.
+- Which runs a dataset holds, why one is refused, and who may make or read one. Generated datasets are compared with a plain model, and a script makes and downloads one of a million runs.
+- That a dataset's figures and downloads stay the same, byte for byte, after new runs, a run that's saved late, changes to the roster and a restart. They're worked out from its runs each time, so a release that changes the export's format changes them too, and so may moving to a database that sorts names differently.
+- That runs are recorded while datasets are being made, and that a dataset has every run that was answered before it was asked for.
 - That one reviewer's stalled downloads don't hold up another's export, and that their own exports work again once those end. Downloads are generated, and a script stalls up to 500 on the built server.
 - Sessions and their limits. That includes signing out elsewhere during crashes, and while the other host changes the password, records a run or signs this one out.
 - Invitations, codes and roles, including a reviewer who's made a member, and an admin who's removed while they're making a code. Generated changes to the roster are compared with a plain model.
