@@ -1,5 +1,11 @@
 # Notes
 
+## Open question
+- Should a dataset's readers be told when one of its runs has been withdrawn? Comparisons and exports
+  leave a withdrawn run out, but a dataset never changes (rule 11). So one that already held the run
+  keeps it, in its figures and downloads too, and only `/runs` shows that it was withdrawn. To cite
+  figures without it, make a new dataset.
+
 ## Rules that must always hold
 1. No accepted run has a list in which two segments share a byte.
 2. No accepted run has an offset or a length that isn't a multiple of its declared alignment.
@@ -17,6 +23,12 @@
 11. Once made, a dataset never changes. Its description and figures stay the same, and so do its
     downloads, byte for byte, whatever happens in the lab afterwards.
 12. A dataset holds just the accepted runs that were picked, less those that it lists as excluded.
+13. Only the member who recorded a run, a reviewer or an admin can withdraw it.
+14. Withdrawing a run changes nothing that was recorded in it, and withdraws no other run.
+15. A withdrawn run no longer counts as accepted, so it's in no comparison, export or new dataset. A
+    dataset that already held it keeps it (rule 11).
+16. Nobody can hide a run by withdrawing it. Whoever could see it still can, along with who withdrew
+    it, when and why. A withdrawal can't be undone or edited.
 
 ## Other rules
 - A segment covers the bytes from its offset up to, but not including, offset + length. Segments
@@ -35,13 +47,14 @@
 - A device's name has 1 to 200 visible characters, with no space at either end. It's compared
   exactly, so `sda` and `SDA` are two devices, and two hosts' `sda` are one.
 - Rejected runs aren't kept, so the reply is the only record of one.
-- An accepted run can't be changed or deleted, and stays when its member is disabled.
+- A saved run can't be changed or deleted, and stays when its member is disabled.
 - There's no limit on what a member stores.
 - No other program inserts runs. Only this service checks a run's lists.
 - Ids are consecutive, and count everyone's runs. The number of runs is no secret in the lab.
 - An `Idempotency-Key` stops a run being recorded twice for a day, and belongs to the member, on
-  whichever host. Signing out and an admin's changes ignore it, and are done each time. So does
-  making a dataset, whose repeat gets 409.
+  whichever host. Signing out and an admin's changes ignore it, and are done each time. So do
+  making a dataset and withdrawing a run, whose repeats get 409. If a run has been withdrawn, a repeat
+  under its key still gets its id, and it stays withdrawn.
 - A comparison's median, mean and standard deviation are rounded exactly to a whole number, with
   halves rounded up.
 - An export is in order of device, block size and id, and leaves out the lists. It puts a `'`
@@ -49,8 +62,11 @@
   16-digit number. One of 12 to 15 digits stays a number, which Excel shows and saves rounded.
 - An export shows the runs as they were when it began, and is sent as it's read. If it fails or
   takes 30 minutes, the download breaks off, which the client sees as an error.
-- A dataset is picked from the runs that were saved at one moment during its request. That's every
-  run that had been answered before, and no run that's sent after its reply.
+- A dataset is picked from the runs that counted as accepted at one moment during its request. It
+  reflects every run and withdrawal that had been answered before, and none that's sent after its
+  reply. So it may hold a run that was withdrawn just before its `made_at`.
+- A new dataset doesn't pick a withdrawn run, so excluding one gets `bad_exclusion`, and a listed
+  device or member that has only withdrawn runs gets `no_runs`.
 - Each copy of the server makes two datasets at once. Others wait, and get 503 after 4 minutes.
 - A dataset's description gives `devices`, `members`, `from` and `until` as they were sent. A name
   may be listed twice, and a time may be any of RFC 3339's, with or without a fraction.
