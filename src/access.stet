@@ -16,7 +16,7 @@ import server/tables
 import server/verbs
 import ./database { accounts }
 import ./iovec
-import ./verdict { AcceptedRun, Run }
+import ./verdict { AcceptedRun, Reason, Run }
 
 // ## Callers
 
@@ -142,6 +142,25 @@ fn insert_run(edit tx: Tx, member: SignedIn<Text>, run: RunRow) -> Int {
       {run.list_count}, {run.segment_count}, {run.total_bytes}, {run.lists})
     returning id
     """))
+}
+
+// ## Withdrawals
+
+pub type Withdrawals {}
+Withdrawals is tables.Shared { name = "withdrawal" }
+
+// Whoever may see a run may see its withdrawal, so join these to runs that the caller may see.
+pub fn withdrawals() -> sql.Rows<Withdrawals> { Withdrawals.rows().read_only() }
+
+// This is the only write to the table, and it only reaches a run that the caller may see. Returns
+// false if there's no such run, or it has been withdrawn before.
+pub fn insert_withdrawal(edit tx: Tx, user: MaybeStaff<Text>, run_id: Int, reason: Reason) -> Bool {
+  added = tx.execute_and_count("""
+    insert into {Withdrawals.rows()} (run_id, withdrawn_by, reason)
+    select id, {user.caller.id}, {reason} from {visible_runs(user)} where id = {run_id}
+    on conflict (run_id) do nothing
+    """)
+  added == 1
 }
 
 // ## Datasets

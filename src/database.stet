@@ -86,5 +86,20 @@ pub Migrations is db.Schema {
     ).ignorable(),
     db_rules.on_update("dataset_is_never_changed", "dataset", "false").ignorable(),
     db_rules.on_delete("dataset_is_never_deleted", "dataset", "false").ignorable(),
+
+    // It's kept apart from its run, which never changes. An older build would count withdrawn runs,
+    // and could fix them in a dataset for good, so it mustn't start.
+    db.step(
+      "create_withdrawal",
+      """
+        create table withdrawal (
+          run_id bigint primary key references run,
+          withdrawn_by text not null references st_member,
+          withdrawn_at timestamptz not null default now(),
+          reason text not null)
+        """,
+    ).block_rollback(),
+    db_rules.on_update("withdrawal_is_never_changed", "withdrawal", "false").ignorable(),
+    db_rules.on_delete("withdrawal_is_never_deleted", "withdrawal", "false").ignorable(),
   ]
 }

@@ -23,6 +23,7 @@ import ./review
 import ./roster
 import ./sessions
 import ./verdict { Run }
+import ./withdrawing
 
 // The run that's judged is the one that was read from this request.
 claim before verdict.judge(judged) inside http.run_route {
@@ -43,6 +44,7 @@ claim before members.allowed_by_app() inside http.run_route { members.confirm_pa
 // functions in `codes` can't write a run, since `access` only lets other modules read them.
 claim never uses Db.write except [
   access.insert_run,
+  access.insert_withdrawal,
   access.insert_dataset,
   codes.note_invitation,
   codes.note_replacement,
@@ -60,6 +62,7 @@ fn add_routes(edit router: http.Router<Text>) {
   roster.add_routes(edit router)
   recording.add_routes(edit router)
   results.add_routes(edit router)
+  withdrawing.add_routes(edit router)
   review.add_routes(edit router)
   datasets.add_routes(edit router)
   router.health("/healthz", () => true)

@@ -1857,6 +1857,119 @@ test "a dataset is kept whole or not at all, whatever fails" {
   })
 }
 
+// ## Withdrawing a run
+
+fn withdraw(caller: TestClient, id: Int, reason: Str = "mistyped") -> Reply {
+  caller.post("/runs/{id}/withdrawal", json.object().put("reason", reason).finish())
+}
+
+// Newest first, as /runs shows them.
+fn withdrawn_ids(caller: TestClient) -> List<Int> {
+  listed_ids(caller.get("/runs")).filter(id => caller.get("/runs/{id}").contains(`"withdrawal"`))
+}
+
+test "a withdrawn run is still shown as it was recorded, with who withdrew it, when and why" {
+  with_server(() => {
+    Lab { rae, ann, bo, .. } = set_up_lab()
+    (run, lists, listed) = (bo.get("/runs/4"), bo.get("/runs/4/lists"), rae.get("/runs"))
+    withdrawn = withdraw(bo, 4)
+    at = withdrawn.text_at("withdrawal.at")
+    withdrawal = "\{\"by\":\"bo\",\"at\":\"{at}\",\"reason\":\"mistyped\"}"
+    expect withdrawn.status() == 200
+    expect withdrawn.body == "{run.body.trim_suffix("}")},\"withdrawal\":{withdrawal}}"
+
+    for caller in [bo, rae] {
+      expect caller.get("/runs/4").body == withdrawn.body
+      expect caller.get("/runs/4/lists").body == lists.body
+    }
+
+    expect rae.get("/runs").body == listed.body.replace(run.body, withdrawn.body)
+    expect ann.get("/runs/4").status() == 404 and ann.get("/runs/4/lists").status() == 404
+
+    wait(10ms)
+    expect recorded_at(rae, 6) < at < recorded_at(rae, record(bo, run_json(["0+512"])))
+  })
+}
+
+test "a member sees who withdrew their run, and their other runs have no withdrawal" {
+  with_server(() => {
+    Lab { rae, ann, .. } = set_up_lab()
+    expect withdraw(rae, 5).status() == 200
+    page = ann.get("/runs")
+    expect listed_ids(page) == [5, 2, 1] and page.text_at("items.0.withdrawal.by") == "rae"
+    expect page.body.count("withdrawal") == 1
+  })
+}
+
+test "a member can't withdraw another's run, or tell it from one that doesn't exist" {
+  with_server(() => {
+    Lab { rae, ann, bo, .. } = set_up_lab()
+    expect withdraw(bo, 4).status() == 200
+    missing = withdraw(ann, 99)
+    for id in ["3", "4", "99", "0", "-1", most, "x"] {
+      refused = ann.post("/runs/{id}/withdrawal", `{"reason":"mistyped"}`)
+      expect refused.status() == 404 and refused.body == missing.body
+    }
+
+    expect withdraw(rae, 99).body == missing.body and withdraw(anonymous(), 1).status() == 401
+    expect withdrawn_ids(rae) == [4]
+  })
+}
+
+test "a malformed withdrawal gets 400, before 404 or 409" {
+  with_server(() => {
+    Lab { rae, ann, .. } = set_up_lab()
+    longest = "𐐀".repeat(200)
+    expect withdraw(ann, 2, longest).text_at("withdrawal.reason") == longest
+    for body in [
+      "",
+      `{}`,
+      `{"reason":""}`,
+      `{"reason":"x","id":1}`,
+      `{"reason":null}`,
+      `{"reason":7}`,
+      `{"reason":"slow "}`,
+      `{"reason":"a\u0000"}`,
+      "\{\"reason\":\"{"é".repeat(201)}\"}",
+    ] {
+      for id in ["1", "2", "3", "99", most, "x"] {
+        expect ann.post("/runs/{id}/withdrawal", body).status() == 400
+      }
+    }
+
+    expect withdrawn_ids(rae) == [2]
+  })
+}
+
+test "the first withdrawal stands, even after a restart or a repeat with the same key" {
+  with_server(() => {
+    Lab { rae, bo, .. } = set_up_lab()
+    with_key = bo.with_header("idempotency-key", "k")
+    first = withdraw(with_key, 4)
+    wait(1s)
+    expect is_refused(withdraw(rae, 4, "again"), 409, "already_withdrawn")
+    expect is_refused(withdraw(with_key, 4), 409, "already_withdrawn")
+
+    kill()
+    start([])
+    expect rae.get("/runs/4").body == first.body and first.text_at("withdrawal.by") == "bo"
+  })
+}
+
+test "nobody edits or undoes a withdrawal, not even another program" {
+  with_server(() => {
+    Lab { root, bo, .. } = set_up_lab()
+    withdrawn = withdraw(bo, 4)
+    expect root.patch("/runs/4/withdrawal", `{"reason":"other"}`).status() == 405
+    expect root.delete("/runs/4/withdrawal").status() == 405
+    expect execute("update withdrawal set reason = 'other'") fails e
+      and "{e}".contains("withdrawal_is_never_changed")
+    expect execute("delete from withdrawal") fails e
+      and "{e}".contains("withdrawal_is_never_deleted")
+    expect root.get("/runs/4").body == withdrawn.body
+  })
+}
+
 // ## Against a plain model
 
 // With so few numbers, segments often touch, overlap or reach the limit.

@@ -7,7 +7,7 @@ import server/db { Tx }
 import server/members_sql
 import server/row
 import ./access { Runs }
-import ./verdict { BlockSize, Device }
+import ./verdict { BlockSize, Device, Reason }
 
 type MemberName = Text where account.is_valid_name(it), "isn't a name that a member could have"
 type Devices = List<Device> where not it.is_empty(), "needs at least one device"
@@ -16,7 +16,6 @@ type Members = List<MemberName> where not it.is_empty(), "needs at least one mem
 // It's kept as text, so that a description has it as it was sent.
 type Time = Text where time.parse(it) is not none, "needs a time such as 2027-03-01T09:00:00Z"
 
-type Reason = Device  // It follows the same rules.
 pub data Exclusion is Json { id: Int, reason: Reason }
 
 type Exclusions = List<Exclusion>

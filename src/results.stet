@@ -1,6 +1,7 @@
-// Reading accepted runs.
+// Reading saved runs, including those that have been withdrawn.
 import csv { Csv }
 import error
+import format { Flat }
 import json { Json }
 import sql { Row }
 import u128 { U128 }
@@ -53,14 +54,44 @@ pub fn summaries(runs: sql.Rows<Runs>) -> sql.Rows<Summary> {
     """
 }
 
-fn list_runs(user: MaybeStaff<Text>, filter: Filter, paging: Paging) -> Page<Summary> {
+// A run and its withdrawal, whose columns are all null if it has none.
+pub data Entry is Row {
+  summary: Summary,
+  withdrawn_by: Text?,
+  withdrawn_at: Moment?,
+  reason: Text?,
+}
+
+pub fn entries(runs: sql.Rows<Runs>) -> sql.Rows<Entry> {
+  """
+    select run.*, withdrawer.name as withdrawn_by, withdrawn_at, reason
+    from {summaries(runs)} run
+      left join {access.withdrawals()} on withdrawal.run_id = run.id
+      left join {members_sql.member_names()} withdrawer on withdrawer.id = withdrawal.withdrawn_by
+    """
+}
+
+// `by` is a member's name.
+pub data Withdrawal is Json { by: Text, at: Moment, reason: Text }
+pub data ShownRun is Json { summary: Flat<Summary>, withdrawal: Withdrawal? }
+
+pub fn Entry.shown(self) -> ShownRun {
+  ShownRun { summary: Flat(@summary), withdrawal: @withdrawal() }
+}
+
+fn Entry.withdrawal(self) -> Withdrawal? {
+  Withdrawal { by: try @withdrawn_by, at: try @withdrawn_at, reason: try @reason }
+}
+
+fn list_runs(user: MaybeStaff<Text>, filter: Filter, paging: Paging) -> Page<ShownRun> {
   runs = filter.applied_to(access.visible_runs(user))
-  db.page<Summary>(summaries(runs), "id desc", paging.page())
+  page = db.page<Entry>(entries(runs), "id desc", paging.page())
+  Page { items: page.items.map(entry => entry.shown()), next: page.next }
 }
 
 // A run that the caller may not see gets 404, as if it didn't exist.
-fn show_run(user: MaybeStaff<Text>, id: Int) -> Summary {
-  error.found(db.find<Summary>(summaries(access.visible_runs(user)), id))
+fn show_run(user: MaybeStaff<Text>, id: Int) -> ShownRun {
+  error.found(db.find<Entry>(entries(access.visible_runs(user)), id)).shown()
 }
 
 fn show_lists(user: MaybeStaff<Text>, id: Int) -> Response {

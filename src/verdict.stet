@@ -9,6 +9,9 @@ pub type Device = Text
   where 1 <= it.char_count() <= 200 and account.is_visible_name(it),
     "needs 1 to 200 visible characters, with no space at either end"
 
+// Why a run was withdrawn, or excluded from a dataset. It follows the same rules.
+pub type Reason = Device
+
 pub type BlockSize = Int where it >= 1
 pub type Throughput = Int where it >= 0
 
