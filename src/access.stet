@@ -82,8 +82,13 @@ Runs is tables.OfMember {
   member_column = "member_id"
 }
 
-pub fn all_runs(reviewer: Reviewer) -> sql.Rows<Runs> {
-  Runs.whole().for_staff(reviewer).read_only()
+// These include the runs that have been withdrawn.
+fn all_runs(reviewer: Reviewer) -> sql.Rows<Runs> { Runs.whole().for_staff(reviewer).read_only() }
+
+// The runs that count in a comparison, an export or a new dataset.
+pub fn accepted_runs(reviewer: Reviewer) -> sql.Rows<Runs> {
+  all_runs(reviewer)
+    .where("not exists (select 1 from {withdrawals()} where withdrawal.run_id = run.id)")
 }
 
 // Reviewers see everyone's runs, and a member only their own.
@@ -174,8 +179,9 @@ pub type DatasetName = Text
 
 pub fn all_datasets(_: Reviewer) -> sql.Rows<Datasets> { Datasets.rows().read_only() }
 
-// Fails with 404 if there's no such dataset. The union gives Postgres an unpacked copy of the ids,
-// which it would otherwise read from storage again for each run.
+// Fails with 404 if there's no such dataset. It never changes, so it keeps a run that has been
+// withdrawn since. The union gives Postgres an unpacked copy of the ids, which it would otherwise
+// read from storage again for each run.
 pub fn dataset_runs(reviewer: Reviewer, name: DatasetName) -> sql.Rows<Runs> {
   datasets = all_datasets(reviewer)
   id = error.found(db.one<Int>("select id from {datasets} where name = {name}"))

@@ -47,12 +47,13 @@ fn make_in_turn(reviewer: Reviewer, new: NewDataset) -> Response {
 }
 
 // Picking a million runs takes seconds, so it's done before the transaction, where it can't
-// conflict with the runs that are being recorded. A run never changes, so the pick stays true.
+// conflict with the runs that are being recorded. A run that's recorded or withdrawn meanwhile
+// counts as coming after the dataset.
 fn make(reviewer: Reviewer, new: NewDataset) -> Response {
   picked = db.snapshot(tx => {
     taken = tx.one<Int>("select id from {access.all_datasets(reviewer)} where name = {new.name}")
     if taken is not none { fail error.conflict(code: "taken") }
-    picking.pick(edit tx, access.all_runs(reviewer), new.choice.value)
+    picking.pick(edit tx, access.accepted_runs(reviewer), new.choice.value)
   }) catch Refusal(refusal) {
     return http.json(422, json.encode(explain(refusal)))
   }

@@ -1970,6 +1970,105 @@ test "nobody edits or undoes a withdrawal, not even another program" {
   })
 }
 
+// ## What a withdrawn run counts in
+
+// Each row is written as in comparison.csv, but a single run's `stddev` is null.
+fn comparison(reviewer: TestClient, query: Str = "") -> List<Text> {
+  page = reviewer.get("/comparison{query}")
+  List.filled_by(page.int_at("items.size"), at => {
+    figures = figures_at(page, at).map(figure => "{figure}").join(",")
+    "{page.text_at("items.{at}.device")},{figures},{page.json_at("items.{at}.stddev")}"
+  })
+}
+
+test "the comparison and the export leave out a withdrawn run, even after a restart" {
+  with_server(() => {
+    Lab { rae, bo, .. } = set_up_lab()
+    before = exported(rae)
+    expect withdraw(bo, 4).status() == 200
+    for _ in 0..2 {
+      expect comparison(rae) == [
+        "sda,512,1,70,70,70,70,null",
+        "sda,4096,3,100,200,300,600,265",
+        "sdb,4096,1,500,500,500,500,null",
+      ]
+      expect exported(rae) == before.filter(row => row[0] != "4")
+      expect exported(rae).map(row => row[0]) == ["id", "6", "1", "2", "3", "5"]
+      kill()
+      start([])
+    }
+  })
+}
+
+test "a comparison's row goes once it has no run left" {
+  with_server(() => {
+    Lab { rae, .. } = set_up_lab()
+    (rows, header) = (comparison(rae), exported(rae)[0])
+    expect withdraw(rae, 5).status() == 200
+    expect comparison(rae) == rows[..2] and comparison(rae, "?device=sdb") == []
+    expect exported(rae, "?device=sdb") == [header]
+    expect listed_ids(rae.get("/runs?device=sdb")) == [5]
+  })
+}
+
+test "an admin can withdraw a disabled member's runs" {
+  with_server(() => {
+    Lab { root, rae, ann, bo, .. } = set_up_lab()
+    expect change(root, member_path(4), `{"disabled":true}`).status() == 204
+    expect withdraw(bo, 3).status() == 401
+    for (caller, id) in [(root, 3), (root, 4), (root, 6), (ann, 1)] {
+      expect withdraw(caller, id).status() == 200
+    }
+
+    expect comparison(rae) == ["sda,4096,1,200,200,200,200,null", "sdb,4096,1,500,500,500,500,null"]
+  })
+}
+
+test "a retry doesn't bring a withdrawn run back, but it can be recorded again" {
+  with_server(() => {
+    Lab { rae, ann, .. } = set_up_lab()
+    (with_key, body) =
+      (ann.with_header("idempotency-key", "k"), run_json(["0+512"], "sda", 4096, 300))
+    expect record(with_key, body) == 7 and withdraw(with_key, 7).status() == 200
+
+    repeat = with_key.post("/runs", body)
+    expect repeat.status() == 201 and repeat.int_at("id") == 7 and withdrawn_ids(ann) == [7]
+    expect figures_at(rae.get("/comparison"), 1) == [4096, 4, 100, 400, 22_725, 90_000]
+
+    again = ann.post("/runs", body)
+    expect again.status() == 201 and again.int_at("id") == 8
+    expect figures_at(rae.get("/comparison"), 1) == [4096, 5, 100, 300, 18_240, 90_000]
+  })
+}
+
+test "a dataset keeps its runs, byte for byte, even once they've all been withdrawn" {
+  with_server(() => {
+    Lab { rae, sam, .. } = set_up_lab()
+    expect make(rae, "paper-1", excluding([3])).status() == 201
+    (saved, listed) = (answers_of(sam, "paper-1"), sam.get("/datasets").body)
+    for id in 1..=6 {
+      expect withdraw(rae, id).status() == 200
+      expect answers_of(sam, "paper-1") == saved and sam.get("/datasets").body == listed
+    }
+
+    expect comparison(sam) == [] and is_refused(make(rae, "x"), 422, "no_runs")
+  })
+}
+
+test "a new dataset doesn't pick a withdrawn run" {
+  with_server(() => {
+    Lab { rae, .. } = set_up_lab()
+    for id in [4, 5] { expect withdraw(rae, id).status() == 200 }
+    expect make(rae, "all").int_at("run_count") == 4 and held_ids(rae, "all") == [6, 1, 2, 3]
+
+    stray = make(rae, "x", excluding([1, 4]))
+    expect is_refused(stray, 422, "bad_exclusion") and stray.int_at("id") == 4
+    emptied = make(rae, "x", `"devices":["sda","sdb"]`)
+    expect is_refused(emptied, 422, "no_runs")
+    expect emptied.text_at("error") == "no run is left for device sdb"
+  })
+}
+
 // ## Against a plain model
 
 // With so few numbers, segments often touch, overlap or reach the limit.

@@ -63,7 +63,7 @@ fn figures(runs: sql.Rows<Runs>) -> sql.Rows<Figures> {
 }
 
 fn compare(reviewer: Reviewer, filter: Filter, paging: Paging) -> Page<Figures> {
-  compare_runs(filter.applied_to(access.all_runs(reviewer)), paging)
+  compare_runs(filter.applied_to(access.accepted_runs(reviewer)), paging)
 }
 
 fn compare_dataset(
@@ -80,7 +80,7 @@ fn compare_runs(runs: sql.Rows<Runs>, paging: Paging) -> Page<Figures> {
 }
 
 fn export_runs(reviewer: Reviewer, edit out: http.Stream, filter: Filter) {
-  runs = filter.applied_to(access.all_runs(reviewer))
+  runs = filter.applied_to(access.accepted_runs(reviewer))
   export(reviewer, edit out, "runs.csv", in_export_order(runs))
 }
 
