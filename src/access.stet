@@ -85,10 +85,14 @@ Runs is tables.OfMember {
 // These include the runs that have been withdrawn.
 fn all_runs(reviewer: Reviewer) -> sql.Rows<Runs> { Runs.whole().for_staff(reviewer).read_only() }
 
-// The runs that count in a comparison, an export or a new dataset.
+// The runs that count in a comparison, an export or a new dataset. With `not exists`, Postgres
+// would sort every run for each page of a comparison, and not follow the index.
 pub fn accepted_runs(reviewer: Reviewer) -> sql.Rows<Runs> {
-  all_runs(reviewer)
-    .where("not exists (select 1 from {withdrawals()} where withdrawal.run_id = run.id)")
+  all_runs(reviewer).where("""
+    not id <@ (
+      select coalesce(range_agg(int8range(withdrawal.run_id, withdrawal.run_id + 1)), int8multirange())
+      from {withdrawals()})
+    """)
 }
 
 // Reviewers see everyone's runs, and a member only their own.

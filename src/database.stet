@@ -101,5 +101,15 @@ pub Migrations is db.Schema {
     ).block_rollback(),
     db_rules.on_update("withdrawal_is_never_changed", "withdrawal", "false").ignorable(),
     db_rules.on_delete("withdrawal_is_never_deleted", "withdrawal", "false").ignorable(),
+
+    // A comparison needs ids to leave out withdrawn runs, and is far quicker from an index alone.
+    db.step(
+      "index_run_by_device_with_id",
+      """
+        create index concurrently if not exists run_by_device_with_id
+          on run (device, block_size, bytes_per_second) include (id)
+        """,
+    ),
+    db.step("drop_run_by_device", "drop index concurrently if exists run_by_device").ignorable(),
   ]
 }
