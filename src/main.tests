@@ -2069,6 +2069,107 @@ test "a new dataset doesn't pick a withdrawn run" {
   })
 }
 
+// ## A withdrawal while the lab goes on
+
+test "if two withdraw a run at once, exactly one does, and is named" {
+  with_server(() => {
+    Lab { rae, bo, .. } = set_up_lab()
+    callers = [bo, rae]
+    replies = simulate(only: [], () => tasks.map_index(2, i => withdraw(callers[i], 3)))
+    expect replies.map(reply => reply.status()).sorted() == [200, 409]
+
+    shown = rae.get("/runs/3")
+    for i, reply in replies {
+      expect is_refused(reply, 409, "already_withdrawn")
+        or reply.body == shown.body and shown.text_at("withdrawal.by") == callers[i].name
+    }
+  })
+}
+
+test "a withdrawal is kept once it's confirmed, and touches no other run, whatever fails" {
+  set_time_limit(120s)
+  with_server(() => {
+    root = sign_in("root")
+    for _ in 0..3 { _ = record(root, run_json(["0+512"])) }
+    reply = simulate(() => withdraw(root, 2))
+    expect becomes_true(1m, () => root.get("/runs").end is :status(200))
+
+    again = withdraw(root, 2)
+    if reply.end is :status(200) {
+      expect is_refused(again, 409, "already_withdrawn") and root.get("/runs/2").body == reply.body
+    }
+
+    expect withdrawn_ids(root) == [2]
+  })
+}
+
+test "a reviewer who's made a member can't finish withdrawing another's run" {
+  with_server(() => {
+    Lab { root, rae, .. } = set_up_lab()
+    (rae_path, slow) = (member_path(1), rae.with_slow_body(2s))
+    (demoted, late) =
+      race(1s, () => change(root, rae_path, `{"role":"member"}`), () => withdraw(slow, 1))
+    expect demoted.status() == 204 and late.status() == 403
+    expect withdraw(rae, 1).status() == 404 and withdrawn_ids(root) == []
+  })
+}
+
+test "a host that I left withdraws no run once I've been told that it's signed out" {
+  set_time_limit(120s)
+  lead = each(leads)
+  with_server(() => {
+    (here, left) = (sign_in("root"), sign_in("root"))
+    id = record(here, run_json(["0+512"]))
+    var withdrawn_by_then = 0
+    (signed_out, withdrawn) = race(
+      lead,
+      () => {
+        reply = here.delete("/sessions/others")
+        withdrawn_by_then = test_db.read_rows().count(row => row.table == "withdrawal")
+        reply
+      },
+      () => withdraw(left, id),
+    )
+
+    expect signed_out.status() == 204 and withdrawn_ids(here).size == withdrawn_by_then
+    if withdrawn_by_then == 1 {
+      expect withdrawn.status() == 200 and lead != leads.first()
+    } else {
+      expect withdrawn.status() == 401 and lead != leads.last()
+    }
+  })
+}
+
+test "a run that's withdrawn as a dataset is made is in for good, or was never picked" {
+  set_time_limit(120s)
+  lead = each(leads)
+  with_server(() => {
+    root = sign_in("root")
+    for device in ["sda", "sdb"] { _ = record(root, run_json(["0+512"], device)) }
+    (made, withdrawn) =
+      race(lead, () => make(root, "x", `"devices":["sda","sdb"]`), () => withdraw(root, 2))
+
+    expect withdrawn.status() == 200
+    if made.status() == 201 {
+      expect made.int_at("run_count") == 2 and held_ids(root, "x") == [1, 2]
+      expect lead != leads.last()
+    } else {
+      expect is_refused(made, 422, "no_runs") and lead != leads.first()
+    }
+  })
+}
+
+test "an export that's under way keeps a run that's withdrawn meanwhile" {
+  with_server(() => {
+    execute(wide_runs)
+    root = sign_in("root")
+    stall(root, "one")
+    wait(100ms)
+    expect withdraw(root, 300).status() == 200
+    expect read_to_end("one").body.count(",root,") == 300 and exported(root).size == 1 + 299
+  })
+}
+
 // ## Against a plain model
 
 // With so few numbers, segments often touch, overlap or reach the limit.
