@@ -2343,7 +2343,11 @@ fn ModelChoice.expect_reply(self, reply: Reply, runs: [ModelRun]) -> List<Int>? 
   left.sorted_by(run => (run.device.name, run.block.size, run.id)).map(run => run.id)
 }
 
-type DatasetStep = record(Author, Drive, Block, is_sound: Bool) | make(ModelChoice)
+type DatasetStep =
+  | record(Author, Drive, Block, is_sound: Bool)
+  | withdraw(RunId)
+  | make(ModelChoice)
+
 type DatasetSteps = List<DatasetStep> where it.size <= 16
 
 test "each dataset holds the runs that a plain model picks, and goes on holding just those" (
@@ -2371,6 +2375,11 @@ test "each dataset holds the runs that a plain model picks, and goes on holding 
 
           wait(1ms)
         }
+        :withdraw(id) => {
+          expect withdraw(root, id).status()
+            == if runs.any(run => run.id == id) { 200 } else { 409 }
+          runs.retain(run => run.id != id)
+        }
         :make(choice) => {
           reply = make(root, "{at}", choice.fields(root))
           ids = choice.expect_reply(reply, runs) else continue
@@ -2382,6 +2391,52 @@ test "each dataset holds the runs that a plain model picks, and goes on holding 
     expect listed_names(root.get("/datasets")) == made.reversed().map(dataset => dataset.0)
     for (name, ids, answers) in made {
       expect held_ids(root, name) == ids and answers_of(root, name) == answers
+    }
+  })
+}
+
+// ## Withdrawals against a plain model
+
+type Withdrawer = ann | bo | rae | root
+
+// The lab has no runs after 6.
+type Attempts = List<(Withdrawer, RunId, verdict.Reason)> where it.size <= 10
+
+test "each withdrawal gets a plain model's answer, and changes only what the model does" (
+  attempts: Attempts,
+) {
+  set_time_limit(120s)
+  with_server(() => {
+    Lab { root, rae, ann, bo, .. } = set_up_lab()
+    owners: List<Withdrawer> = [:ann, :ann, :bo, :bo, :ann, :bo]
+    var shown = List.filled_by(6, at => root.get("/runs/{at + 1}").body)
+    var counted = exported(root)[1..].map(row => row)
+    recorded = test_db.rows("select * from run order by id")
+
+    for (who, id, reason) in attempts {
+      reply = withdraw([ann, bo, rae, root][Int(who)], id, reason)
+      if id > 6 or who is :ann | :bo and who != owners[id - 1] {
+        expect reply.status() == 404
+      } else if not counted.any(row => row[0] == "{id}") {
+        expect is_refused(reply, 409, "already_withdrawn")
+      } else {
+        expect reply.status() == 200 and reply.body.starts_with(shown[id - 1].trim_suffix("}"))
+        expect reply.text_at("withdrawal.by") == who.name
+        expect reply.text_at("withdrawal.reason") == reason
+        shown[id - 1] = reply.body
+        counted.retain(row => row[0] != "{id}")
+      }
+    }
+
+    expect root.get("/runs").body.contains("[{shown.reversed().join(",")}]")
+    expect test_db.rows("select * from run order by id") == recorded
+    expect exported(root)[1..] == counted
+
+    rows = comparison(root)
+    groups = counted.chunks_by(row => "{row[3]},{row[4]}").list()
+    expect rows.size == groups.size
+    for at, group in groups {
+      expect rows[at].starts_with("{group[0][3]},{group[0][4]},{group.size},")
     }
   })
 }
@@ -2610,5 +2665,22 @@ test "a member's replies don't depend on another's run, apart from the id that i
     _ = record(bo, run_json(["0+512"], "sda"))
     _ = bo.get("/runs?after={bo.get("/runs?limit=1").text_at("next")}")
     worlds.also_get(["/runs/2", "/runs/2/lists", "/runs?device=sda&block_size=4096&limit=2"])
+  })
+}
+
+test "a member's replies don't depend on whether another's run has been withdrawn" {
+  set_time_limit(5m)
+  two_worlds.run(with_server, worlds => {
+    (ann, bo) = (add_member("ann"), add_member("bo"))
+    for member in [ann, bo, bo] { _ = record(member, run_json(["0+512"], "sda")) }
+    _ = worlds.secretly_either(
+      owner: ann,
+      outsiders: [bo, anonymous()],
+      () => withdraw(ann, 1),
+      () => withdraw(ann, 99),
+    )
+
+    for id in [1, 2] { _ = withdraw(bo, id) }
+    worlds.also_get(["/runs/1", "/runs/1/lists", "/runs/2", "/runs?device=sda"])
   })
 }
