@@ -1,0 +1,66 @@
+#!/usr/bin/env python3
+# Has the built server withdraw runs on all of its cores, and then read a table full of withdrawals.
+import json
+import subprocess
+from concurrent.futures import ThreadPoolExecutor
+
+from lab import PSQL, add_reviewer, call, ids_in, make_dataset, sign_in, start
+
+RUNS = 200_000
+LONGEST_REASON = chr(66560) * 200
+
+ADD_RUNS = f"""
+    insert into run
+    select n, (select id from st_member), now(), 'sda', 1, 1, n, 1, 1, 1, '[[{{"offset":0,"length":1}}]]'
+    from generate_series(1, {RUNS}) n
+    """
+
+# No two are neighbors.
+WITHDRAW_ODD_RUNS = """
+    insert into withdrawal select id, member_id, now(), 'mistyped' from run where id % 2 = 1
+    on conflict do nothing
+    """
+
+
+def get(token, path):
+    status, text = call("GET", path, token)
+    assert status == 200, text
+    return text
+
+
+def withdraw(token, id):
+    return call("POST", f"/runs/{id}/withdrawal", token, json.dumps({"reason": LONGEST_REASON}))[0]
+
+
+server = start()
+try:
+    root = sign_in()
+    subprocess.run([*PSQL, "-qc", ADD_RUNS], check=True)
+    rae = sign_in(add_reviewer(root, "rae"))
+    assert make_dataset(rae, "before")[0] == 201
+    cited = get(rae, "/datasets/before/comparison.csv")
+
+    # Both try to withdraw each odd run of the newest page.
+    with ThreadPoolExecutor(32) as pool:
+        tries = {
+            id: {name: pool.submit(withdraw, token, id) for name, token in [("root", root), ("rae", rae)]}
+            for id in range(RUNS - 99, RUNS, 2)
+        }
+    for run in json.loads(get(rae, "/runs"))["items"]:
+        assert ("withdrawal" in run) == (run["id"] in tries)
+        if "withdrawal" in run:
+            statuses = {name: each.result() for name, each in tries[run["id"]].items()}
+            assert sorted(statuses.values()) == [200, 409] and statuses[run["withdrawal"]["by"]] == 200
+            assert run["withdrawal"]["reason"] == LONGEST_REASON
+
+    subprocess.run([*PSQL, "-qc", WITHDRAW_ODD_RUNS], check=True)
+    left = list(range(2, RUNS + 1, 2))
+    assert ids_in(get(rae, "/runs.csv")) == left
+    [row] = json.loads(get(rae, "/comparison"))["items"]
+    assert (row["runs"], row["min"], row["mean"]) == (RUNS // 2, 2, RUNS // 2 + 1)
+    assert make_dataset(rae, "after", devices=["sda"], members=["root"])[0] == 201
+    assert ids_in(get(rae, "/datasets/after/runs.csv")) == left
+    assert get(rae, "/datasets/before/comparison.csv") == cited
+finally:
+    server.kill()
+    server.wait()
