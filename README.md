@@ -1,6 +1,6 @@
 # Benchmark Iovec Validator
 
-An HTTP service on Postgres where a storage lab records benchmark runs. A run is accepted only if none of its scatter-gather lists has overlapping ranges, a misaligned offset or length, or a total length past 2^64 − 1. Reviewers compare accepted runs by device, export them, and fix a set of them as a dataset that a paper can cite. NOTES.md has the finer rules.
+An HTTP service on Postgres where a storage lab records benchmark runs. A run is accepted only if none of its scatter-gather lists has overlapping ranges, a misaligned offset or length, or a total length past 2^64 − 1. A run that was mistyped can be withdrawn. Reviewers compare accepted runs by device, export them, and fix a set of them as a dataset that a paper can cite. NOTES.md has the finer rules.
 
 ## Running it
 Build it with `stet release`, and give it a database on Postgres 14 or later. It creates its tables and the first admin, and listens on `HOST` and `PORT`, or else 127.0.0.1:8080. To serve other hosts, put it behind TLS, and list its names in `HOSTS`.
@@ -41,8 +41,9 @@ A role is `member`, `reviewer` or `admin`, and each includes those before it.
 | `POST /runs` | member | Records a run. Send an `Idempotency-Key` header to make a retry safe |
 | `GET /runs` | member | Lists your runs, newest first. A reviewer sees everyone's |
 | `GET /runs/:id`, `GET /runs/:id/lists` | member | Shows one of those runs, or its lists |
+| `POST /runs/:id/withdrawal` | member | Withdraws one of those runs, given a `reason`, and returns it |
 | `GET /comparison` | reviewer | Gives the `min`, `median`, `mean`, `max` and `stddev` of bytes per second for each device and block size |
-| `GET /runs.csv` | reviewer | Exports a row for each run |
+| `GET /runs.csv` | reviewer | Exports a row for each run that hasn't been withdrawn |
 | `POST /datasets` | reviewer | Makes a dataset, and returns its description |
 | `GET /datasets` | reviewer | Lists each dataset's `name`, `made_by`, `made_at` and `run_count`, newest first |
 | `GET /datasets/:name` | reviewer | Gives its description, which also has the fields that picked its runs |
@@ -68,8 +69,22 @@ A run's body can be up to 32 MiB, which is about a million segments. One that si
 
 A reviewer can have two exports under way, counting all of their sessions, and a dataset's downloads too. A third waits up to a second for one to end, and then gets 429 `too_many_exports`. Each copy of the server sends four exports at once and has the others wait, so two reviewers who each stall two downloads can hold up the rest. A download is broken off once its client has read nothing for 60 seconds (behind a proxy, when the proxy gives up), or after 30 minutes in all. Those four are a quarter of the 16 database connections, which `SQL_POOL` sets. Keep it at 12 or more, or one reviewer could hold up the rest.
 
+## Withdrawing a run
+A member can withdraw their own runs, and a reviewer or an admin anyone's. A reason follows the rules for a device's name. A withdrawal can't be undone or edited, so record the run again with the right values.
+
+    lab /runs/1/withdrawal --json '{"reason": "mistyped throughput"}'
+
+The run is then left out of `/comparison`, `/runs.csv` and new datasets. **A dataset that already holds it keeps it,** in its figures and downloads too. `/runs` and `/runs/:id` still show it, with a `withdrawal` that has `by`, `at` and `reason`, and its lists can still be read.
+
+It's refused for the first of these that applies, and nothing changes:
+1. 400 for a malformed body or an unknown field.
+2. 404 if there's no such run, or you may not see it.
+3. 409 `already_withdrawn` if it has been withdrawn before.
+
+A release from before withdrawals would count those runs, so it won't start on a database that this one has opened. Stop any copy of it that's still serving.
+
 ## Datasets
-A dataset is a named set of runs that can't be changed or deleted. It holds the runs that met all of these fields when it was made, less those in `exclude`. Only `name` is needed.
+A dataset is a named set of runs that can't be changed or deleted. It holds the runs that met all of these fields when it was made and hadn't been withdrawn, less those in `exclude`. Only `name` is needed.
 
 | Field | What it is |
 |-|-|
@@ -98,23 +113,24 @@ It's proved that no route invites anyone, makes a code, changes a role, or disab
 
 It's also proved that at most one of the routes that are added with `change` or `change_after` asks the library to answer a repeated `Idempotency-Key` with a stored reply. That it's `POST /runs` is only tested.
 
-The compiler checks that a run's insert and a dataset's are the program's only writes to the database, apart from its migrations, its records of codes in src/codes.stet, and the library's own, such as for members and sessions.
+The compiler checks that the inserts of a run, a withdrawal and a dataset are the program's only writes to the database, apart from its migrations, its records of codes in src/codes.stet, and the library's own, such as for members and sessions.
 
 The proofs start once the request's JSON has been read. They stop at the values that are handed to the insert, and at the reply that's handed to the library, which gives an error instead if the commit fails or the session has ended. They don't see what any SQL does, and don't cover a row that another program inserts.
 
 Checked at run time:
-- The ranges of a run's numbers, its device's name, and the caller's session and role, on every request.
-- That a saved run stays as it is, and so do a dataset's description and its set of runs. Postgres refuses an `update` or a `delete` of either, whichever program sends it.
+- The ranges of a run's numbers, its device's name, a reason, and the caller's session and role, on every request.
+- That a saved run stays as it is, and so do a withdrawal, and a dataset's description and its set of runs. Postgres refuses an `update` or a `delete` of any of them, whichever program sends it, and a second withdrawal of a run.
 
 Only tested, mostly against the whole server and a real Postgres:
 - Reading a run's JSON, sending the reply, the `error` sentence, and saving a run under its member and reading it back. Generated runs are compared with a plain model, and a script sends the largest body and one byte more.
-- That lists, comparisons and exports show just the saved runs, and that a retry records a run once.
+- That lists show just the saved runs, that comparisons and exports show just those that haven't been withdrawn, and that a retry records a run once.
+- Who may withdraw a run, that no other run is withdrawn, and that it's still shown. That includes two callers at once, crashes, and a caller who's signed out or made a member meanwhile. Generated withdrawals are compared with a plain model, and a script reads 200,000 runs of which half are withdrawn.
 - The comparison's figures and their rounding, and the CSV and its order. Generated standard deviations are checked in exact arithmetic. A script exports 350,000 runs with the longest names. The scripts on exports and datasets need `psql`.
 - Which runs a dataset holds, why one is refused, and who may make or read one. Generated datasets are compared with a plain model, and a script makes and downloads one of a million runs.
-- That a dataset's figures and downloads stay the same, byte for byte, after new runs, a run that's saved late, changes to the roster and a restart. They're worked out from its runs each time, so a release that changes the export's format changes them too, and so may moving to a database that sorts names differently.
+- That a dataset's figures and downloads stay the same, byte for byte, after new runs, withdrawals, a run that's saved late, changes to the roster and a restart. They're worked out from its runs each time, so a release that changes the export's format changes them too, and so may moving to a database that sorts names differently.
 - That runs are recorded while datasets are being made, and that a dataset has every run that was answered before it was asked for.
 - That one reviewer's stalled downloads don't hold up another's export, and that their own exports work again once those end. Downloads are generated, and a script stalls up to 500 on the built server.
 - Sessions and their limits. That includes signing out elsewhere during crashes, and while the other host changes the password, records a run or signs this one out.
 - Invitations, codes and roles, including a reviewer who's made a member, and an admin who's removed while they're making a code. Generated changes to the roster are compared with a plain model.
 - That an admin's password has to be their own, that a wrong one changes nothing and is slowed down, and that it's never saved, logged or sent back.
-- That no route shows one member another's runs, and that a member's replies don't depend on whether another has a run. The exception is that ids count everyone's runs (see NOTES.md). How long a reply takes isn't tested.
+- That no route shows one member another's runs, and that a member's replies don't depend on whether another has a run or has withdrawn one. The exception is that ids count everyone's runs (see NOTES.md). How long a reply takes isn't tested.
