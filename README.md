@@ -106,12 +106,12 @@ The body can be up to 8 MiB, which is about 180,000 exclusions with a reason lik
 Proved, for every run that has been read from a request, and trusting the standard and server libraries:
 - It's accepted if, and only if, every list has no two segments that share a byte, only aligned offsets and lengths, and a true total of at most 2^64 − 1. The run that's checked is the one that was read, and the check never panics.
 - If any list's total is too large, the check names the first such list, and its first segment that crosses the limit, with the exact sum. Otherwise it names the first faulty list, and its first misaligned segment, or else two segments that share its lowest overlapped byte.
-- For a rejected run, the handler saves nothing. It answers 422, with JSON whose `code`, `list`, `segment`, `overlaps_segment` and `total` give that fault. For an accepted run, it makes one insert, and answers 201 unless that insert fails.
-- Whichever route makes that insert, it's only given a run that was read from the same request and has none of those faults. Its device, numbers and lists are as they were read, and its `list_count`, `segment_count` and `total_bytes` are exact.
+- A rejected run isn't saved. It gets 422, with JSON whose `code`, `list`, `segment`, `overlaps_segment` and `total` give that fault. An accepted run is inserted into the database once, and gets 201 unless that insert fails.
+- No route inserts a run unless it came in the same request and has none of those faults. Its device, numbers and lists are as they were read, and its `list_count`, `segment_count` and `total_bytes` are exact.
 
-It's proved that no route invites anyone, makes a code, changes a role, or disables or enables a member, until the library has confirmed the caller's password in the same request. For that, package.stet refuses the library's functions that could do so without a permission. Joining with a code, and adding the first admin at startup, need no admin's password.
+It's proved that no route invites anyone, makes a code, changes a role, or disables or enables a member, until the caller's password has been confirmed in the same request. That the caller has to be an admin is only tested. The proof relies on package.stet, which bars the library's other ways to make those changes. Joining with a code, and adding the first admin at startup, need no admin's password.
 
-It's also proved that at most one of the routes that are added with `change` or `change_after` asks the library to answer a repeated `Idempotency-Key` with a stored reply. That it's `POST /runs` is only tested.
+Reusing an `Idempotency-Key` mustn't skip anything but recording a run. Only part of that is proved: of the routes that the code adds with `change` or `change_after`, at most one asks for a repeat to get the earlier reply. That this one is `POST /runs` is only tested.
 
 The compiler checks that the inserts of a run, a withdrawal and a dataset are the program's only writes to the database, apart from its migrations, its records of codes in src/codes.stet, and the library's own, such as for members and sessions.
 
