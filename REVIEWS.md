@@ -75,3 +75,64 @@ I saw each of these, and none breaks a rule. I've left out those that you've alr
 - **Should removing an admin flag the accounts that they made?** As NOTES.md says, an admin joined
   under a second name, and that account was still an admin after the first was disabled.
   `GET /members` doesn't say who invited whom.
+
+## 2027-01-07, of 39f0f4c
+Three more bugs, all small. None loses data, accepts an unsound run or shows anyone what isn't theirs.
+The code is as it was for the review above, whose bugs I didn't try again.
+
+### What I tried
+All of it was against the built server and Postgres 15. Apart from what's listed below, it held.
+- An `Idempotency-Key` after a rejection, a demotion, a new password, a new code and being disabled,
+  and odd keys. Members' names that differ by case or accent, and odd spellings of an admin's own id.
+- One code used twice while its member was invited again, and a sign-in or a new password racing a
+  new code or being disabled. Signing out against 40 busy connections, and at the idle limit.
+- 32 MiB bodies that were malformed in seven ways, and 70 sound ones of about that size at once.
+  Datasets that list over a million names, and paging through the longest names.
+- Exports over HTTP/1.0 and 1.1 as the server was stopped or killed, or lost its database connections.
+  Each was visibly broken off. Readers at 5 KB a second, and a reviewer who kept hanging up.
+- Database connections cut at random, often at a commit, under 1,000 keyed runs, 500 withdrawals and
+  100 datasets, with retries. Each was saved once.
+- 215 random datasets over three skewed labs of a million runs and 300 members, with fresh
+  statistics. Each held just the right runs, and no request took over 2.6 s.
+- An upgrade from 1578846 that was killed while it built an index, and then run by two copies at once.
+  A backup and restore, after which a dataset's download was the same.
+
+### Bugs, worst first
+**1. A member's 201st session can end the one that they're using.**
+- Input: sign in as `root`, and call that session A. Then, 200 times, sign in again and record a run
+  with A. Use none of the other tokens. It takes two seconds, as for a script that signs in each time.
+- Right: A goes on working. NOTES.md says that the least recently used ends, and A was used last.
+- Seen: after the 200th of those sign-ins, A got 401, and the oldest unused token still worked.
+  `GET /sessions` also misses a use that comes within a minute of the `last_used_at` that it shows,
+  so the sign-ins have to be that quick.
+
+**2. An export doesn't mark a name that a spreadsheet reads as a date.**
+- Input: record runs on the devices `MAR12` and `SEP2`, and get `/runs.csv` or a `comparison.csv`.
+- Right: `'MAR12` and `'SEP2`. NOTES.md says that a `'` goes before a cell that a spreadsheet would
+  change as it opens it, and `1/2` does get one.
+- Seen: `MAR12` and `SEP2`, unmarked. I had no spreadsheet to open them in, but
+  `stet doc csv.Writer.for_people` says that `MAR12` is then read as a date. A fix would change the
+  downloads of any dataset that has such a name, so perhaps only the rule's wording should change.
+
+**3. A dataset's `from` and `until` are wrong past nine decimal places.** Few callers will send that.
+- Input: a lab with one run, recorded at `2027-01-07T17:28:46.348771Z`. Make one dataset with `until`
+  `2027-01-07T17:28:46.3487710001Z`, and another with that as its `from`.
+- Right: the first holds the run, and the second gets 422 `no_runs`, since the run came before that
+  time. NOTES.md allows any of RFC 3339's times.
+- Seen: the first got 422 `no_runs`, and the second held the run. With `.348771001Z`, both are right.
+
+### For the owner to decide
+- **Should README.md tell the operator to set `STET_BEHIND_PROXY`?** It only says to use TLS and
+  `HOSTS`, and the server then takes everyone behind the proxy for one client. With a proxy's headers
+  on each request, a stranger who kept guessing at `ann`'s password got her right one refused with 429
+  from another host, five times out of five. So she couldn't sign in to sign a left host out. With
+  `STET_BEHIND_PROXY=https` she got in each time. The server's log does warn of it.
+- **Should README.md say how to restore a backup?** After a plain `pg_dump` and `pg_restore`, a
+  reviewer's host that had been signed out since the dump could read `/comparison` again, against
+  rule 6. `stet doc SQL-OPERATIONS.backups` has a step to prevent that, which nothing here mentions.
+- **Should an older copy stop serving after an upgrade?** README.md says to stop it by hand. One that
+  I left running went on counting a withdrawn run in `/comparison`, with no warning.
+- **Are two limits meant to be looser than they're written?** NOTES.md says that a try is held back
+  after five wrong passwords, but ten `admin_password` guesses from ten addresses were answered at once
+  before any 429. README.md gives a reviewer two exports over all of their sessions, but a second
+  copy of the server gave her a third.
