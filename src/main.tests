@@ -900,6 +900,71 @@ test "changing a password needs the old one, and ends every earlier session" {
   })
 }
 
+// ## Signing out a left host by signing in
+
+fn try_sign_in_with(sign_out_others: Str, name: Str, password: Str) -> Reply {
+  login = json.object().put("name", name).put("password", password).finish()
+  anonymous().post("/sessions", "{login.trim_suffix("}")},\"sign_out_others\":{sign_out_others}}")
+}
+
+fn sign_in_alone(name: Str) -> Reply { try_sign_in_with("true", name, password_of(name)) }
+
+// Sends a request again and again until `end`. Returns when each was sent, and its status.
+fn keep_sending(end: MonotonicTime, send: fn() -> Reply) -> List<(MonotonicTime, Int)> {
+  var sent = List<(MonotonicTime, Int)>()
+  while Clock.monotonic() < end {
+    sent.push((Clock.monotonic(), send().status()))
+    wait(40ms)
+  }
+
+  sent
+}
+
+test "I sign out a host that keeps signing me out and guessing my password, at the first try" {
+  with_server(() => {
+    (left, bo) = (add_member("ann"), add_member("bo"))
+    end = Clock.monotonic() + 2s
+    ((signed_in, answered_at), sign_outs, guesses) = tasks.all(
+      () => {
+        wait(1s)
+        (sign_in_alone("ann"), Clock.monotonic())
+      },
+      () => keep_sending(end, () => left.delete("/sessions/others")),
+      // Two guesses can wait their turn, so it takes a third to get 429.
+      () => tasks
+        .map_index(3, _ => {
+          keep_sending(end, () => PasswordRoute.change_password.send(left, "", wrong))
+        })
+        .flat_map(it => it),
+    )
+
+    expect signed_in.status() == 201
+    expect guesses.any(((at, status)) => at < answered_at and status == 429)
+    later = (sign_outs + guesses).filter(((at, _)) => at > answered_at)
+    expect not later.is_empty() and later.all(((_, status)) => status == 401)
+
+    sessions = as_user("ann").with_login(signed_in).get("/sessions")
+    expect sessions.int_at("items.size") == 1 and sessions.json_at("items.0.is_current") == "true"
+    expect is_signed_in(bo)
+  })
+}
+
+test "a sign-in ends no session if it's refused, or doesn't ask to" {
+  with_server(() => {
+    first = add_member("ann")
+    expect is_refused(try_sign_in_with("true", "ann", wrong), 401, "bad_password")
+    for malformed in [`"yes"`, "1", "null"] {
+      expect try_sign_in_with(malformed, "ann", password_of("ann")).status() == 400
+    }
+
+    second = try_sign_in_with("false", "ann", password_of("ann"))
+    expect second.status() == 201
+    for host in [first, as_user("ann").with_login(second), sign_in("ann")] {
+      expect host.get("/sessions").int_at("items.size") == 3
+    }
+  })
+}
+
 // ## Reading runs
 
 // Returns the run's id.
