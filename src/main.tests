@@ -965,6 +965,70 @@ test "a sign-in ends no session if it's refused, or doesn't ask to" {
   })
 }
 
+// What a host can do with an admin's session, but not their password.
+type Misdeed = sign_out_others | sign_out | guess(PasswordRoute) | record | withdraw | make | export
+
+fn Misdeed.send(self, left: TestClient, sending_time: Duration) -> Reply {
+  sender = left.with_slow_body(sending_time)
+  match self {
+    :sign_out_others => left.delete("/sessions/others")
+    :sign_out => left.delete("/sessions/current")
+    :guess(route) => route.send(sender, "/members/nobody", wrong)
+    :record => sender.post("/runs", run_json(["0+512"]))
+    :withdraw => withdraw(sender, 1)
+    :make => make(sender, "x")
+    :export => left.get("/runs.csv")
+  }
+}
+
+// It's sent `count` times at once, `at` steps of 5 ms after the start. I sign in at the 40th.
+data Salvo { misdeed: Misdeed, count: Burst, at: SalvoTime, has_slow_body: Bool }
+type SalvoTime = Int where 0 <= it <= 100
+type Salvos = List<Salvo> where it.size <= 6
+
+test "whatever a left host does with its session, my password signs it out and me in" (
+  salvos: Salvos,
+) {
+  set_time_limit(120s)
+  with_server(() => {
+    left = sign_in("root")
+    _ = record(left, run_json(["0+512"]))
+    sent = salvos.flat_map(salvo => List.filled(salvo.count, salvo))
+
+    set_peer("sql", :slow(10ms))
+    ((signed_in, saved_by_then), _) = tasks.all(
+      () => {
+        wait(200ms)
+        (sign_in_alone("root"), count_saved_rows())
+      },
+      () => tasks.map_index(sent.size, i => {
+        wait(5ms * sent[i].at)
+        sent[i].misdeed.send(left, if sent[i].has_slow_body { 2s } else { 0s })
+      }),
+    )
+
+    expect signed_in.status() == 201 and not is_signed_in(left)
+    expect as_user("root").with_login(signed_in).get("/sessions").int_at("items.size") == 1
+    expect count_saved_rows() == saved_by_then
+  })
+}
+
+fn count_saved_rows() -> Int {
+  test_db.read_rows().count(row => row.table is "run" | "withdrawal" | "dataset")
+}
+
+test "once a sign-in that signs out the others is confirmed it holds, whatever fails" {
+  set_time_limit(120s)
+  with_server(() => {
+    left = sign_in("root")
+    reply = simulate(() => sign_in_alone("root"))
+    expect becomes_true(1m, () => left.get("/sessions").end is :status(200 | 401))
+    if reply.end is :status(201) {
+      expect not is_signed_in(left) and is_signed_in(as_user("root").with_login(reply))
+    }
+  })
+}
+
 // ## Reading runs
 
 // Returns the run's id.

@@ -6,9 +6,7 @@ import threading
 import time
 from concurrent.futures import ThreadPoolExecutor
 
-from lab import PSQL, add_reviewer, call, ids_in, make_dataset, sign_in, start
-
-RUN = {"device": "sda", "block_size": 1, "alignment": 1, "bytes_per_second": 1, "lists": [[{"offset": 0, "length": 1}]]}
+from lab import PSQL, RUN, add_reviewer, call, ids_in, make_dataset, sign_in, start
 
 
 def record(token):

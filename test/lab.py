@@ -10,6 +10,7 @@ import time
 PORT = int(os.environ["PORT"])
 ADMIN = {"name": "root", "password": "the password of root"}
 PSQL = ["psql", os.environ["DATABASE_URL"]]
+RUN = {"device": "sda", "block_size": 1, "alignment": 1, "bytes_per_second": 1, "lists": [[{"offset": 0, "length": 1}]]}
 
 
 def start(**settings):
