@@ -29,6 +29,7 @@
     dataset that already held it keeps it (rule 11).
 16. Nobody can hide a run by withdrawing it. Whoever could see it still can, along with who withdrew
     it, when and why. A withdrawal can't be undone or edited.
+17. With my password, I can sign out a host that I left, whatever it does with its session.
 
 ## Other rules
 - A segment covers the bytes from its offset up to, but not including, offset + length. Segments
@@ -77,6 +78,8 @@
 - A session ends after 12 idle hours or 7 days. A member's 201st ends their least recently used.
 - If a host changes my password as I sign it out, only one of us succeeds. If it's that host,
   I get 401. A run that it's sending is either saved before I get my reply, or refused.
+- A sign-in with `sign_out_others` that gets a 5xx, or no reply, may still have ended the other
+  sessions. It's safe to send again.
 - A host that's signed out in mid-request may get 403 or 503 in place of 401. Nothing is changed.
 - A code works once, within 7 days. Inviting someone who hasn't joined yet replaces their code and
   their role. A new code for a forgotten password ends the old password and its sessions. Inviting

@@ -5,6 +5,8 @@ An HTTP service on Postgres where a storage lab records benchmark runs. A run is
 ## Running it
 Build it with `stet release`, and give it a database on Postgres 14 or later. It creates its tables and the first admin, and listens on `HOST` and `PORT`, or else 127.0.0.1:8080. To serve other hosts, put it behind TLS, and list its names in `HOSTS`.
 
+**Behind a proxy, set `STET_BEHIND_PROXY=https`,** and have the proxy add each client's address to `X-Forwarded-For`. Otherwise the server takes everyone for one client, and another host's wrong sign-ins under a member's name can get their right one refused with 429. Even with it, guesses from the member's own address can still hold them up, and so can guesses from twenty or more addresses at once.
+
     export DATABASE_URL=postgres://lab:secret@localhost/lab
     ADMIN_NAME=root ADMIN_PASSWORD='choose a long one' out/main
 
@@ -33,7 +35,7 @@ A role is `member`, `reviewer` or `admin`, and each includes those before it.
 | Route | Who | What it does |
 |-|-|-|
 | `POST /join` | anyone | Sets a `password`, given an admin's `code` |
-| `POST /sessions` | anyone | Signs in with a `name` and a `password`, and returns a bearer `token` |
+| `POST /sessions` | anyone | Signs in with a `name` and a `password`, and returns a bearer `token`. With `"sign_out_others": true`, it ends your other sessions first |
 | `GET /sessions` | member | Lists your sessions |
 | `DELETE /sessions/current` | member | Signs you out here |
 | `DELETE /sessions/others` | member | Signs you out everywhere else |
@@ -68,6 +70,11 @@ A rejected run gets 422, with its `list` and `segment` counted from 0. Its `code
 A run's body can be up to 32 MiB, which is about a million segments. One that size takes about a second and a few hundred MB. Exporting a million runs takes about three seconds, and the server's memory doesn't grow with their number.
 
 A reviewer can have two exports under way, counting all of their sessions, and a dataset's downloads too. A third waits up to a second for one to end, and then gets 429 `too_many_exports`. Each copy of the server sends four exports at once and has the others wait, so two reviewers who each stall two downloads can hold up the rest. A download is broken off once its client has read nothing for 60 seconds (behind a proxy, when the proxy gives up), or after 30 minutes in all. Those four are a quarter of the 16 database connections, which `SQL_POOL` sets. Keep it at 12 or more, or one reviewer could hold up the rest.
+
+## Signing out a host that you left
+`DELETE /sessions/others` needs only a session, so a host that you left can use it against you too. If it does, sign in with `"sign_out_others": true`. That ends all your other sessions before it answers, and nothing that the host sends with its session can stop it, not even wrong passwords. A refused sign-in ends nothing.
+
+    curl -s 127.0.0.1:8080/sessions --json '{"name": "root", "password": "choose a long one", "sign_out_others": true}'
 
 ## Withdrawing a run
 A member can withdraw their own runs, and a reviewer or an admin anyone's. A reason follows the rules for a device's name. A withdrawal can't be undone or edited, so record the run again with the right values.
@@ -111,6 +118,8 @@ Proved, for every run that has been read from a request, and trusting the standa
 
 It's proved that no route invites anyone, makes a code, changes a role, or disables or enables a member, until the caller's password has been confirmed in the same request. That the caller has to be an admin is only tested. The proof relies on package.stet, which bars the library's other ways to make those changes. Joining with a code, and adding the first admin at startup, need no admin's password.
 
+It's proved that `sign_out_others` ends no session until that sign-in's password has been accepted. Whose sessions it ends is only tested.
+
 Reusing an `Idempotency-Key` mustn't skip anything but recording a run. Only part of that is proved: of the routes that the code adds with `change` or `change_after`, at most one asks for a repeat to get the earlier reply. That this one is `POST /runs` is only tested.
 
 The compiler checks that the inserts of a run, a withdrawal and a dataset are the program's only writes to the database, apart from its migrations, its records of codes in src/codes.stet, and the library's own, such as for members and sessions.
@@ -131,6 +140,7 @@ Only tested, mostly against the whole server and a real Postgres:
 - That runs are recorded while datasets are being made, and that a dataset has every run that was answered before it was asked for.
 - That one reviewer's stalled downloads don't hold up another's export, and that their own exports work again once those end. Downloads are generated, and a script stalls up to 500 on the built server.
 - Sessions and their limits. That includes signing out elsewhere during crashes, and while the other host changes the password, records a run or signs this one out.
+- That a sign-in with `sign_out_others` ends a left host's session and keeps its own. What that host sends meanwhile is generated, and a script has it flood the built server.
 - Invitations, codes and roles, including a reviewer who's made a member, and an admin who's removed while they're making a code. Generated changes to the roster are compared with a plain model.
 - That an admin's password has to be their own, that a wrong one changes nothing and is slowed down, and that it's never saved, logged or sent back.
 - That no route shows one member another's runs, and that a member's replies don't depend on whether another has a run or has withdrawn one. The exception is that ids count everyone's runs (see NOTES.md). How long a reply takes isn't tested.

@@ -65,6 +65,12 @@ pub fn Admin.permission_over(self, member_id: Str) -> members.Permission {
   members.allowed_by_app()
 }
 
+// It's for a sign-in, which has no session yet, so the library won't take `as_self`. main.stet
+// claims that the password has been accepted by then.
+pub fn sign_out_everywhere(edit tx: Tx, member: members.Member) {
+  members.end_sessions(edit tx, member.id, members.allowed_by_app(), accounts)
+}
+
 // ## Codes
 
 pub type MemberCodes {}

@@ -13,7 +13,7 @@ import server/members_sql
 import server/session { Sessions }
 import server/session_sql
 import server/verbs { Verbs }
-import ./access { Role }
+import ./access { Admin, Role }
 import ./codes
 import ./database { accounts }
 import ./datasets
@@ -38,7 +38,20 @@ claim before access.insert_run(_, _, row) inside http.run_route {
 // A session alone never changes who is in the lab. The library asks for a permission to invite
 // anyone, or to change their role, password or access, and a request only gets one once its
 // caller's password has been confirmed. package.stet rules out the library's other ways.
-claim before members.allowed_by_app() inside http.run_route { members.confirm_password returned _ }
+claim before Admin.permission_to_invite inside http.run_route {
+  members.confirm_password returned _
+}
+
+claim before Admin.permission_over inside http.run_route { members.confirm_password returned _ }
+
+claim never uses members.allowed_by_app except [
+  Admin.permission_to_invite,
+  Admin.permission_over,
+  access.sign_out_everywhere,
+]
+
+// That last one only ends sessions, and only in a sign-in whose password has been accepted.
+claim before access.sign_out_everywhere inside members.log_in { account.authenticate returned _ }
 
 // Nothing else writes to the database, apart from the library, for its members and sessions. The
 // functions in `codes` can't write a run, since `access` only lets other modules read them.

@@ -7,6 +7,7 @@ import server/members
 import server/members_sql
 import server/rules
 import server/verbs { Verbs }
+import ./access
 import ./database { accounts }
 
 pub fn add_routes(edit router: http.Router<Text>) {
@@ -20,11 +21,14 @@ pub fn add_routes(edit router: http.Router<Text>) {
   router.change_after("DELETE /sessions/others", find_other_sessions, end_sessions, key: :ignored)
 }
 
-data Login is Json { name: Text, password: account.Password }
+data Login is Json { name: Text, password: account.Password, sign_out_others: Bool = false }
 
-// The library slows down wrong passwords, and adds the session's token to the reply.
+// The library slows down wrong passwords, and adds the session's token to the reply. It counts them
+// apart from those that are sent with a session. It also starts the new session after the others
+// have ended, so none of them can end it.
 fn sign_in(_: Anyone<NoLimit>, request: Request, login: Login) -> Response {
-  members.log_in(request, members.Login(login.name, login.password), accounts, (_, _) => {
+  members.log_in(request, members.Login(login.name, login.password), accounts, (tx, member) => {
+    if login.sign_out_others { access.sign_out_everywhere(edit tx, member) }
     http.json(201, "\{}")
   })
 }
