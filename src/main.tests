@@ -1989,7 +1989,7 @@ test "a dataset is kept whole or not at all, whatever fails" {
 // ## Withdrawing a run
 
 fn withdraw(caller: TestClient, id: Int, reason: Str = "mistyped") -> Reply {
-  caller.post("/runs/{id}/withdrawal", json.object().put("reason", reason).finish())
+  withdraw_with(none, caller, id, reason)
 }
 
 // Newest first, as /runs shows them.
@@ -2096,6 +2096,53 @@ test "nobody edits or undoes a withdrawal, not even another program" {
     expect execute("delete from withdrawal") fails e
       and "{e}".contains("withdrawal_is_never_deleted")
     expect root.get("/runs/4").body == withdrawn.body
+  })
+}
+
+// ## A withdrawal's password
+
+fn withdraw_with(password: Str?, caller: TestClient, id: Int, reason: Str = "mistyped") -> Reply {
+  body = json.object().put("reason", reason)
+  sent = if password is some(text) { body.put("password", text) } else { body }
+  caller.post("/runs/{id}/withdrawal", sent.finish())
+}
+
+fn needs_password(reply: Reply) -> Bool { is_refused(reply, 403, "password_needed") }
+
+test "withdrawing another's run needs the caller's own password every time, even an admin's" {
+  with_server(() => {
+    Lab { root, rae, .. } = set_up_lab()
+    for caller in [rae, root] { expect needs_password(withdraw(caller, 4)) }
+    expect is_bad_password(withdraw_with(password_of("bo"), rae, 4))
+    expect figures_at(rae.get("/comparison"), 1) == [4096, 4, 100, 400, 22_725, 90_000]
+
+    withdrawn = withdraw_with(password_of("rae"), rae, 4)
+    expect withdrawn.status() == 200 and withdrawn.text_at("withdrawal.by") == "rae"
+    expect figures_at(rae.get("/comparison"), 1) == [4096, 3, 100, 200, 300, 600]
+
+    expect needs_password(withdraw(rae, 4))
+    expect is_refused(withdraw_with(password_of("rae"), rae, 4), 409, "already_withdrawn")
+  })
+}
+
+test "withdrawing one's own run needs no password, but a wrong one is refused before 404" {
+  with_server(() => {
+    Lab { rae, ann, .. } = set_up_lab()
+    missing = withdraw(ann, 99)
+    for id in [3, 99] {
+      for refused in [withdraw(ann, id), withdraw_with(password_of("ann"), ann, id)] {
+        expect refused.status() == 404 and refused.body == missing.body
+      }
+    }
+
+    for id in [1, 3, 99] { expect is_bad_password(withdraw_with(wrong, ann, id)) }
+    expect is_bad_password(ann.post("/runs/x/withdrawal", `{"reason":"x","password":""}`))
+    expect withdraw(rae, 99).body == missing.body
+
+    expect withdraw(ann, 1).status() == 200
+    expect withdraw_with(password_of("ann"), ann, 2).status() == 200
+    expect record(rae, run_json(["0+512"])) == 7 and withdraw(rae, 7).status() == 200
+    expect withdrawn_ids(rae) == [7, 2, 1]
   })
 }
 
