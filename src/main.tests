@@ -540,7 +540,7 @@ test "a wrong password is refused before a taken name, an unknown id or the call
 }
 
 // The routes that take a signed-in caller's password.
-type PasswordRoute = invite | new_code | change_member | change_password
+type PasswordRoute = invite | new_code | change_member | change_password | withdraw
 
 fn PasswordRoute.send(self, caller: TestClient, target_path: Str, password: Str) -> Reply {
   match self {
@@ -551,6 +551,7 @@ fn PasswordRoute.send(self, caller: TestClient, target_path: Str, password: Str)
       "/password",
       json.object().put("old_password", password).put("new_password", "a better password").finish(),
     )
+    :withdraw => withdraw_with(password, caller, 1)
   }
 }
 
@@ -581,13 +582,7 @@ fn guess_in_turn(caller: TestClient, target_path: Str, routes: [PasswordRoute]) 
 }
 
 test "a sixth wrong password on any route is held back, just as on POST /password alone" {
-  first_five: List<PasswordRoute> = each(List.filled(5, PasswordRoute.change_password), [
-    :invite,
-    :change_password,
-    :new_code,
-    :change_member,
-    :invite,
-  ])
+  first_five = each(List.filled(5, PasswordRoute.change_password), PasswordRoute.all.map(it => it))
   sixth = each(PasswordRoute.all)
   with_server(() => {
     (root, _) = (sign_in("root"), add_member("bo"))
@@ -601,8 +596,8 @@ test "guessing on every route at once, from two sessions, gives no more guesses"
   with_server(() => {
     (hosts, _) = ([sign_in("root"), sign_in("root")], add_member("bo"))
     (bo_path, began) = (member_path(1), Clock.monotonic())
-    was_answered_soon = tasks.map_index(16, i => {
-      reply = PasswordRoute.all[i % 4].send(hosts[i / 8], bo_path, wrong)
+    was_answered_soon = tasks.map_index(20, i => {
+      reply = PasswordRoute.all[i % 5].send(hosts[i / 10], bo_path, wrong)
       expect is_bad_password(reply) or reply.status() == 429
       is_bad_password(reply) and Clock.monotonic() - began < 1s
     })
@@ -2057,6 +2052,8 @@ test "a malformed withdrawal gets 400, before 404 or 409" {
       `{"reason":"x","id":1}`,
       `{"reason":null}`,
       `{"reason":7}`,
+      `{"reason":"x","password":7}`,
+      `{"reason":"","password":"a wrong one"}`,
       `{"reason":"slow "}`,
       `{"reason":"a\u0000"}`,
       "\{\"reason\":\"{"é".repeat(201)}\"}",
@@ -2143,6 +2140,49 @@ test "withdrawing one's own run needs no password, but a wrong one is refused be
     expect withdraw_with(password_of("ann"), ann, 2).status() == 200
     expect record(rae, run_json(["0+512"])) == 7 and withdraw(rae, 7).status() == 200
     expect withdrawn_ids(rae) == [7, 2, 1]
+  })
+}
+
+test "a withdrawal's password is never saved, logged or sent back, whatever the answer" {
+  with_server(() => {
+    rae = set_up_lab().rae.with_header("idempotency-key", "1")
+    (since, password) = (checkpoint(), password_of("rae"))
+    replies = [
+      withdraw_with(password, rae, 1),
+      withdraw_with(password, rae, 1),
+      withdraw_with(password, rae, 99),
+      withdraw_with("{password}?", rae, 2),
+      withdraw_with(password, rae, 2, reason: ""),
+      rae.post("/runs/2/withdrawal", "\{\"password\":\"{password}\",\"reason\":"),
+    ]
+
+    expect replies.map(reply => reply.status()) == [200, 409, 404, 403, 400, 400]
+    expect not replies.any(reply => reply.contains(password))
+    expect since.places_reached(password) == [] and count_writes_containing(password) == 0
+  })
+}
+
+test "a reviewer who loses her role or session while her password is held back withdraws nothing" {
+  (removal, refusal) = each((`{"role":"member"}`, 403), (`{"disabled":true}`, 401))
+  with_server(() => {
+    Lab { root, rae, .. } = set_up_lab()
+    rae_path = member_path(1)
+    _ = guess_in_turn(rae, "", List.filled(5, PasswordRoute.withdraw))
+    (removed, late) = race(
+      500ms,
+      () => change(root, rae_path, removal),
+      () => withdraw_with(password_of("rae"), rae, 1),
+    )
+
+    expect removed.status() == 204 and late.status() == refusal and withdrawn_ids(root) == []
+  })
+}
+
+test "a member whose guesses are being held back still withdraws their own run at once" {
+  with_server(() => {
+    Lab { ann, .. } = set_up_lab()
+    _ = guess_in_turn(ann, "", List.filled(6, PasswordRoute.withdraw))
+    expect withdraw(ann.with_timeout(500ms), 1).status() == 200
   })
 }
 
@@ -2575,8 +2615,8 @@ test "each dataset holds the runs that a plain model picks, and goes on holding 
 
 type Withdrawer = ann | bo | rae | root
 
-// The lab has no runs after 6.
-type Attempts = List<(Withdrawer, RunId, verdict.Reason)> where it.size <= 10
+// The lab has no runs after 6. Each attempt may send anyone's password, or none.
+type Attempts = List<(Withdrawer, RunId, verdict.Reason, Withdrawer?)> where it.size <= 10
 
 test "each withdrawal gets a plain model's answer, and changes only what the model does" (
   attempts: Attempts,
@@ -2589,10 +2629,15 @@ test "each withdrawal gets a plain model's answer, and changes only what the mod
     var counted = exported(root)[1..].map(row => row)
     recorded = test_db.rows("select * from run order by id")
 
-    for (who, id, reason) in attempts {
-      reply = withdraw([ann, bo, rae, root][Int(who)], id, reason)
-      if id > 6 or who is :ann | :bo and who != owners[id - 1] {
+    for (who, id, reason, password_owner) in attempts {
+      password = password_owner.map(owner => password_of(owner.name))
+      reply = withdraw_with(password, [ann, bo, rae, root][Int(who)], id, reason)
+      if password_owner is some(owner) and owner != who {
+        expect is_bad_password(reply)
+      } else if id > 6 or who is :ann | :bo and who != owners[id - 1] {
         expect reply.status() == 404
+      } else if who != owners[id - 1] and password is none {
+        expect needs_password(reply)
       } else if not counted.any(row => row[0] == "{id}") {
         expect is_refused(reply, 409, "already_withdrawn")
       } else {
