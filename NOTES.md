@@ -30,6 +30,7 @@
 16. Nobody can hide a run by withdrawing it. Whoever could see it still can, along with who withdrew
     it, when and why. A withdrawal can't be undone or edited.
 17. With my password, I can sign out a host that I left, whatever it does with its session.
+18. Someone who has a session but not its password can't withdraw another member's run.
 
 ## Other rules
 - A segment covers the bytes from its offset up to, but not including, offset + length. Segments
@@ -92,5 +93,8 @@
 - An admin's change is refused first for the caller's session or role, then for a malformed body,
   then for a wrong `admin_password`, and only then for what it asks. It may be dropped if the client
   hangs up before the reply.
-- Wrong passwords count together, whether they're sent as `admin_password` or `old_password`. After
-  five, a try is held back or gets 429, even if it's right. Each copy of the server counts for itself.
+- A withdrawal may be dropped too if the client hangs up. A `password` that's `null` counts as not
+  sent, and an empty one as wrong.
+- Wrong passwords count together, whether they're sent as `admin_password`, `old_password` or a
+  withdrawal's `password`. After five, a try is held back or gets 429, even if it's right. Each copy
+  of the server counts for itself, and counts wrong sign-ins apart from these.

@@ -43,7 +43,7 @@ A role is `member`, `reviewer` or `admin`, and each includes those before it.
 | `POST /runs` | member | Records a run. Send an `Idempotency-Key` header to make a retry safe |
 | `GET /runs` | member | Lists your runs, newest first. A reviewer sees everyone's |
 | `GET /runs/:id`, `GET /runs/:id/lists` | member | Shows one of those runs, or its lists |
-| `POST /runs/:id/withdrawal` | member | Withdraws one of those runs, given a `reason`, and returns it |
+| `POST /runs/:id/withdrawal` | member | Withdraws one of those runs, given a `reason`, and returns it. Another's run also needs your `password` |
 | `GET /comparison` | reviewer | Gives the `min`, `median`, `mean`, `max` and `stddev` of bytes per second for each device and block size |
 | `GET /runs.csv` | reviewer | Exports a row for each run that hasn't been withdrawn |
 | `POST /datasets` | reviewer | Makes a dataset, and returns its description |
@@ -77,16 +77,19 @@ A reviewer can have two exports under way, counting all of their sessions, and a
     curl -s 127.0.0.1:8080/sessions --json '{"name": "root", "password": "choose a long one", "sign_out_others": true}'
 
 ## Withdrawing a run
-A member can withdraw their own runs, and a reviewer or an admin anyone's. A reason follows the rules for a device's name. A withdrawal can't be undone or edited, so record the run again with the right values.
+A member can withdraw their own runs, and a reviewer or an admin anyone's. Withdrawing another's run needs the caller's own `password` every time, even an admin's. A reason follows the rules for a device's name. A withdrawal can't be undone or edited, so record the run again with the right values.
 
     lab /runs/1/withdrawal --json '{"reason": "mistyped throughput"}'
+    lab /runs/2/withdrawal --json '{"reason": "wrong device", "password": "choose a long one"}'
 
 The run is then left out of `/comparison`, `/runs.csv` and new datasets. **A dataset that already holds it keeps it,** in its figures and downloads too. `/runs` and `/runs/:id` still show it, with a `withdrawal` that has `by`, `at` and `reason`, and its lists can still be read.
 
 It's refused for the first of these that applies, and nothing changes:
 1. 400 for a malformed body or an unknown field.
-2. 404 if there's no such run, or you may not see it.
-3. 409 `already_withdrawn` if it has been withdrawn before.
+2. 403 `bad_password` if a password is sent and is wrong, even for your own run.
+3. 404 if there's no such run, or you may not see it.
+4. 403 `password_needed` if it's another's run and no password is sent.
+5. 409 `already_withdrawn` if it has been withdrawn before.
 
 A release from before withdrawals would count those runs, so it won't start on a database that this one has opened. Stop any copy of it that's still serving.
 
@@ -120,6 +123,8 @@ It's proved that no route invites anyone, makes a code, changes a role, or disab
 
 It's proved that `sign_out_others` ends no session until that sign-in's password has been accepted. Whose sessions it ends is only tested.
 
+It's proved that a withdrawal's insert isn't given everyone's runs to choose from until the caller's password has been confirmed in the same request. That it otherwise reaches just the caller's own is only tested.
+
 Reusing an `Idempotency-Key` mustn't skip anything but recording a run. Only part of that is proved: of the routes that the code adds with `change` or `change_after`, at most one asks for a repeat to get the earlier reply. That this one is `POST /runs` is only tested.
 
 The compiler checks that the inserts of a run, a withdrawal and a dataset are the program's only writes to the database, apart from its migrations, its records of codes in src/codes.stet, and the library's own, such as for members and sessions.
@@ -133,7 +138,7 @@ Checked at run time:
 Only tested, mostly against the whole server and a real Postgres:
 - Reading a run's JSON, sending the reply, the `error` sentence, and saving a run under its member and reading it back. Generated runs are compared with a plain model, and a script sends the largest body and one byte more.
 - That lists show just the saved runs, that comparisons and exports show just those that haven't been withdrawn, and that a retry records a run once.
-- Who may withdraw a run, that no other run is withdrawn, and that it's still shown. That includes two callers at once, crashes, and a caller who's signed out or made a member meanwhile. Generated withdrawals are compared with a plain model, and a script reads 200,000 runs of which half are withdrawn.
+- Who may withdraw a run and with which password, that no other run is withdrawn, and that it's still shown. That includes two callers at once, crashes, and a caller who's signed out or made a member meanwhile. Generated withdrawals are compared with a plain model, and a script reads 200,000 runs of which half are withdrawn.
 - The comparison's figures and their rounding, and the CSV and its order. Generated standard deviations are checked in exact arithmetic. A script exports 350,000 runs with the longest names. The scripts on exports and datasets need `psql`.
 - Which runs a dataset holds, why one is refused, and who may make or read one. Generated datasets are compared with a plain model, and a script makes and downloads one of a million runs.
 - That a dataset's figures and downloads stay the same, byte for byte, after new runs, withdrawals, a run that's saved late, changes to the roster and a restart. They're worked out from its runs each time, so a release that changes the export's format changes them too, and so may moving to a database that sorts names differently.
@@ -142,5 +147,5 @@ Only tested, mostly against the whole server and a real Postgres:
 - Sessions and their limits. That includes signing out elsewhere during crashes, and while the other host changes the password, records a run or signs this one out.
 - That a sign-in with `sign_out_others` ends a left host's session and keeps its own. What that host sends meanwhile is generated, and a script has it flood the built server.
 - Invitations, codes and roles, including a reviewer who's made a member, and an admin who's removed while they're making a code. Generated changes to the roster are compared with a plain model.
-- That an admin's password has to be their own, that a wrong one changes nothing and is slowed down, and that it's never saved, logged or sent back.
+- That an admin's or a withdrawal's password has to be the caller's own, that a wrong one changes nothing and is slowed down, and that it's never saved, logged or sent back.
 - That no route shows one member another's runs, and that a member's replies don't depend on whether another has a run or has withdrawn one. The exception is that ids count everyone's runs (see NOTES.md). How long a reply takes isn't tested.

@@ -39,16 +39,20 @@ pub Admin is verbs.Caller<Text> {
 
 pub fn Admin.id(self) -> Str { @staff.id }
 
-// A session may have been left on a shared host, so main.stet claims that this comes before either
-// permission below. Its route has to be under `members.slow`. The library counts wrong guesses
-// together with those on POST /password.
-pub fn Admin.confirm_password(self, request: Request, password: account.Password) {
-  caller = http.caller_of_staff(@staff)
+// Its route has to be under `members.slow`. The library counts wrong guesses together with those on
+// POST /password.
+fn confirm_password(request: Request, caller: SignedIn<Text>, password: account.Password) {
   members.confirm_password(request, caller, password, accounts) catch e {
     // If the session has just ended, even the right password is refused. This then fails with 401.
     _ = members_sql.list_sessions(request, rules.caller(caller), accounts)
     fail e
   }
+}
+
+// A session may have been left on a shared host, so main.stet claims that this comes before either
+// permission below.
+pub fn Admin.confirm_password(self, request: Request, password: account.Password) {
+  confirm_password(request, http.caller_of_staff(@staff), password)
 }
 
 // It covers someone who was invited as an admin. An invitation can't touch the caller's own
@@ -167,12 +171,32 @@ Withdrawals is tables.Shared { name = "withdrawal" }
 // Whoever may see a run may see its withdrawal, so join these to runs that the caller may see.
 pub fn withdrawals() -> sql.Rows<Withdrawals> { Withdrawals.rows().read_only() }
 
-// This is the only write to the table, and it only reaches a run that the caller may see. Returns
-// false if there's no such run, or it has been withdrawn before.
-pub fn insert_withdrawal(edit tx: Tx, user: MaybeStaff<Text>, run_id: Int, reason: Reason) -> Bool {
+// Only `withdrawer` makes one, so `has_given_password` means that it was right.
+pub check Withdrawer { user: read MaybeStaff<Text>, pub readonly has_given_password: Bool }
+
+// Fails with 403 if there's a password, and it's wrong.
+pub fn withdrawer(
+  request: Request,
+  user: MaybeStaff<Text>,
+  password: account.Password?,
+) -> Withdrawer {
+  if password is some(given) { confirm_password(request, user.caller, given) }
+  Withdrawer { user, has_given_password: password is not none }
+}
+
+// A session may have been left on a shared host, so by itself it only reaches its member's runs.
+pub fn withdrawable_runs(by: Withdrawer) -> sql.Rows<Runs> {
+  if by.has_given_password { visible_runs(by.user) } else { Runs.readable(by.user.caller.owner()) }
+}
+
+// This is the only write to the table. Returns false if there's no such run that they may withdraw,
+// or it has been withdrawn before.
+pub fn insert_withdrawal(edit tx: Tx, by: Withdrawer, run_id: Int, reason: Reason) -> Bool {
+  claim if not by.has_given_password { all_runs never called }
+
   added = tx.execute_and_count("""
     insert into {Withdrawals.rows()} (run_id, withdrawn_by, reason)
-    select id, {user.caller.id}, {reason} from {visible_runs(user)} where id = {run_id}
+    select id, {by.user.caller.id}, {reason} from {withdrawable_runs(by)} where id = {run_id}
     on conflict (run_id) do nothing
     """)
   added == 1

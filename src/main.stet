@@ -53,6 +53,11 @@ claim never uses members.allowed_by_app except [
 // That last one only ends sessions, and only in a sign-in whose password has been accepted.
 claim before access.sign_out_everywhere inside members.log_in { account.authenticate returned _ }
 
+// Without the caller's password, a withdrawal never reaches past their own runs.
+claim before access.insert_withdrawal(_, by, _, _) inside http.run_route {
+  not by.has_given_password or members.confirm_password returned _
+}
+
 // Nothing else writes to the database, apart from the library, for its members and sessions. The
 // functions in `codes` can't write a run, since `access` only lets other modules read them.
 claim never uses Db.write except [

@@ -2018,7 +2018,7 @@ test "a withdrawn run is still shown as it was recorded, with who withdrew it, w
 test "a member sees who withdrew their run, and their other runs have no withdrawal" {
   with_server(() => {
     Lab { rae, ann, .. } = set_up_lab()
-    expect withdraw(rae, 5).status() == 200
+    expect withdraw_with_password(rae, 5).status() == 200
     page = ann.get("/runs")
     expect listed_ids(page) == [5, 2, 1] and page.text_at("items.0.withdrawal.by") == "rae"
     expect page.body.count("withdrawal") == 1
@@ -2073,7 +2073,7 @@ test "the first withdrawal stands, even after a restart or a repeat with the sam
     with_key = bo.with_header("idempotency-key", "k")
     first = withdraw(with_key, 4)
     wait(1s)
-    expect is_refused(withdraw(rae, 4, "again"), 409, "already_withdrawn")
+    expect is_refused(withdraw_with_password(rae, 4, "again"), 409, "already_withdrawn")
     expect is_refused(withdraw(with_key, 4), 409, "already_withdrawn")
 
     kill()
@@ -2102,6 +2102,10 @@ fn withdraw_with(password: Str?, caller: TestClient, id: Int, reason: Str = "mis
   body = json.object().put("reason", reason)
   sent = if password is some(text) { body.put("password", text) } else { body }
   caller.post("/runs/{id}/withdrawal", sent.finish())
+}
+
+fn withdraw_with_password(caller: TestClient, id: Int, reason: Str = "mistyped") -> Reply {
+  withdraw_with(password_of(caller.name), caller, id, reason)
 }
 
 fn needs_password(reply: Reply) -> Bool { is_refused(reply, 403, "password_needed") }
@@ -2220,7 +2224,7 @@ test "a comparison's row goes once it has no run left" {
   with_server(() => {
     Lab { rae, .. } = set_up_lab()
     (rows, header) = (comparison(rae), exported(rae)[0])
-    expect withdraw(rae, 5).status() == 200
+    expect withdraw_with_password(rae, 5).status() == 200
     expect comparison(rae) == rows[..2] and comparison(rae, "?device=sdb") == []
     expect exported(rae, "?device=sdb") == [header]
     expect listed_ids(rae.get("/runs?device=sdb")) == [5]
@@ -2233,7 +2237,7 @@ test "an admin can withdraw a disabled member's runs" {
     expect change(root, member_path(4), `{"disabled":true}`).status() == 204
     expect withdraw(bo, 3).status() == 401
     for (caller, id) in [(root, 3), (root, 4), (root, 6), (ann, 1)] {
-      expect withdraw(caller, id).status() == 200
+      expect withdraw_with_password(caller, id).status() == 200
     }
 
     expect comparison(rae) == ["sda,4096,1,200,200,200,200,null", "sdb,4096,1,500,500,500,500,null"]
@@ -2263,7 +2267,7 @@ test "a dataset keeps its runs, byte for byte, even once they've all been withdr
     expect make(rae, "paper-1", excluding([3])).status() == 201
     (saved, listed) = (answers_of(sam, "paper-1"), sam.get("/datasets").body)
     for id in 1..=6 {
-      expect withdraw(rae, id).status() == 200
+      expect withdraw_with_password(rae, id).status() == 200
       expect answers_of(sam, "paper-1") == saved and sam.get("/datasets").body == listed
     }
 
@@ -2274,7 +2278,7 @@ test "a dataset keeps its runs, byte for byte, even once they've all been withdr
 test "a new dataset doesn't pick a withdrawn run" {
   with_server(() => {
     Lab { rae, .. } = set_up_lab()
-    for id in [4, 5] { expect withdraw(rae, id).status() == 200 }
+    for id in [4, 5] { expect withdraw_with_password(rae, id).status() == 200 }
     expect make(rae, "all").int_at("run_count") == 4 and held_ids(rae, "all") == [6, 1, 2, 3]
 
     stray = make(rae, "x", excluding([1, 4]))
@@ -2291,7 +2295,8 @@ test "if two withdraw a run at once, exactly one does, and is named" {
   with_server(() => {
     Lab { rae, bo, .. } = set_up_lab()
     callers = [bo, rae]
-    replies = simulate(only: [], () => tasks.map_index(2, i => withdraw(callers[i], 3)))
+    replies =
+      simulate(only: [], () => tasks.map_index(2, i => withdraw_with_password(callers[i], 3)))
     expect replies.map(reply => reply.status()).sorted() == [200, 409]
 
     shown = rae.get("/runs/3")
@@ -2323,10 +2328,13 @@ test "a reviewer who's made a member can't finish withdrawing another's run" {
   with_server(() => {
     Lab { root, rae, .. } = set_up_lab()
     (rae_path, slow) = (member_path(1), rae.with_slow_body(2s))
-    (demoted, late) =
-      race(1s, () => change(root, rae_path, `{"role":"member"}`), () => withdraw(slow, 1))
+    (demoted, late) = race(
+      1s,
+      () => change(root, rae_path, `{"role":"member"}`),
+      () => withdraw_with_password(slow, 1),
+    )
     expect demoted.status() == 204 and late.status() == 403
-    expect withdraw(rae, 1).status() == 404 and withdrawn_ids(root) == []
+    expect withdraw_with_password(rae, 1).status() == 404 and withdrawn_ids(root) == []
   })
 }
 
@@ -2592,7 +2600,7 @@ test "each dataset holds the runs that a plain model picks, and goes on holding 
           wait(1ms)
         }
         :withdraw(id) => {
-          expect withdraw(root, id).status()
+          expect withdraw_with_password(root, id).status()
             == if runs.any(run => run.id == id) { 200 } else { 409 }
           runs.retain(run => run.id != id)
         }

@@ -1,32 +1,39 @@
 // Withdrawing a run that was mistyped. It stays on show, but no longer counts as accepted.
 import error
 import json { Json }
-import server/db { Tx }
-import server/http { MaybeStaff, Response }
+import server/account
+import server/db
+import server/http { MaybeStaff, Request, Response }
+import server/members
 import server/verbs { Verbs }
 import ./access
 import ./results { Entry }
 import ./verdict { Reason }
 
 pub fn add_routes(edit router: http.Router<Text>) {
-  router.change("POST /runs/:id/withdrawal", withdraw, key: :ignored)
+  router.with(members.slow, group => group.write("POST /runs/:id/withdrawal", withdraw))
 }
 
-data NewWithdrawal is Json { reason: Reason }
+data NewWithdrawal is Json { reason: Reason, password: account.Password? = none }
 
-// The id is read last, so that a malformed body gets 400 whatever it is.
+// The id is read last, so that a malformed body or a wrong password is refused whatever it is.
 fn withdraw(
   user: MaybeStaff<Text>,
-  edit tx: Tx,
+  request: Request,
   id: http.Later<Int>,
   new: NewWithdrawal,
 ) -> Response {
+  by = access.withdrawer(request, user, new.password)
   run_id = id.read() catch _ { fail error.not_found() }
-  is_first = access.insert_withdrawal(edit tx, user, run_id, new.reason)
-  run = error.found(tx.find<Entry>(results.entries(access.visible_runs(user)), run_id))
-  if not is_first {
-    fail error.conflict("that run has already been withdrawn", code: "already_withdrawn")
-  }
+  db.transaction(tx => {
+    is_first = access.insert_withdrawal(edit tx, by, run_id, new.reason)
+    run = error.found(tx.find<Entry>(results.entries(access.visible_runs(user)), run_id))
+    if is_first { return http.json(200, json.encode(run.shown())) }
 
-  http.json(200, json.encode(run.shown()))
+    if tx.one<Int>("select id from {access.withdrawable_runs(by)} where id = {run_id}") is none {
+      fail error.forbidden("withdrawing another's run needs your password", code: "password_needed")
+    }
+
+    fail error.conflict("that run has already been withdrawn", code: "already_withdrawn")
+  })
 }

@@ -28,8 +28,9 @@ def get(token, path):
     return text
 
 
-def withdraw(token, id):
-    return call("POST", f"/runs/{id}/withdrawal", token, json.dumps({"reason": LONGEST_REASON}))[0]
+def withdraw(token, name, id):
+    body = {"reason": LONGEST_REASON, "password": f"the password of {name}"}
+    return call("POST", f"/runs/{id}/withdrawal", token, json.dumps(body))[0]
 
 
 server = start()
@@ -43,7 +44,7 @@ try:
     # Both try to withdraw each odd run of the newest page.
     with ThreadPoolExecutor(32) as pool:
         tries = {
-            id: {name: pool.submit(withdraw, token, id) for name, token in [("root", root), ("rae", rae)]}
+            id: {name: pool.submit(withdraw, token, name, id) for name, token in [("root", root), ("rae", rae)]}
             for id in range(RUNS - 99, RUNS, 2)
         }
     for run in json.loads(get(rae, "/runs"))["items"]:
