@@ -2394,6 +2394,49 @@ test "an export that's under way keeps a run that's withdrawn meanwhile" {
   })
 }
 
+// ## Query parameters
+
+fn is_refused_for(reply: Reply, field: Str) -> Bool {
+  reply.status() == 400 and reply.text_at("field") == field
+}
+
+test "a query parameter that a route doesn't take is refused by name, after 401 and 403" {
+  with_server(() => {
+    Lab { rae, ann, .. } = set_up_lab()
+    expect make(rae, "all").status() == 201
+    for (path, field) in [
+      ("/comparison?device=sda&members=ann", "members"),
+      ("/runs?member=ann", "member"),
+      ("/runs.csv?devices=sda", "devices"),
+      ("/runs.csv?limit=1", "limit"),
+      ("/datasets/all/comparison?from=2030-01-01T00:00:00Z", "from"),
+      ("/datasets/all/runs.csv?Device=sda", "Device"),
+      ("/datasets/all/comparison.csv?blocksize=512", "blocksize"),
+    ] {
+      expect is_refused_for(rae.get(path), field)
+      expect ann.get(path).status() == if field == "member" { 400 } else { 403 }
+      expect anonymous().get(path).status() == 401
+    }
+
+    query = "?device=sda&device=sdb&block_size=4096&limit=1"
+    next = rae.get("/comparison{query}").text_at("next")
+    expect comparison(rae, query) == ["sda,4096,4,100,400,22725,90000,44851"]
+    expect comparison(rae, "{query}&after={next}") == ["sdb,4096,1,500,500,500,500,null"]
+  })
+}
+
+// A script sends this if its variable isn't set.
+test "a filter with no value is refused, and doesn't pick every run" {
+  with_server(() => {
+    rae = set_up_lab().rae
+    for field in ["device", "block_size"] {
+      for query in ["{field}=", "{field}"] {
+        expect is_refused_for(rae.get("/comparison?{query}"), field)
+      }
+    }
+  })
+}
+
 // ## Against a plain model
 
 // With so few numbers, segments often touch, overlap or reach the limit.
