@@ -5,6 +5,7 @@ import json
 import keys { FakeKeys }
 import sql
 import tasks
+import url
 import server/access_test { Customer }
 import server/db { Schema }
 import server/scenarios {
@@ -2432,6 +2433,79 @@ test "a filter with no value is refused, and doesn't pick every run" {
     for field in ["device", "block_size"] {
       for query in ["{field}=", "{field}"] {
         expect is_refused_for(rae.get("/comparison?{query}"), field)
+      }
+    }
+  })
+}
+
+table FilteredRoute  | path: Str                      | has_pages: Bool {
+  runs               | "/runs"                        | true
+  comparison         | "/comparison"                  | true
+  export             | "/runs.csv"                    | false
+  dataset_comparison | "/datasets/all/comparison"     | true
+  dataset_export     | "/datasets/all/runs.csv"       | false
+  dataset_figures    | "/datasets/all/comparison.csv" | false
+}
+
+// `near` is a name that's taken with something added, as in "device[]".
+type Parameter =
+  | device
+  | block_size(has_value: Bool)
+  | limit
+  | after
+  | near(Ending)
+  | other(OtherName)
+
+type Ending = Text where not it.is_empty()
+type OtherName = Text where it is not "device" | "block_size" | "limit" | "after"
+
+fn Parameter.sent(self) -> url.Param {
+  (name, value): (Text, Text) = match self {
+    :device => ("device", "sda")
+    :block_size(has_value) => ("block_size", if has_value { "4096" } else { "" })
+    :limit => ("limit", "100")
+    :after => ("after", "")
+    :near(ending) => ("device{ending}", "sda")
+    :other(other) => (other, "sda")
+  }
+
+  url.Param { name, value }
+}
+
+type Parameters = List<Parameter> where it.size <= 4
+
+test "every parameter of a list, a comparison or an export is either applied or refused by name" (
+  parameters: Parameters,
+) {
+  set_time_limit(120s)
+  with_server(() => {
+    root = sign_in("root")
+    for (device, block_size) in [("sda", 4096), ("other disk", 4096), ("sda", 987_654_321)] {
+      _ = record(root, run_json(["0+512"], device, block_size))
+    }
+
+    expect make(root, "all").status() == 201
+    sent = parameters.map(parameter => parameter.sent())
+    names = sent.map(param => param.name)
+    for route in FilteredRoute.all {
+      reply = root.get("{route.path}?{url.build_query(sent)}")
+      unknown = names.filter(name => {
+        name is not "device" | "block_size" and not (route.has_pages and name is "limit" | "after")
+      })
+
+      // An empty `after` asks for the first page, however often it's sent.
+      repeated = ["block_size", "limit"].filter(name => names.count(it => it == name) > 1)
+      empty = names.filter(name => name == "block_size" and parameters.has(:block_size(false)))
+
+      if unknown.first() is some(name) {
+        // One that has no name, as in ?=sda, can only be refused.
+        expect if name.is_empty() { reply.status() == 400 } else { is_refused_for(reply, name) }
+      } else if not (repeated + empty).is_empty() {
+        expect (repeated + empty).any(name => is_refused_for(reply, name))
+      } else {
+        expect reply.status() == 200
+        expect reply.body.contains("other disk") != names.has("device")
+        expect reply.body.contains("987654321") != names.has("block_size")
       }
     }
   })
