@@ -31,6 +31,7 @@
     it, when and why. A withdrawal can't be undone or edited.
 17. With my password, I can sign out a host that I left, whatever it does with its session.
 18. Someone who has a session but not its password can't withdraw another member's run.
+19. A list of runs, a comparison or an export never ignores a filter that it was sent.
 
 ## Other rules
 - A segment covers the bytes from its offset up to, but not including, offset + length. Segments
@@ -59,6 +60,9 @@
   under its key still gets its id, and it stays withdrawn.
 - A comparison's median, mean and standard deviation are rounded exactly to a whole number, with
   halves rounded up.
+- Filters are read from the query alone, and never from a GET's body. Of several unknown parameters
+  the first is named, before any bad value. An empty `after` asks for the first page. Routes that
+  take no filter, such as `/datasets`, ignore a parameter that they don't know.
 - An export is in order of device, block size and id, and leaves out the lists. It puts a `'`
   before a cell that a spreadsheet would run as a formula or change as it opens it, such as a
   16-digit number. One of 12 to 15 digits stays a number, which Excel shows and saves rounded.

@@ -63,7 +63,7 @@ A route that's "with password" needs the caller's own password every time, as `a
 
 A rejected run gets 422, with its `list` and `segment` counted from 0. Its `code` is `misaligned`, `overlap` (with `overlaps_segment`) or `total_overflow` (with the exact `total` up to and including that segment).
 
-`/runs`, every comparison and every export can be filtered, as in `?device=sda&device=sdb&block_size=4096`. `/runs`, `/datasets` and a comparison return up to 100 `items`, or `limit`, and a `next` to pass as `after`.
+`/runs`, every comparison and every export can be filtered, as in `?device=sda&device=sdb&block_size=4096`. `/runs`, `/datasets` and a comparison return up to 100 `items`, or `limit`, and a `next` to pass as `after`. `/runs`, a comparison or an export answers 400 to any parameter that it doesn't take, or a filter with no value, and names it in `field`.
 
 `stddev` is the sample standard deviation, which divides by n − 1. It's `null` for a single run.
 
@@ -138,6 +138,7 @@ Checked at run time:
 Only tested, mostly against the whole server and a real Postgres:
 - Reading a run's JSON, sending the reply, the `error` sentence, and saving a run under its member and reading it back. Generated runs are compared with a plain model, and a script sends the largest body and one byte more.
 - That lists show just the saved runs, that comparisons and exports show just those that haven't been withdrawn, and that a retry records a run once.
+- That each parameter of `/runs`, a comparison or an export is either applied or refused by name. Queries are generated.
 - Who may withdraw a run and with which password, that no other run is withdrawn, and that it's still shown. That includes two callers at once, crashes, and a caller who's signed out or made a member meanwhile. Generated withdrawals are compared with a plain model, and a script reads 200,000 runs of which half are withdrawn.
 - The comparison's figures and their rounding, and the CSV and its order. Generated standard deviations are checked in exact arithmetic. A script exports 350,000 runs with the longest names. The scripts on exports and datasets need `psql`.
 - Which runs a dataset holds, why one is refused, and who may make or read one. Generated datasets are compared with a plain model, and a script makes and downloads one of a million runs.

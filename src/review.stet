@@ -9,7 +9,7 @@ import server/sheets
 import server/slots
 import server/verbs { Verbs }
 import ./access { DatasetName, Reviewer, Runs }
-import ./results { Filter, Paging, Summary }
+import ./results { Filter, NoPaging, Paging, Strict, Summary }
 
 pub fn add_routes(edit router: http.Router<Text>) {
   router.read("GET /comparison", compare)
@@ -62,30 +62,47 @@ fn figures(runs: sql.Rows<Runs>) -> sql.Rows<Figures> {
     """
 }
 
-fn compare(reviewer: Reviewer, filter: Filter, paging: Paging) -> Page<Figures> {
-  compare_runs(filter.applied_to(access.accepted_runs(reviewer)), paging)
+fn compare(
+  reviewer: Reviewer,
+  strict: Strict<Paging>,
+  filter: Filter,
+  paging: Paging,
+) -> Page<Figures> {
+  compare_runs(filter.applied_to(access.accepted_runs(reviewer), strict), paging)
 }
 
 fn compare_dataset(
   reviewer: Reviewer,
   name: DatasetName,
+  strict: Strict<Paging>,
   filter: Filter,
   paging: Paging,
 ) -> Page<Figures> {
-  compare_runs(filter.applied_to(access.dataset_runs(reviewer, name)), paging)
+  compare_runs(filter.applied_to(access.dataset_runs(reviewer, name), strict), paging)
 }
 
 fn compare_runs(runs: sql.Rows<Runs>, paging: Paging) -> Page<Figures> {
   db.page<Figures>(figures(runs), "device, block_size", paging.page())
 }
 
-fn export_runs(reviewer: Reviewer, edit out: http.Stream, filter: Filter) {
-  runs = filter.applied_to(access.accepted_runs(reviewer))
+fn export_runs(
+  reviewer: Reviewer,
+  edit out: http.Stream,
+  strict: Strict<NoPaging>,
+  filter: Filter,
+) {
+  runs = filter.applied_to(access.accepted_runs(reviewer), strict)
   export(reviewer, edit out, "runs.csv", in_export_order(runs))
 }
 
-fn export_dataset(reviewer: Reviewer, edit out: http.Stream, name: DatasetName, filter: Filter) {
-  runs = filter.applied_to(access.dataset_runs(reviewer, name))
+fn export_dataset(
+  reviewer: Reviewer,
+  edit out: http.Stream,
+  name: DatasetName,
+  strict: Strict<NoPaging>,
+  filter: Filter,
+) {
+  runs = filter.applied_to(access.dataset_runs(reviewer, name), strict)
   export(reviewer, edit out, "runs.csv", in_export_order(runs))
 }
 
@@ -93,8 +110,14 @@ fn in_export_order(runs: sql.Rows<Runs>) -> sql.Statement<Summary> {
   "select * from {results.summaries(runs)} run order by device, block_size, id"
 }
 
-fn export_comparison(reviewer: Reviewer, edit out: http.Stream, name: DatasetName, filter: Filter) {
-  runs = filter.applied_to(access.dataset_runs(reviewer, name))
+fn export_comparison(
+  reviewer: Reviewer,
+  edit out: http.Stream,
+  name: DatasetName,
+  strict: Strict<NoPaging>,
+  filter: Filter,
+) {
+  runs = filter.applied_to(access.dataset_runs(reviewer, name), strict)
   rows: sql.Statement<Figures> = "select * from {figures(runs)} figures order by device, block_size"
   export(reviewer, edit out, "comparison.csv", rows)
 }
