@@ -1,0 +1,63 @@
+#!/usr/bin/env python3
+# Has the built server make datasets of runs that are newer than the database's statistics.
+import json
+import subprocess
+import time
+
+from lab import PSQL, call, make_dataset, sign_in, start
+
+OLD, NEW = 1_000_000, 90_000
+ROOT = "(select id from st_member where name = 'root')"
+
+
+def execute(statement):
+    subprocess.run([*PSQL, "-qc", statement], check=True)
+
+
+def add_runs(ids, member, device, block_size):
+    """`member` and `device` are SQL, in which n is the run's id."""
+    execute(f"""
+        insert into run
+        select n, {member}, now(), {device}, {block_size}, 1, n, 1, 1, 1, '[[{{"offset":0,"length":1}}]]'
+        from generate_series({ids[0]}, {ids[-1]}) n
+        """)
+
+
+def recorded_at(token, id):
+    return json.loads(call("GET", f"/runs/{id}", token)[1])["recorded_at"]
+
+
+def excluding(ids):
+    return [{"id": id, "reason": "mistyped"} for id in ids]
+
+
+def check_quick(token, name, run_count, fields):
+    began = time.monotonic()
+    status, made = make_dataset(token, name, **fields)
+    took = time.monotonic() - began
+    assert status == 201 and made["run_count"] == run_count, (name, status)
+    assert took < 10, f"{name} took {took:.0f} s"
+
+
+def check_one_member(token):
+    ids = range(OLD + 1, OLD + NEW + 1)
+    add_runs(ids, ROOT, "'sdb'", 520)
+    fields = {"devices": ["sdb"], "members": ["root"], "block_size": 520, "from": recorded_at(token, ids[0])}
+    fields["exclude"] = excluding(ids[::10])
+    check_quick(token, "one-member", 81_000, fields)
+
+    # The plan also depends on what's known of the other tables.
+    execute("vacuum analyze st_member, withdrawal")
+    check_quick(token, "one-member-analyzed", 81_000, fields)
+
+
+server = start()
+try:
+    token = sign_in()
+    execute("alter table run set (autovacuum_enabled = false)")
+    add_runs(range(1, OLD + 1), ROOT, "'sda'", 4096)
+    execute("vacuum analyze run")
+    check_one_member(token)
+finally:
+    server.kill()
+    server.wait()
