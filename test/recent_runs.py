@@ -1,5 +1,6 @@
 #!/usr/bin/env python3
 # Has the built server make datasets of runs that are newer than the database's statistics.
+import itertools
 import json
 import subprocess
 import time
@@ -51,6 +52,29 @@ def check_one_member(token):
     check_quick(token, "one-member-analyzed", 81_000, fields)
 
 
+def check_every_way_to_pick(token):
+    """Each field picks the same runs, which 300 new members recorded on 30,000 new devices."""
+    execute("""
+        insert into st_member (id, name, login_name, stamp, login)
+        select 'm' || n, 'u' || n, 'u' || n, 'unset$', 'invited' from generate_series(0, 299) n
+        """)
+    ids = range(OLD + NEW + 1, OLD + 2 * NEW + 1)
+    add_runs(ids, "'m' || n % 300", "'d' || n % 30000", 528)
+    fields = {
+        "devices": [f"d{n}" for n in range(30_000)],
+        "members": [f"u{n}" for n in range(300)],
+        "block_size": 528,
+        "from": recorded_at(token, ids[0]),
+    }
+
+    for count in range(1, len(fields) + 1):
+        for names in itertools.combinations(fields, count):
+            for gone in [[], ids[:45_000]]:
+                name = "-".join([*names, str(len(gone))]).replace("_", "-")
+                chosen = {field: fields[field] for field in names}
+                check_quick(token, name, NEW - len(gone), {**chosen, "exclude": excluding(gone)})
+
+
 server = start()
 try:
     token = sign_in()
@@ -58,6 +82,7 @@ try:
     add_runs(range(1, OLD + 1), ROOT, "'sda'", 4096)
     execute("vacuum analyze run")
     check_one_member(token)
+    check_every_way_to_pick(token)
 finally:
     server.kill()
     server.wait()
