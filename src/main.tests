@@ -1692,6 +1692,21 @@ test "a dataset holds the runs that meet all of its fields, and its description 
   })
 }
 
+test "a list of over a thousand devices picks the same runs as a short one" {
+  with_server(() => {
+    root = sign_in("root")
+    for device in [`"{a,\b}"`, "NULL", "sda", "SDA", "é"] {
+      _ = record(root, run_json(["0+512"], device))
+    }
+
+    for repeats in [1, 251] {
+      devices = [`"{a,\b}"`, "NULL", "sda", "é"].repeat(repeats)
+      expect make(root, "{repeats}", "\"devices\":{json.encode(devices)}").status() == 201
+      expect held_ids(root, "{repeats}") == [1, 2, 3, 5]
+    }
+  })
+}
+
 test "from and until are exact, however little they differ from a run's time" {
   with_server(() => {
     execute("""
