@@ -1790,6 +1790,24 @@ test "each listed device and member that has no run left is named, and nothing i
   })
 }
 
+fn by_members(names: [Str]) -> Text { "\"members\":{json.encode(names)}" }
+
+test "a member can be picked though their name begins as one of the library's own ids does" {
+  with_server(() => {
+    rae = set_up_lab().rae
+    for name in ["visitor:kim", "key:lab", "Ext:Kim"] {
+      _ = record(add_member(name), run_json(["0+512"]))
+    }
+
+    expect make(rae, "kims", by_members(["visitor:kim", "Ext:Kim"])).status() == 201
+    expect make(rae, "lab", by_members(["key:lab"])).status() == 201
+    expect held_ids(rae, "kims") == [7, 9] and held_ids(rae, "lab") == [8]
+
+    expect is_refused(make(rae, "x", by_members(["visitor:lee"])), 422, "no_runs")
+    expect make(rae, "x", by_members([""])).status() == 400
+  })
+}
+
 fn excluding(ids: [Int], reason: Str = "mistyped throughput") -> Text {
   exclusions = ids.map(id => json.object().put("id", id).put("reason", reason).finish())
   "\"exclude\":[{exclusions.join(",")}]"
