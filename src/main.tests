@@ -1808,6 +1808,30 @@ test "a member can be picked though their name begins as one of the library's ow
   })
 }
 
+// Random text seldom begins with something that's special to the library or to Postgres.
+const name_beginnings: List<Text> = ["", "Ext:", "key:", "TENANT:", "visitor:", "NULL", `{"a,`]
+
+type NameEnd = Text where it.size <= 64
+
+test "whatever member and device /runs shows, a dataset can pick by those names" (ending: NameEnd) {
+  set_time_limit(120s)
+  name = "{each(name_beginnings)}{ending}"
+  with_server(() => {
+    root = sign_in("root")
+    _ = record(root, run_json(["0+512"], "a disk that only root has used"))
+    invited = invite(root, name)
+    if invited.status() is 400 | 409 { return }  // Nobody can join under that name.
+
+    expect join(invited.text_at("code"), "any password").status() == 204
+    member = as_user("newcomer").with_login(try_sign_in(name, "any password"))
+    shown = root.get("/runs/{record(member, run_json(["0+512"], name))}")
+    for field in ["member", "device"] {
+      expect make(root, field, "\"{field}s\":[{shown.json_at(field)}]").status() == 201
+      expect held_ids(root, field) == [2]
+    }
+  })
+}
+
 fn excluding(ids: [Int], reason: Str = "mistyped throughput") -> Text {
   exclusions = ids.map(id => json.object().put("id", id).put("reason", reason).finish())
   "\"exclude\":[{exclusions.join(",")}]"
