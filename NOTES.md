@@ -76,8 +76,8 @@
 - Each copy of the server makes two datasets at once. Others wait, and get 503 after 4 minutes.
 - A dataset's description gives `devices`, `members`, `from` and `until` as they were sent. A name
   may be listed twice, and a time may be any of RFC 3339's, with or without a fraction.
-- A `null` in a new dataset is malformed, and so is a listed name that no device or member could
-  have, such as an empty one.
+- A `null` in a new dataset is malformed, and so is a listed name that no device could have. A
+  listed member's name is only malformed if it's empty, over 1,024 bytes or has a control character.
 - `no_runs` names every listed device and member that has no run left, since one mistyped name can
   leave the others with none too.
 - A session ends after 12 idle hours or 7 days. A member's 201st ends their least recently used.

@@ -141,7 +141,7 @@ Only tested, mostly against the whole server and a real Postgres:
 - That each parameter of `/runs`, a comparison or an export is either applied or refused by name. Queries are generated.
 - Who may withdraw a run and with which password, that no other run is withdrawn, and that it's still shown. That includes two callers at once, crashes, and a caller who's signed out or made a member meanwhile. Generated withdrawals are compared with a plain model, and a script reads 200,000 runs of which half are withdrawn.
 - The comparison's figures and their rounding, and the CSV and its order. Generated standard deviations are checked in exact arithmetic. A script exports 350,000 runs with the longest names. The scripts on exports and datasets need `psql`.
-- Which runs a dataset holds, why one is refused, and who may make or read one. Generated datasets are compared with a plain model, and a script makes and downloads one of a million runs. Another times each way of picking runs that are newer than the database's statistics.
+- Which runs a dataset holds, that any name that `/runs` shows can pick them, why one is refused, and who may make or read one. Generated datasets are compared with a plain model, and a script makes and downloads one of a million runs. Another times each way of picking runs that are newer than the database's statistics.
 - That a dataset's figures and downloads stay the same, byte for byte, after new runs, withdrawals, a run that's saved late, changes to the roster and a restart. They're worked out from its runs each time, so a release that changes the export's format changes them too, and so may moving to a database that sorts names differently.
 - That runs are recorded while datasets are being made, and that a dataset has every run that was answered before it was asked for.
 - That one reviewer's stalled downloads don't hold up another's export, and that their own exports work again once those end. Downloads are generated, and a script stalls up to 500 on the built server.

@@ -2,14 +2,17 @@
 import json { Json }
 import sql { Row }
 import time
-import server/account
 import server/db { Tx }
 import server/members_sql
 import server/row
 import ./access { Runs }
 import ./verdict { BlockSize, Device, Reason }
 
-type MemberName = Text where account.is_valid_name(it), "isn't a name that a member could have"
+// This is looser than the rule that members join by, so that it never refuses one of their names.
+type MemberName = Text
+  where 1 <= it.size <= 1024 and not it.bytes.any(byte => byte is 0..=31 | 127),
+    "isn't a name that a member could have"
+
 type Devices = List<Device> where not it.is_empty(), "needs at least one device"
 type Members = List<MemberName> where not it.is_empty(), "needs at least one member"
 
