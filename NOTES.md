@@ -1,11 +1,5 @@
 # Notes
 
-## Open question
-- Should a dataset's readers be told when one of its runs has been withdrawn? Comparisons and exports
-  leave a withdrawn run out, but a dataset never changes (rule 11). So one that already held the run
-  keeps it, in its figures and downloads too, and only `/runs` shows that it was withdrawn. To cite
-  figures without it, make a new dataset.
-
 ## Rules that must always hold
 1. No accepted run has a list in which two segments share a byte.
 2. No accepted run has an offset or a length that isn't a multiple of its declared alignment.
@@ -71,6 +65,7 @@
 - A dataset is picked from the runs that counted as accepted at one moment during its request. It
   reflects every run and withdrawal that had been answered before, and none that's sent after its
   reply. So it may hold a run that was withdrawn just before its `made_at`.
+- A dataset says nothing when one of its runs is later withdrawn. Only `/runs` shows that.
 - A new dataset doesn't pick a withdrawn run, so excluding one gets `bad_exclusion`, and a listed
   device or member that has only withdrawn runs gets `no_runs`.
 - Each copy of the server makes two datasets at once. Others wait, and get 503 after 4 minutes.
