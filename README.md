@@ -121,7 +121,7 @@ Proved, for every run that has been read from a request, and trusting the standa
 
 It's proved that no route invites anyone, makes a code, changes a role, or disables or enables a member, until the caller's password has been confirmed in the same request. That the caller has to be an admin is only tested. The proof relies on package.stet, which bars the library's other ways to make those changes. Joining with a code, and adding the first admin at startup, need no admin's password.
 
-It's proved that `sign_out_others` ends no session until that sign-in's password has been accepted. Whose sessions it ends is only tested.
+It's proved that a sign-in only takes the step that signs a member out everywhere once its password has been accepted. Whose sessions that step ends, and that a sign-in ends them in no other way, is only tested.
 
 It's proved that a withdrawal's insert isn't given everyone's runs to choose from until the caller's password has been confirmed in the same request. That it otherwise reaches just the caller's own is only tested.
 
