@@ -8,7 +8,7 @@
 4. A run is rejected only for a fault that it really has, and the segment that's named is at fault.
 5. A rejected run never appears among accepted results, in a comparison or in an export.
 6. Once I've signed out everywhere else, no host that I left can act as me, and I'm still signed in
-   here.
+   here. Only a download that's already under way may still finish.
 7. Nobody outside the lab sees or records a run, and only reviewers and admins see another's runs.
 8. An unused code stops working once whoever made it is no longer an admin.
 9. Someone who has my session but not my password can't invite anyone, get a code, change a role, or
@@ -47,19 +47,20 @@
 - A saved run can't be changed or deleted, and stays when its member is disabled.
 - There's no limit on what a member stores.
 - No other program inserts runs. Only this service checks a run's lists.
-- Ids are consecutive, and count everyone's runs. The number of runs is no secret in the lab.
+- Ids rise, but some may be skipped. They count everyone's runs, whose number is no secret in the lab.
 - An `Idempotency-Key` stops a run being recorded twice for a day, and belongs to the member, on
   whichever host. Signing out and an admin's changes ignore it, and are done each time. So do
   making a dataset and withdrawing a run, whose repeats get 409. If a run has been withdrawn, a repeat
   under its key still gets its id, and it stays withdrawn.
-- A comparison's median, mean and standard deviation are rounded exactly to a whole number, with
-  halves rounded up.
+- A comparison's median, mean and standard deviation are rounded to a whole number, with halves
+  rounded up. A mean that's just under a half can be rounded up too, as with 10,001 runs at 2 TB/s.
 - Filters are read from the query alone, and never from a GET's body. Of several unknown parameters
   the first is named, before any bad value. An empty `after` asks for the first page. Routes that
   take no filter, such as `/datasets`, ignore a parameter that they don't know.
 - An export is in order of device, block size and id, and leaves out the lists. It puts a `'`
-  before a cell that a spreadsheet would run as a formula or change as it opens it, such as a
-  16-digit number. One of 12 to 15 digits stays a number, which Excel shows and saves rounded.
+  before a cell that a spreadsheet would run as a formula, and before most that it would change,
+  such as `1/2` or a 16-digit number. It doesn't mark a name such as `MAR12`, which may be read as a
+  date, or a number of 12 to 15 digits, which Excel shows and saves rounded.
 - An export shows the runs as they were when it began, and is sent as it's read. If it fails or
   takes 30 minutes, the download breaks off, which the client sees as an error.
 - A dataset is picked from the runs that counted as accepted at one moment during its request. It
@@ -70,12 +71,13 @@
   device or member that has only withdrawn runs gets `no_runs`.
 - Each copy of the server makes two datasets at once. Others wait, and get 503 after 4 minutes.
 - A dataset's description gives `devices`, `members`, `from` and `until` as they were sent. A name
-  may be listed twice, and a time may be any of RFC 3339's, with or without a fraction.
+  may be listed twice. A time may be any of RFC 3339's, and is read to nine decimal places.
 - A `null` in a new dataset is malformed, and so is a listed name that no device could have. A
   listed member's name is only malformed if it's empty, over 1,024 bytes or has a control character.
 - `no_runs` names every listed device and member that has no run left, since one mistyped name can
   leave the others with none too.
 - A session ends after 12 idle hours or 7 days. A member's 201st ends their least recently used.
+  A session's last use is only known to within a minute, so that can be one that's in use.
 - If a host changes my password as I sign it out, only one of us succeeds. If it's that host,
   I get 401. A run that it's sending is either saved before I get my reply, or refused.
 - A sign-in with `sign_out_others` that gets a 5xx, or no reply, may still have ended the other
@@ -95,5 +97,6 @@
 - A withdrawal may be dropped too if the client hangs up. A `password` that's `null` counts as not
   sent, and an empty one as wrong.
 - Wrong passwords count together, whether they're sent as `admin_password`, `old_password` or a
-  withdrawal's `password`. After five, a try is held back or gets 429, even if it's right. Each copy
-  of the server counts for itself, and counts wrong sign-ins apart from these.
+  withdrawal's `password`. After five from one address, or ten from several, a try is held back or
+  gets 429, even if it's right. Each copy of the server counts for itself, and counts wrong sign-ins
+  apart from these.

@@ -10,6 +10,8 @@ Build it with `stet release`, and give it a database on Postgres 14 or later. It
     export DATABASE_URL=postgres://lab:secret@localhost/lab
     ADMIN_NAME=root ADMIN_PASSWORD='choose a long one' out/main
 
+**After you restore a backup, mark it as a copy** before the server starts, as `stet doc SQL-OPERATIONS.backups` says. Otherwise hosts that were signed out since the backup can come back.
+
 Sign in, record a run, have one rejected, and review:
 
     TOKEN=$(curl -s 127.0.0.1:8080/sessions --json '{"name": "root", "password": "choose a long one"}' | cut -d'"' -f4)
@@ -69,7 +71,7 @@ A rejected run gets 422, with its `list` and `segment` counted from 0. Its `code
 
 A run's body can be up to 32 MiB, which is about a million segments. One that size takes about a second and a few hundred MB. Exporting a million runs takes about three seconds, and the server's memory doesn't grow with their number.
 
-A reviewer can have two exports under way, counting all of their sessions, and a dataset's downloads too. A third waits up to a second for one to end, and then gets 429 `too_many_exports`. Each copy of the server sends four exports at once and has the others wait, so two reviewers who each stall two downloads can hold up the rest. A download is broken off once its client has read nothing for 60 seconds (behind a proxy, when the proxy gives up), or after 30 minutes in all. Those four are a quarter of the 16 database connections, which `SQL_POOL` sets. Keep it at 12 or more, or one reviewer could hold up the rest.
+A reviewer can have two exports under way on each copy of the server, counting all of their sessions, and a dataset's downloads too. A third waits up to a second for one to end, and then gets 429 `too_many_exports`. Each copy of the server sends four exports at once and has the others wait, so two reviewers who each stall two downloads can hold up the rest. A download is broken off once its client has read nothing for 60 seconds (behind a proxy, when the proxy gives up), or after 30 minutes in all. Those four are a quarter of the 16 database connections, which `SQL_POOL` sets. Keep it at 12 or more, or one reviewer could hold up the rest.
 
 ## Signing out a host that you left
 `DELETE /sessions/others` needs only a session, so a host that you left can use it against you too. If it does, sign in with `"sign_out_others": true`. That ends all your other sessions before it answers, and nothing that the host sends with its session can stop it, not even wrong passwords. A refused sign-in ends nothing.
