@@ -110,7 +110,7 @@ It's refused for the first of these that applies, and nothing is kept:
 1. 400 for a malformed body or an unknown field.
 2. 409 `taken` if the name is in use.
 3. 422 `bad_exclusion`, with the lowest such `id`, if an excluded id isn't a picked run's.
-4. 422 `no_runs` if no run is left, or a listed device or member has none left, which `error` names.
+4. 422 `no_runs` if no run is left, or a listed device or member has none left. Its `error` names every such device and member.
 
 The body can be up to 8 MiB, which is about 180,000 exclusions with a reason like that one. Making a dataset of a million runs takes one to seven seconds, however they're picked and however new they are, and runs are recorded as usual meanwhile.
 
