@@ -1,40 +1,45 @@
 // These tests run the real server beside an empty database, on a simulated network and clock.
 import big { Integer }
-import csv
 import json
-import keys { FakeKeys }
-import sql
 import tasks
 import url
 import server/access_test { Customer }
 import server/db { Schema }
 import server/scenarios {
   Reply, TestClient, anonymous, as_user, becomes_true, checkpoint, close, count_writes_containing,
-  kill, set_peer, start, wait, write_bytes_until,
+  kill, set_peer, start, wait,
 }
-import server/sheets
 import server/test_db
 import server/two_worlds
 import ./iovec { Segment }
+import ./scenes/helpers/dataset_calls {
+  answers_of, between, compared, dataset_routes, excluding, held_ids, make,
+}
+import ./scenes/helpers/guessing { PasswordRoute, guess_in_turn }
+import ./scenes/helpers/people {
+  add_member, change, invite, is_signed_in, join, member_path, new_code, password_of, sign_in,
+  try_sign_in, with_password, wrong,
+}
+import ./scenes/helpers/replies {
+  is_bad_password, is_refused, is_refused_for, listed_ids, listed_names, needs_password, rows_of,
+}
+import ./scenes/helpers/reviews { comparison, exported, figures_at, read_to_end, stall }
+import ./scenes/helpers/runs {
+  Lab, half, most, record, recorded_at, run_json, set_up_lab, withdraw, withdraw_with,
+  withdraw_with_password, withdrawn_ids,
+}
+import ./scenes/helpers/tables { count_saved_runs, execute, many_runs, wide_runs }
+import ./scenes/helpers/timing { leads, race, skip_time }
 
-with scenarios
-
-// The test database accepts any client, so its password is empty.
-with Keys, KeyChecks = FakeKeys.with_keys([("DATABASE_URL", "".bytes)])
+with main
 
 const first_admin = ["ADMIN_NAME=root", "ADMIN_PASSWORD=the password of root"]
 
-fn with_server(scene: fn()) {
+pub fn with_server(scene: fn()) {
   test_db.run(main, database.Migrations.steps, settings: first_admin, scene)
 }
 
 // ## Signing in
-
-fn password_of(name: Str) -> Text { "the password of {name}" }
-
-fn try_sign_in(name: Str, password: Str) -> Reply {
-  anonymous().post("/sessions", json.object().put("name", name).put("password", password).finish())
-}
 
 test "only the right name and password get a token" {
   with_server(() => {
@@ -45,39 +50,7 @@ test "only the right name and password get a token" {
   })
 }
 
-fn sign_in(name: Str) -> TestClient {
-  as_user(name).with_login(try_sign_in(name, password_of(name)))
-}
-
 // ## Recording runs
-
-// Each list is given as its offsets and lengths, as in "0+512 1024+512".
-fn run_json(
-  lists: [Str],
-  device: Str = "nvme0n1",
-  block_size: Int = 4096,
-  bytes_per_second: Int = 1000,
-  alignment: Int = 512,
-) -> Text {
-  json.object()
-    .put("device", device)
-    .put("block_size", block_size)
-    .put("alignment", alignment)
-    .put("bytes_per_second", bytes_per_second)
-    .put("lists", lists.map(list => list.words().map(word => segment_of(word))))
-    .finish()
-}
-
-fn segment_of(word: Str) -> Segment {
-  [some(offset), some(length)] =
-    word.split('+').map(part => part.to_u64()) else panic("bad segment")
-  Segment { offset, length }
-}
-
-const half = "9223372036854775808"   // 2^63
-const most = "18446744073709551615"  // 2^64 - 1
-
-fn count_saved_runs() -> Int { test_db.rows("select id from run").size }
 
 test "a sound run is saved, but only for someone who has signed in" {
   with_server(() => {
@@ -179,13 +152,6 @@ test "a retry with the same idempotency key doesn't record a run twice" {
   })
 }
 
-// Sends a statement straight to the scene's database, as another program could.
-fn execute(statement: Sql) {
-  with db.Pool = db.new_pool(), Db = test_db.of_scene() {
-    _ = db.execute(db.unchecked<sql.Statement>(statement))
-  }
-}
-
 test "the database refuses to change or delete a run, even for another program" {
   with_server(() => {
     expect sign_in("root").post("/runs", run_json(["0+512"])).status() == 201
@@ -198,42 +164,6 @@ test "the database refuses to change or delete a run, even for another program" 
 }
 
 // ## The roster
-
-// Adds `admin_password` to a JSON object.
-fn with_password(body: Str, password: Str) -> Text {
-  comma = if body == `{}` { "" } else { "," }
-  "\{\"admin_password\":{json.quote(password)}{comma}{body.trim_prefix(`{`)}"
-}
-
-// This and the next two send the caller's own password.
-fn invite(admin: TestClient, name: Str, role: Role = :member) -> Reply {
-  body = json.object().put("name", name).put("role", role).finish()
-  admin.post("/members", with_password(body, password_of(admin.name)))
-}
-
-fn change(admin: TestClient, path: Str, changes: Str) -> Reply {
-  admin.patch(path, with_password(changes, password_of(admin.name)))
-}
-
-fn new_code(admin: TestClient, path: Str) -> Reply {
-  admin.post("{path}/code", with_password(`{}`, password_of(admin.name)))
-}
-
-fn join(code: Str, password: Str) -> Reply {
-  anonymous().post("/join", json.object().put("code", code).put("password", password).finish())
-}
-
-// Returns the new member, signed in.
-fn add_member(name: Str, role: Role = :member) -> TestClient {
-  code = invite(sign_in("root"), name, role).text_at("code")
-  expect join(code, password_of(name)).status() == 204
-  sign_in(name)
-}
-
-// Members are listed in the order that they were invited, after the first admin.
-fn member_path(position: Int) -> Text {
-  "/members/{sign_in("root").get("/members").text_at("items.{position}.id")}"
-}
 
 test "only the latest invitation works, and only once" {
   with_server(() => {
@@ -422,13 +352,6 @@ test "removing an admin doesn't sign out those whom they invited, or end another
   })
 }
 
-// Time passes quickest while the server is off.
-fn skip_time(duration: Duration) {
-  kill()
-  wait(duration)
-  start([])
-}
-
 test "a code works for 7 days, whether it's an invitation or for a forgotten password" {
   with_server(() => {
     root = sign_in("root")
@@ -463,12 +386,6 @@ test "a session that an admin left behind isn't enough to change who is in the l
     expect left.get("/members").body == roster and is_signed_in(bo) and is_signed_in(rae)
   })
 }
-
-fn is_bad_password(reply: Reply) -> Bool {
-  reply.status() == 403 and reply.text_at("code") == "bad_password"
-}
-
-const wrong = "not anyone's password"
 
 test "an invitation needs the caller's own password, every time" {
   with_server(() => {
@@ -540,22 +457,6 @@ test "a wrong password is refused before a taken name, an unknown id or the call
   })
 }
 
-// The routes that take a signed-in caller's password.
-type PasswordRoute = invite | new_code | change_member | change_password | withdraw
-
-fn PasswordRoute.send(self, caller: TestClient, target_path: Str, password: Str) -> Reply {
-  match self {
-    :invite => caller.post("/members", with_password(`{"name":"eve"}`, password))
-    :new_code => caller.post("{target_path}/code", with_password(`{}`, password))
-    :change_member => caller.patch(target_path, with_password(`{"role":"admin"}`, password))
-    :change_password => caller.post(
-      "/password",
-      json.object().put("old_password", password).put("new_password", "a better password").finish(),
-    )
-    :withdraw => withdraw_with(password, caller, 1)
-  }
-}
-
 const roster_routes: List<PasswordRoute> = [:invite, :new_code, :change_member]
 
 test "someone who isn't an admin is refused, whichever password they send" {
@@ -570,15 +471,6 @@ test "someone who isn't an admin is refused, whichever password they send" {
     }
 
     expect root.get("/members").body == roster and is_signed_in(bo)
-  })
-}
-
-// Returns whether each wrong password was held back for a second or more.
-fn guess_in_turn(caller: TestClient, target_path: Str, routes: [PasswordRoute]) -> List<Bool> {
-  routes.map(route => {
-    began = Clock.monotonic()
-    expect is_bad_password(route.send(caller, target_path, wrong))
-    Clock.monotonic() - began >= 1s
   })
 }
 
@@ -647,12 +539,6 @@ test "an admin's password is never saved, logged or sent back, whatever the answ
 
 // ## Sessions
 
-fn is_signed_in(host: TestClient) -> Bool {
-  status = host.get("/sessions").status()
-  expect status == 200 or status == 401
-  status == 200
-}
-
 test "signing out everywhere else ends my other sessions, and nobody else's" {
   with_server(() => {
     (here, bo) = (add_member("ann"), add_member("bo"))
@@ -690,31 +576,6 @@ test "if two hosts sign each other out at once, exactly one stays signed in" {
     expect statuses.sorted() == [204, 401]
     for i, host in hosts { expect is_signed_in(host) == (statuses[i] == 204) }
   })
-}
-
-// In `race`, the rival wins with the longest of these leads, and loses with the shortest.
-const leads = List.filled_by(61, step => 5ms * (step - 30))
-
-// Starts `rival` ahead of `sign_out` by `lead`. The database is slow meanwhile, so each lead
-// shifts one call's statements along the other's by less than a statement takes.
-fn race(
-  lead: Duration,
-  sign_out: fn() -> Reply,
-  rival: concurrent fn() -> Reply,
-) -> (Reply, Reply) {
-  set_peer("sql", :slow(10ms))
-  replies = tasks.all(
-    () => {
-      wait(max(lead, 0s))
-      sign_out()
-    },
-    () => {
-      wait(max(-lead, 0s))
-      rival()
-    },
-  )
-  set_peer("sql", :ok)
-  replies
 }
 
 const password_change = `{"old_password":"the password of root","new_password":"a better password"}`
@@ -979,6 +840,7 @@ fn Misdeed.send(self, left: TestClient, sending_time: Duration) -> Reply {
 
 // It's sent `count` times at once, `at` steps of 5 ms after the start. I sign in at the 40th.
 data Salvo { misdeed: Misdeed, count: Burst, at: SalvoTime, has_slow_body: Bool }
+
 type SalvoTime = Int where 0 <= it <= 100
 type Salvos = List<Salvo> where it.size <= 6
 
@@ -1026,13 +888,6 @@ test "once a sign-in that signs out the others is confirmed it holds, whatever f
 }
 
 // ## Reading runs
-
-// Returns the run's id.
-fn record(member: TestClient, body: Str) -> Int { member.post("/runs", body).int_at("id") }
-
-fn listed_ids(page: Reply) -> List<Int> {
-  List.filled_by(page.int_at("items.size"), at => page.int_at("items.{at}.id"))
-}
 
 test "a run reads back exactly, even with the largest numbers" {
   with_server(() => {
@@ -1109,12 +964,6 @@ test "runs are listed newest first, by page, device and block size" {
 }
 
 // ## Reviewing
-
-fn figures_at(page: Reply, at: Int) -> List<Int> {
-  ["block_size", "runs", "min", "median", "mean", "max"].map(
-    name => page.int_at("items.{at}.{name}")
-  )
-}
 
 test "reviewers compare everyone's runs by device and block size" {
   with_server(() => {
@@ -1240,16 +1089,6 @@ test "devices whose names differ only by case are kept apart" {
   })
 }
 
-// Returns the sheet's rows, with its header first.
-fn exported(reviewer: TestClient, query: Str = "") -> List<List<Text>> {
-  rows_of(reviewer.get("/runs.csv{query}"))
-}
-
-fn rows_of(sheet: Reply) -> List<List<Text>> {
-  expect sheet.status() == 200 and sheet.header("content-type") == sheets.content_type
-  csv.rows(sheet.body.trim_prefix("\u{feff}"), ',') catch e { panic("it isn't CSV: {e}") }
-}
-
 test "reviewers export runs in order of device" {
   with_server(() => {
     (ann, rae) = (add_member("ann"), add_member("rae", :reviewer))
@@ -1284,13 +1123,6 @@ test "an export is in order of device, then block size, then id" {
     }
   })
 }
-
-const many_runs: Sql = """
-  insert into run (
-    member_id, device, block_size, alignment, bytes_per_second,
-    list_count, segment_count, total_bytes, lists)
-  select (select id from st_member), 'sda', 512, 1, 1, 1, 1, 0, '[]' from generate_series(1, 4000)
-  """
 
 test "an export that's sent in batches has each run once, and is a file that Excel can read" {
   with_server(() => {
@@ -1346,26 +1178,6 @@ test "of runs that are sent at once, the accepted all appear and the rejected ne
 }
 
 // ## Stalled downloads
-
-// A scene's connection holds 64 KB, so an export of these stalls if it's left unread.
-const wide_runs: Sql = """
-  insert into run (
-    member_id, device, block_size, alignment, bytes_per_second,
-    list_count, segment_count, total_bytes, lists)
-  select (select id from st_member), repeat(chr(66560), 200), 512, 1, 1, 1, 1, 0, '[]'
-  from generate_series(1, 300)
-  """
-
-// Asks for a full export on a new connection with this name, and reads none of it.
-fn stall(reviewer: TestClient, connection: Str, path: Str = "/runs.csv") {
-  headers = reviewer.headers.map(((name, value)) => "{name}: {value}\r\n").join("")
-  request = "GET {path} HTTP/1.1\r\nhost: 127.0.0.1\r\nconnection: close\r\n{headers}\r\n"
-  _ = write_bytes_until(connection, request, 0s, _ => true)
-}
-
-fn read_to_end(connection: Str) -> Reply {
-  write_bytes_until(connection, "", 10s, reply => reply.is_closed())
-}
 
 fn can_export_within(limit: Duration, reviewer: TestClient) -> Bool {
   sheet = reviewer.with_timeout(limit).get("/runs.csv")
@@ -1449,42 +1261,6 @@ test "whatever one reviewer does with her downloads, another can export, and she
 
 // ## Datasets
 
-data Lab { root: TestClient, rae: TestClient, sam: TestClient, ann: TestClient, bo: TestClient }
-
-// Its runs have the ids 1 to 6, and a seventh, on sdc, is rejected.
-fn set_up_lab() -> Lab {
-  (rae, sam) = (add_member("rae", :reviewer), add_member("sam", :reviewer))
-  (ann, bo) = (add_member("ann"), add_member("bo"))
-  for at, (member, device, block_size, speed) in [
-    (ann, "sda", 4096, 100),
-    (ann, "sda", 4096, 200),
-    (bo, "sda", 4096, 600),
-    (bo, "sda", 4096, 90_000),
-    (ann, "sdb", 4096, 500),
-    (bo, "sda", 512, 70),
-  ] {
-    expect record(member, run_json(["0+512"], device, block_size, speed)) == at + 1
-    wait(10ms)
-  }
-
-  expect ann.post("/runs", run_json(["0+512 0+512"], "sdc")).status() == 422
-  Lab { root: sign_in("root"), rae, sam, ann, bo }
-}
-
-// `fields` are the others of the body, as in `"block_size":512`.
-fn make(reviewer: TestClient, name: Str, fields: Str = "") -> Reply {
-  comma = if fields.is_empty() { "" } else { "," }
-  reviewer.post("/datasets", "\{\"name\":{json.quote(name)}{comma}{fields}}")
-}
-
-fn is_refused(reply: Reply, status: Int, code: Str) -> Bool {
-  reply.status() == status and reply.text_at("code") == code
-}
-
-fn listed_names(page: Reply) -> List<Text> {
-  List.filled_by(page.int_at("items.size"), at => page.text_at("items.{at}.name"))
-}
-
 test "a dataset is described to every reviewer as it was to its maker" {
   with_server(() => {
     Lab { root, rae, sam, .. } = set_up_lab()
@@ -1547,30 +1323,6 @@ test "the database refuses to change or delete a dataset, even for another progr
     expect execute("delete from dataset") fails e and "{e}".contains("dataset_is_never_deleted")
     expect test_db.rows("select * from dataset") == saved
   })
-}
-
-const dataset_routes: List<Text> = ["", "/comparison", "/runs.csv", "/comparison.csv"]
-
-fn held_ids(reviewer: TestClient, name: Str, query: Str = "") -> List<Int> {
-  rows = rows_of(reviewer.get("/datasets/{name}/runs.csv{query}"))
-  rows[1..].map(row => row[0].to_int() else panic("it isn't an id"))
-}
-
-// Returns the rows of the dataset's comparison.csv, which have to agree with its comparison.
-fn compared(reviewer: TestClient, name: Str, query: Str = "") -> List<Text> {
-  rows = rows_of(reviewer.get("/datasets/{name}/comparison.csv{query}"))
-  expect rows[0].join(",") == "device,block_size,runs,min,median,mean,max,stddev"
-
-  page = reviewer.get("/datasets/{name}/comparison{query}")
-  expect page.int_at("items.size") == rows.size - 1
-  for at, row in rows[1..] {
-    for column, cell in row {
-      expect page.json_at("items.{at}.{rows[0][column]}").trim_chars(`"`)
-        == if cell.is_empty() { "null" } else { cell.trim_prefix("'") }
-    }
-  }
-
-  rows[1..].map(row => row.join(","))
 }
 
 test "a dataset's comparison and export are the lab's as they were when it was made" {
@@ -1661,12 +1413,6 @@ test "a dataset's downloads count towards a reviewer's two exports" {
 }
 
 // ## Picking a dataset's runs
-
-fn recorded_at(reviewer: TestClient, id: Int) -> Text {
-  reviewer.get("/runs/{id}").text_at("recorded_at")
-}
-
-fn between(from: Str, until: Str) -> Text { "\"from\":\"{from}\",\"until\":\"{until}\"" }
 
 test "a dataset holds the runs that meet all of its fields, and its description has just those" {
   with_server(() => {
@@ -1832,11 +1578,6 @@ test "whatever member and device /runs shows, a dataset can pick by those names"
   })
 }
 
-fn excluding(ids: [Int], reason: Str = "mistyped throughput") -> Text {
-  exclusions = ids.map(id => json.object().put("id", id).put("reason", reason).finish())
-  "\"exclude\":[{exclusions.join(",")}]"
-}
-
 test "an excluded run is left out of that dataset, and of nothing else" {
   with_server(() => {
     Lab { rae, sam, .. } = set_up_lab()
@@ -1911,15 +1652,6 @@ test "a dataset's standard deviation is exact, and a spreadsheet doesn't round i
 }
 
 // ## A dataset while the lab goes on
-
-// Returns the dataset's description, its comparison and both downloads.
-fn answers_of(reviewer: TestClient, name: Str) -> List<Text> {
-  dataset_routes.map(route => {
-    reply = reviewer.get("/datasets/{name}{route}")
-    expect reply.status() == 200
-    reply.body
-  })
-}
 
 test "a dataset's answers outlast new runs, changes to the roster and a restart" {
   with_server(() => {
@@ -2041,15 +1773,6 @@ test "a dataset is kept whole or not at all, whatever fails" {
 
 // ## Withdrawing a run
 
-fn withdraw(caller: TestClient, id: Int, reason: Str = "mistyped") -> Reply {
-  withdraw_with(none, caller, id, reason)
-}
-
-// Newest first, as /runs shows them.
-fn withdrawn_ids(caller: TestClient) -> List<Int> {
-  listed_ids(caller.get("/runs")).filter(id => caller.get("/runs/{id}").contains(`"withdrawal"`))
-}
-
 test "a withdrawn run is still shown as it was recorded, with who withdrew it, when and why" {
   with_server(() => {
     Lab { rae, ann, bo, .. } = set_up_lab()
@@ -2156,18 +1879,6 @@ test "nobody edits or undoes a withdrawal, not even another program" {
 
 // ## A withdrawal's password
 
-fn withdraw_with(password: Str?, caller: TestClient, id: Int, reason: Str = "mistyped") -> Reply {
-  body = json.object().put("reason", reason)
-  sent = if password is some(text) { body.put("password", text) } else { body }
-  caller.post("/runs/{id}/withdrawal", sent.finish())
-}
-
-fn withdraw_with_password(caller: TestClient, id: Int, reason: Str = "mistyped") -> Reply {
-  withdraw_with(password_of(caller.name), caller, id, reason)
-}
-
-fn needs_password(reply: Reply) -> Bool { is_refused(reply, 403, "password_needed") }
-
 test "withdrawing another's run needs the caller's own password every time, even an admin's" {
   with_server(() => {
     Lab { root, rae, .. } = set_up_lab()
@@ -2249,15 +1960,6 @@ test "a member whose guesses are being held back still withdraws their own run a
 }
 
 // ## What a withdrawn run counts in
-
-// Each row is written as in comparison.csv, but a single run's `stddev` is null.
-fn comparison(reviewer: TestClient, query: Str = "") -> List<Text> {
-  page = reviewer.get("/comparison{query}")
-  List.filled_by(page.int_at("items.size"), at => {
-    figures = figures_at(page, at).map(figure => "{figure}").join(",")
-    "{page.text_at("items.{at}.device")},{figures},{page.json_at("items.{at}.stddev")}"
-  })
-}
 
 test "the comparison and the export leave out a withdrawn run, even after a restart" {
   with_server(() => {
@@ -2453,10 +2155,6 @@ test "an export that's under way keeps a run that's withdrawn meanwhile" {
 }
 
 // ## Query parameters
-
-fn is_refused_for(reply: Reply, field: Str) -> Bool {
-  reply.status() == 400 and reply.text_at("field") == field
-}
 
 test "a query parameter that a route doesn't take is refused by name, after 401 and 403" {
   with_server(() => {
