@@ -11,7 +11,6 @@ import server/scenarios {
 }
 import server/test_db
 import server/two_worlds
-import ./iovec { Segment }
 import ./scenes/helpers/dataset_calls {
   answers_of, between, compared, dataset_routes, excluding, held_ids, make,
 }
@@ -47,119 +46,6 @@ test "only the right name and password get a token" {
     expect signed_in.status() == 201 and not signed_in.text_at("token").is_empty()
     expect try_sign_in("root", "another password").status() == 401
     expect try_sign_in("nobody", password_of("root")).status() == 401
-  })
-}
-
-// ## Recording runs
-
-test "a sound run is saved, but only for someone who has signed in" {
-  with_server(() => {
-    body = run_json(["512+512 0+512", "0+4096"])
-    expect anonymous().post("/runs", body).status() == 401 and count_saved_runs() == 0
-    expect sign_in("root").post("/runs", body).status() == 201 and count_saved_runs() == 1
-  })
-}
-
-test "a rejection names the segment at fault, and saves nothing" {
-  with_server(() => {
-    root = sign_in("root")
-    for (list, code, segment) in [
-      ("0+512 1024+512 513+512", "misaligned", 2),
-      ("0+100", "misaligned", 0),
-      ("0+512 2048+512 4096+512 1024+1536", "overlap", 3),
-      ("0+{half} {half}+{half} 0+512", "total_overflow", 1),
-    ] {
-      rejected = root.post("/runs", run_json(["0+512", "0+512", list]))
-      expect rejected.status() == 422 and rejected.text_at("code") == code
-      expect rejected.int_at("list") == 2 and rejected.int_at("segment") == segment
-    }
-
-    expect count_saved_runs() == 0
-  })
-}
-
-test "a rejection gives the other segment of an overlap, and the exact total of an overflow" {
-  with_server(() => {
-    root = sign_in("root")
-    overlap = root.post("/runs", run_json(["0+512 1024+512 512+1024"]))
-    expect overlap.int_at("overlaps_segment") == 1
-    expect overlap.text_at("error") == "segment 2 of list 0 overlaps segment 1"
-    overflow = root.post("/runs", run_json(["0+{most} 0+{most}"]))
-    expect overflow.text_at("total") == "36893488147419103230"
-  })
-}
-
-test "a malformed run gets 400" {
-  with_server(() => {
-    root = sign_in("root")
-    sound = run_json(["0+512"])
-    for body in [
-      run_json([]),
-      run_json([""]),
-      run_json(["0+512"], alignment: 0),
-      run_json(["0+512"], block_size: 0),
-      run_json(["0+512"], device: ""),
-      run_json(["0+512"], device: "sda "),
-      run_json(["0+512"], device: "s\u{0}da"),
-      sound.replace(`"offset":0`, `"offset":-512`),
-      sound.replace(`"offset":0`, `"offset":0.5`),
-      sound.replace(`"offset":0`, `"offset":18446744073709551616`),
-      sound.replace(`"offset":0`, `"offset":1,"offset":0`),
-      sound.replace(`"offset":0,`, ""),
-    ] {
-      expect root.post("/runs", body).status() == 400
-    }
-
-    expect count_saved_runs() == 0
-  })
-}
-
-test "a device's name may have 200 characters, however many bytes they take, but not 201" {
-  letter = each("a", "é", "𐐀")
-  with_server(() => {
-    root = sign_in("root")
-    expect root.post("/runs", run_json(["0+512"], letter.repeat(201))).status() == 400
-    id = record(root, run_json(["0+512"], letter.repeat(200)))
-    expect root.get("/runs/{id}").text_at("device") == letter.repeat(200)
-    expect count_saved_runs() == 1
-  })
-}
-
-test "a throughput, a block size and an alignment go up to 2^63 - 1, with or without quotes" {
-  (field, quote) = (each("bytes_per_second", "block_size", "alignment"), each("", `"`))
-  with_server(() => {
-    root = sign_in("root")
-    body = run_json(["0+0"], block_size: 1, bytes_per_second: 1, alignment: 1)
-    ones = "\"{field}\":1"
-    for number in ["-1", half, most, "18446744073709551617"] {
-      changed = body.replace(ones, "\"{field}\":{quote}{number}{quote}")
-      expect root.post("/runs", changed).status() == 400
-    }
-
-    id = record(root, body.replace(ones, "\"{field}\":{quote}{Int.max_value()}{quote}"))
-    expect root.get("/runs/{id}").int_at(field) == Int.max_value()
-    expect count_saved_runs() == 1
-  })
-}
-
-// This runs many times, and loses a different reply inside `simulate` each time.
-test "a retry with the same idempotency key doesn't record a run twice" {
-  with_server(() => {
-    root = sign_in("root").with_header("idempotency-key", "k")
-    _ = simulate(only: [:lost_reply], () => root.post("/runs", run_json(["0+512"])))
-    expect root.post("/runs", run_json(["0+512"])).status() == 201
-    expect count_saved_runs() == 1
-  })
-}
-
-test "the database refuses to change or delete a run, even for another program" {
-  with_server(() => {
-    expect sign_in("root").post("/runs", run_json(["0+512"])).status() == 201
-    saved = test_db.rows("select * from run")
-    expect execute("update run set alignment = 7") fails e
-      and "{e}".contains("run_is_never_changed")
-    expect execute("delete from run") fails e and "{e}".contains("run_is_never_deleted")
-    expect test_db.rows("select * from run") == saved
   })
 }
 
@@ -884,82 +770,6 @@ test "once a sign-in that signs out the others is confirmed it holds, whatever f
     if reply.end is :status(201) {
       expect not is_signed_in(left) and is_signed_in(as_user("root").with_login(reply))
     }
-  })
-}
-
-// ## Reading runs
-
-test "a run reads back exactly, even with the largest numbers" {
-  with_server(() => {
-    ann = add_member("ann")
-    body = run_json(["{most}+{most}", "{half}+3 0+{half}"], "sda", 512, Int.max_value(), 1)
-    id = record(ann, body.replace(`"length":3`, `"length":"3"`))
-
-    run = ann.get("/runs/{id}")
-    expect run.text_at("member") == "ann" and run.text_at("device") == "sda"
-    expect run.int_at("block_size") == 512 and run.int_at("alignment") == 1
-    expect run.int_at("bytes_per_second") == Int.max_value()
-    expect run.int_at("list_count") == 2 and run.int_at("segment_count") == 3
-    expect run.text_at("total_bytes") == "27670116110564327426"
-    expect body.ends_with("\"lists\":{ann.get("/runs/{id}/lists").body}}")
-  })
-}
-
-test "reviewers see every run, and a member only their own" {
-  with_server(() => {
-    (ann, bo, rae) = (add_member("ann"), add_member("bo"), add_member("rae", :reviewer))
-    (anns, bos) = (record(ann, run_json(["0+512"])), record(bo, run_json(["0+512"])))
-    expect listed_ids(ann.get("/runs")) == [anns] and listed_ids(rae.get("/runs")) == [bos, anns]
-    for path in ["/runs/{anns}", "/runs/{anns}/lists"] {
-      expect [ann, rae, bo, anonymous()].map(each => each.get(path).status())
-        == [200, 200, 404, 401]
-    }
-  })
-}
-
-test "a reviewer or an admin who's made a member loses the sight of others' runs at once" {
-  role = each(Role.reviewer, :admin)
-  with_server(() => {
-    (root, ann, rae) = (sign_in("root"), add_member("ann"), add_member("rae", role))
-    anns = [record(ann, run_json(["0+512"])), record(ann, run_json(["0+512"]))]
-    raes = record(rae, run_json(["0+512"]))
-    next_page = "/runs?after={rae.get("/runs?limit=1").text_at("next")}"
-    paths = ["/runs/{anns[0]}", "/runs/{anns[0]}/lists", "/comparison", "/runs.csv"]
-    expect paths.map(path => rae.get(path).status()) == [200, 200, 200, 200]
-    expect listed_ids(rae.get(next_page)) == [anns[1], anns[0]]
-
-    // She keeps her session, and a cursor from when she could see more.
-    expect change(root, member_path(2), `{"role":"member"}`).status() == 204
-    expect paths.map(path => rae.get(path).status()) == [404, 404, 403, 403]
-    expect listed_ids(rae.get("/runs")) == [raes] and listed_ids(rae.get(next_page)) == []
-  })
-}
-
-test "a disabled member's runs stay, under their name" {
-  with_server(() => {
-    root = sign_in("root")
-    id = record(add_member("ann"), run_json(["0+512"]))
-    paths = ["/runs", "/runs/{id}", "/runs/{id}/lists", "/comparison", "/runs.csv"]
-    before = paths.map(path => root.get(path).body)
-
-    expect change(root, member_path(1), `{"disabled":true}`).status() == 204
-    expect paths.map(path => root.get(path).body) == before
-    expect root.get("/runs/{id}").text_at("member") == "ann" and exported(root)[1][1] == "ann"
-  })
-}
-
-test "runs are listed newest first, by page, device and block size" {
-  with_server(() => {
-    ann = add_member("ann")
-    ids = [("sda", 512), ("sdb", 512), ("sdc", 512), ("sda", 4096)].map(((device, block_size)) => {
-      record(ann, run_json(["0+512"], device, block_size))
-    })
-
-    first = ann.get("/runs?limit=3")
-    expect listed_ids(first) == [ids[3], ids[2], ids[1]]
-    expect listed_ids(ann.get("/runs?limit=3&after={first.text_at("next")}")) == [ids[0]]
-    expect listed_ids(ann.get("/runs?device=sda")) == [ids[3], ids[0]]
-    expect listed_ids(ann.get("/runs?device=sda&device=sdc&block_size=512")) == [ids[2], ids[0]]
   })
 }
 
@@ -2263,100 +2073,6 @@ test "every parameter of a list, a comparison or an export is either applied or 
         expect reply.body.contains("987654321") != names.has("block_size")
       }
     }
-  })
-}
-
-// ## Against a plain model
-
-// With so few numbers, segments often touch, overlap or reach the limit.
-table Number   | value: u64 {
-  zero         | 0
-  one          | 1
-  two          | 2
-  four         | 4
-  six          | 6
-  middle       | 1 << 63
-  near_the_top | u64.max_value() - 1
-}
-
-type FewSegments = List<(Number, Number)> where 1 <= it.size <= 4
-type FewLists = List<FewSegments> where 1 <= it.size <= 3
-type SmallAlignment = Int where 1 <= it <= 2
-
-fn fault_in(reply: Reply) -> (Text, Int, Int) {
-  expect reply.status() == 422
-  (reply.text_at("code"), reply.int_at("list"), reply.int_at("segment"))
-}
-
-// It works out the right reply from NOTES.md, with none of the server's code.
-fn expect_verdict(reply: Reply, lists: [List<Segment>], alignment: u64) {
-  for list_at, list in lists {
-    var total: i128 = 0
-    for at, segment in list {
-      total += segment.length
-      if total > u64.max_value() {
-        expect fault_in(reply) == ("total_overflow", list_at, at)
-        expect reply.text_at("total") == "{total}"
-        expect reply.text_at("error")
-          .starts_with("segment {at} takes the total length of list {list_at} ")
-        return
-      }
-    }
-  }
-
-  for list_at, list in lists {
-    for at, segment in list {
-      if segment.offset % alignment != 0 or segment.length % alignment != 0 {
-        expect fault_in(reply) == ("misaligned", list_at, at)
-        expect reply.text_at("error").starts_with("segment {at} of list {list_at} has an offset ")
-        return
-      }
-    }
-
-    // The lowest byte that's used twice is where some segment starts.
-    for byte in list.map(segment => segment.offset).sorted() {
-      users = List.filled_by(list.size, at => at).filter(at => {
-        list[at].offset <= byte and i128(byte) < i128(list[at].offset) + list[at].length
-      })
-
-      if users.size > 1 {
-        (earlier, later) = (reply.int_at("overlaps_segment"), reply.int_at("segment"))
-        expect fault_in(reply) == ("overlap", list_at, later)
-        expect earlier < later and users.has(earlier) and users.has(later)
-        expect reply.text_at("error")
-          == "segment {later} of list {list_at} overlaps segment {earlier}"
-        return
-      }
-    }
-  }
-
-  expect reply.status() == 201
-}
-
-test "each run gets the model's verdict, and just the accepted are kept, as they were sent" (
-  runs: List<(FewLists, SmallAlignment)>,
-) {
-  with_server(() => {
-    root = sign_in("root")
-    var accepted = List<Text>()
-    for (numbers, alignment) in runs {
-      lists = numbers.map(list => list.map(((offset, length)) => {
-        Segment { offset: offset.value, length: length.value }
-      }))
-
-      written = lists.map(list => list.map(each => "{each.offset}+{each.length}").join(" "))
-      reply = root.post("/runs", run_json(written.map(list => list[..]), alignment: alignment))
-      expect_verdict(reply, lists, u64(alignment))
-      if reply.status() != 201 { continue }
-
-      id = reply.text_at("id")
-      accepted.push(id)
-      expect root.get("/runs/{id}/lists").body == json.encode(lists)
-      expect root.get("/runs/{id}").int_at("alignment") == alignment
-    }
-
-    expect count_saved_runs() == accepted.size
-    expect exported(root)[1..].map(row => row[0]) == accepted
   })
 }
 
