@@ -33,3 +33,6 @@ pub fn skip_time(duration: Duration) {
   wait(duration)
   start([])
 }
+
+// How many requests a generated test sends at once.
+pub type Burst = Int where 1 <= it <= 6
