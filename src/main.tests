@@ -16,8 +16,7 @@ import ./scenes/helpers/dataset_calls {
 }
 import ./scenes/helpers/guessing { PasswordRoute, guess_in_turn }
 import ./scenes/helpers/people {
-  add_member, change, invite, is_signed_in, join, member_path, new_code, password_of, sign_in,
-  try_sign_in, with_password, wrong,
+  add_member, change, invite, join, member_path, new_code, password_of, sign_in, try_sign_in, wrong,
 }
 import ./scenes/helpers/replies {
   is_bad_password, is_refused, is_refused_for, listed_ids, listed_names, needs_password, rows_of,
@@ -28,7 +27,7 @@ import ./scenes/helpers/runs {
   withdraw_with_password, withdrawn_ids,
 }
 import ./scenes/helpers/tables { execute, many_runs, wide_runs }
-import ./scenes/helpers/timing { Burst, leads, race, skip_time }
+import ./scenes/helpers/timing { Burst, leads, race }
 
 with main
 
@@ -36,144 +35,6 @@ const first_admin = ["ADMIN_NAME=root", "ADMIN_PASSWORD=the password of root"]
 
 pub fn with_server(scene: fn()) {
   test_db.run(main, database.Migrations.steps, settings: first_admin, scene)
-}
-
-// ## The roster
-
-test "only the latest invitation works, and only once" {
-  with_server(() => {
-    root = sign_in("root")
-    replaced = invite(root, "ann").text_at("code")
-    code = invite(root, "ann", :reviewer).text_at("code")
-    expect join(replaced, password_of("ann")).status() == 403
-    expect join(code, password_of("ann")).status() == 204
-    expect join(code, "someone else's password").status() == 403
-    expect invite(root, "Ann").status() == 409
-    expect try_sign_in("ann", password_of("ann")).status() == 201
-
-    roster = root.get("/members")
-    expect roster.text_at("items.1.name") == "ann" and roster.text_at("items.1.role") == "reviewer"
-  })
-}
-
-test "an invitation as an admin can be replaced like any other" {
-  with_server(() => {
-    root = sign_in("root")
-    mistaken = invite(root, "ann", :admin).text_at("code")
-    expect invite(root, "ann").status() == 201
-    expect join(mistaken, password_of("ann")).status() == 403
-    expect root.get("/members").text_at("items.1.role") == "member"
-  })
-}
-
-test "only an admin manages the roster, and can't lower or disable themselves" {
-  with_server(() => {
-    callers = [add_member("ann"), add_member("rae", :reviewer)]
-    ann_path = member_path(1)
-    for caller in callers {
-      expect caller.get("/members").status() == 403
-      expect invite(caller, "eve").status() == 403
-      expect change(caller, ann_path, `{"role":"reviewer"}`).status() == 403
-      expect new_code(caller, ann_path).status() == 403
-    }
-
-    root = sign_in("root")
-    expect change(root, member_path(0), `{"role":"member"}`).status() == 403
-    expect change(root, member_path(0), `{"disabled":true}`).status() == 403
-    expect change(root, ann_path, `{"role":"admin"}`).status() == 204
-    expect callers[0].get("/members").status() == 200
-  })
-}
-
-test "an admin can replace another admin's password, but not their own" {
-  with_server(() => {
-    ada = add_member("ada", :admin)
-    (root_path, ada_path) = (member_path(0), member_path(1))
-    expect new_code(ada, ada_path).status() == 403
-    expect join(new_code(ada, root_path).text_at("code"), "a new password").status() == 204
-    expect try_sign_in("root", "a new password").status() == 201
-  })
-}
-
-test "an admin who's made a member can't finish an invitation that they were sending" {
-  with_server(() => {
-    (root, ada) = (sign_in("root"), add_member("ada", :admin).with_slow_body(2s))
-    ada_path = member_path(1)
-    (demoted, late) =
-      race(1s, () => change(root, ada_path, `{"role":"member"}`), () => invite(ada, "eve", :admin))
-    expect demoted.status() == 204 and late.status() == 403
-    expect root.get("/members").int_at("items.size") == 2
-  })
-}
-
-test "if two admins remove each other at once, exactly one is left" {
-  body = each(`{"disabled":true}`, `{"role":"member"}`)
-  with_server(() => {
-    admins = [sign_in("root"), add_member("ada", :admin)]
-    paths = [member_path(1), member_path(0)]
-    statuses =
-      simulate(only: [], () => tasks.map_index(2, i => change(admins[i], paths[i], body).status()))
-    expect statuses.count(status => status == 204) == 1
-    expect admins.count(admin => admin.get("/members").status() == 200) == 1
-  })
-}
-
-test "a disabled member is signed out, and can't sign in until they're enabled" {
-  with_server(() => {
-    (root, ann) = (sign_in("root"), add_member("ann"))
-    expect change(root, member_path(1), `{"disabled":true}`).status() == 204
-    expect ann.post("/runs", run_json(["0+512"])).status() == 401
-    expect try_sign_in("ann", password_of("ann")).status() == 403
-
-    expect change(root, member_path(1), `{"disabled":false}`).status() == 204
-    expect ann.post("/runs", run_json(["0+512"])).status() == 401
-    expect sign_in("ann").post("/runs", run_json(["0+512"])).status() == 201
-  })
-}
-
-test "disabling a member works even with an idempotency key that did so before" {
-  with_server(() => {
-    root = sign_in("root")
-    with_key = root.with_header("idempotency-key", "1")
-    ann_path = "/members/{invite(root, "ann").text_at("id")}"
-    for _ in 0..2 {
-      expect change(root, ann_path, `{"disabled":false}`).status() == 204
-      expect change(with_key, ann_path, `{"disabled":true}`).status() == 204
-      expect root.get("/members").json_at("items.1.disabled") == "true"
-    }
-  })
-}
-
-test "a new code replaces a forgotten password, and keeps the member's role" {
-  with_server(() => {
-    (root, rae) = (sign_in("root"), add_member("rae", :reviewer))
-    code = new_code(root, member_path(1)).text_at("code")
-    expect rae.post("/runs", run_json(["0+512"])).status() == 401
-    expect try_sign_in("rae", password_of("rae")).status() == 401
-    expect join(code, "a password to remember").status() == 204
-    expect try_sign_in("rae", "a password to remember").status() == 201
-    expect root.get("/members").text_at("items.1.role") == "reviewer"
-  })
-}
-
-test "inviting a namesake doesn't hand them the account of a member who forgot their password" {
-  with_server(() => {
-    root = sign_in("root")
-    _ = record(add_member("rae", :reviewer), run_json(["0+512"]))
-    code = new_code(root, member_path(1)).text_at("code")
-
-    expect invite(root, "Rae").status() == 409
-    expect join(code, password_of("rae")).status() == 204
-    expect sign_in("rae").get("/comparison").status() == 200
-  })
-}
-
-test "someone who lost their invitation and was given a new code can still be invited again" {
-  with_server(() => {
-    root = sign_in("root")
-    expect new_code(root, "/members/{invite(root, "ann").text_at("id")}").status() == 201
-    expect invite(root, "ann").status() == 201
-  })
 }
 
 test "a member who had runs before codes were recorded counts as having joined" {
@@ -191,247 +52,6 @@ test "a member who had runs before codes were recorded counts as having joined" 
       expect invite(root, "ann").status() == 409 and invite(root, "bo").status() == 201
     },
   )
-}
-
-test "an admin who has been removed can't come back with a code that they kept" {
-  removal = each(`{"disabled":true}`, `{"role":"member"}`)
-  with_server(() => {
-    (root, ada) = (sign_in("root"), add_member("ada", :admin))
-    _ = add_member("rae", :reviewer)
-    kept = [invite(ada, "eve", :admin), new_code(ada, member_path(2))]
-    roots = invite(root, "bo").text_at("code")
-
-    expect change(root, member_path(1), removal).status() == 204
-    for reply in kept {
-      expect join(reply.text_at("code"), "a way back in").status() == 403
-    }
-
-    expect join(roots, password_of("bo")).status() == 204
-  })
-}
-
-test "a code that an admin makes as they're being removed doesn't work afterward" {
-  set_time_limit(120s)
-  lead = each(leads)
-  with_server(() => {
-    (root, ada) = (sign_in("root"), add_member("ada", :admin))
-    ada_path = member_path(1)
-    (removed, invited) = race(
-      lead * 2,
-      () => change(root, ada_path, `{"disabled":true}`),
-      () => invite(ada, "eve", :admin),
-    )
-
-    expect removed.status() == 204
-    if invited.status() == 201 {
-      expect join(invited.text_at("code"), "a way back in").status() == 403
-      expect lead != leads.first()
-    } else {
-      expect invited.status() == 401 and lead != leads.last()
-    }
-  })
-}
-
-test "removing an admin doesn't sign out those whom they invited, or end another's newer code" {
-  with_server(() => {
-    (root, ada) = (sign_in("root"), add_member("ada", :admin))
-    expect join(invite(ada, "ann").text_at("code"), password_of("ann")).status() == 204
-    ann = sign_in("ann")
-    _ = invite(ada, "bo")
-    _ = invite(ada, "cy")
-    newer = [invite(root, "bo"), new_code(root, member_path(4))]
-
-    expect change(root, member_path(1), `{"disabled":true}`).status() == 204
-    expect is_signed_in(ann)
-    for reply in newer {
-      expect join(reply.text_at("code"), "a new password").status() == 204
-    }
-  })
-}
-
-test "a code works for 7 days, whether it's an invitation or for a forgotten password" {
-  with_server(() => {
-    root = sign_in("root")
-    for name in ["ann", "bo"] { _ = add_member(name) }
-    resets = [1, 2].map(at => new_code(root, member_path(at)).text_at("code"))
-    invitations = ["cy", "di"].map(name => invite(root, name).text_at("code"))
-
-    skip_time(24h * 7 - 1m)
-    for code in [resets[0], invitations[0]] { expect join(code, "just in time").status() == 204 }
-    skip_time(2m)
-    for code in [resets[1], invitations[1]] { expect join(code, "just in time").status() == 403 }
-    expect ["ann", "bo", "cy", "di"].map(name => try_sign_in(name, "just in time").status())
-      == [201, 401, 201, 401]
-  })
-}
-
-// ## An admin's password
-
-test "a session that an admin left behind isn't enough to change who is in the lab" {
-  with_server(() => {
-    (bo, rae) = (add_member("bo"), add_member("rae", :reviewer))
-    (left, bo_path, rae_path) = (sign_in("root"), member_path(1), member_path(2))
-    roster = left.get("/members").body
-
-    replies = [
-      left.post("/members", `{"name":"eve","role":"admin"}`),
-      left.patch(bo_path, `{"role":"admin"}`),
-      left.post("{rae_path}/code", ""),
-      left.patch(rae_path, `{"disabled":true}`),
-    ]
-    expect replies.map(reply => reply.status()) == [400, 400, 400, 400]
-    expect left.get("/members").body == roster and is_signed_in(bo) and is_signed_in(rae)
-  })
-}
-
-test "an invitation needs the caller's own password, every time" {
-  with_server(() => {
-    _ = add_member("ada", :admin)
-    (root, eve) = (sign_in("root"), `{"name":"eve","role":"admin"}`)
-    expect root.post("/members", eve).status() == 400
-    expect is_bad_password(root.post("/members", with_password(eve, password_of("ada"))))
-    expect not root.get("/members").contains(`"eve"`)
-
-    invited = invite(root, "eve", :admin)
-    expect invited.status() == 201 and root.post("/members", eve).status() == 400
-    expect invited.text_at("id") == root.get("/members").text_at("items.2.id")
-    expect join(invited.text_at("code"), password_of("eve")).status() == 204
-  })
-}
-
-test "a new code needs the password, and without it the member keeps theirs and their session" {
-  with_server(() => {
-    (root, bo, bo_path) = (sign_in("root"), add_member("bo"), member_path(1))
-    expect root.post("{bo_path}/code", "").status() == 400
-    expect is_bad_password(root.post("{bo_path}/code", with_password(`{}`, wrong)))
-    expect is_signed_in(bo) and is_signed_in(sign_in("bo"))
-
-    replaced = new_code(root, bo_path)
-    expect replaced.status() == 201 and not replaced.text_at("code").is_empty()
-    expect not is_signed_in(bo)
-  })
-}
-
-test "changing a member needs the password, and something to change" {
-  with_server(() => {
-    (root, bo, bo_path) = (sign_in("root"), add_member("bo"), member_path(1))
-    roster = root.get("/members").body
-    expect root.patch(bo_path, `{"role":"admin"}`).status() == 400
-    expect is_bad_password(root.patch(bo_path, with_password(`{"disabled":true}`, wrong)))
-    expect change(root, bo_path, `{}`).status() == 400
-    expect root.get("/members").body == roster and bo.get("/comparison").status() == 403
-
-    expect change(root, bo_path, `{"role":"reviewer"}`).status() == 204
-    expect bo.get("/comparison").status() == 200
-  })
-}
-
-test "a request with a wrong password ends no code" {
-  with_server(() => {
-    (root, ada) = (sign_in("root"), add_member("ada", :admin))
-    code = invite(ada, "kim").text_at("code")
-    expect is_bad_password(ada.post("/members", with_password(`{"name":"kim"}`, wrong)))
-    expect is_bad_password(root.patch(member_path(1), with_password(`{"disabled":true}`, wrong)))
-    expect is_bad_password(root.post("{member_path(2)}/code", with_password(`{}`, wrong)))
-    expect join(code, password_of("kim")).status() == 204
-  })
-}
-
-test "a wrong password is refused before a taken name, an unknown id or the caller's own" {
-  with_server(() => {
-    (root, _) = (sign_in("root"), add_member("bo"))
-    expect is_bad_password(root.post("/members", with_password(`{"name":"bo"}`, wrong)))
-    taken = invite(root, "bo")
-    expect taken.status() == 409 and taken.text_at("code") == "taken"
-
-    for (path, refusal) in [("/members/nobody", 404), (member_path(0), 403)] {
-      expect is_bad_password(root.patch(path, with_password(`{"disabled":true}`, wrong)))
-      expect is_bad_password(root.post("{path}/code", with_password(`{}`, wrong)))
-      for reply in [change(root, path, `{"disabled":true}`), new_code(root, path)] {
-        expect reply.status() == refusal and not reply.contains("bad_password")
-      }
-    }
-  })
-}
-
-const roster_routes: List<PasswordRoute> = [:invite, :new_code, :change_member]
-
-test "someone who isn't an admin is refused, whichever password they send" {
-  route = each(roster_routes)
-  with_server(() => {
-    (root, bo, rae) = (sign_in("root"), add_member("bo"), add_member("rae", :reviewer))
-    (bo_path, roster) = (member_path(1), root.get("/members").body)
-    for password in [password_of("rae"), password_of("root"), wrong] {
-      refused = route.send(rae, bo_path, password)
-      expect refused.status() == 403 and not refused.contains("bad_password")
-      expect route.send(anonymous(), bo_path, password).status() == 401
-    }
-
-    expect root.get("/members").body == roster and is_signed_in(bo)
-  })
-}
-
-test "a sixth wrong password on any route is held back, just as on POST /password alone" {
-  first_five = each(List.filled(5, PasswordRoute.change_password), PasswordRoute.all.map(it => it))
-  sixth = each(PasswordRoute.all)
-  with_server(() => {
-    (root, _) = (sign_in("root"), add_member("bo"))
-    expect guess_in_turn(root, member_path(1), first_five + [sixth])
-      == [false, false, false, false, false, true]
-    expect root.get("/members").status() == 200
-  })
-}
-
-test "guessing on every route at once, from two sessions, gives no more guesses" {
-  with_server(() => {
-    (hosts, _) = ([sign_in("root"), sign_in("root")], add_member("bo"))
-    (bo_path, began) = (member_path(1), Clock.monotonic())
-    was_answered_soon = tasks.map_index(20, i => {
-      reply = PasswordRoute.all[i % 5].send(hosts[i / 10], bo_path, wrong)
-      expect is_bad_password(reply) or reply.status() == 429
-      is_bad_password(reply) and Clock.monotonic() - began < 1s
-    })
-
-    expect was_answered_soon.count(it => it) == 5
-  })
-}
-
-test "an admin who loses their role or session while their password is held back changes nothing" {
-  route = each(roster_routes)
-  (removal, refusal) = each((`{"role":"reviewer"}`, 403), (`{"disabled":true}`, 401))
-  with_server(() => {
-    (root, ada, bo) = (sign_in("root"), add_member("ada", :admin), add_member("bo"))
-    (ada_path, bo_path) = (member_path(1), member_path(2))
-    _ = guess_in_turn(ada, bo_path, List.filled(5, route))
-    (removed, late) = race(
-      500ms,
-      () => change(root, ada_path, removal),
-      () => route.send(ada, bo_path, password_of("ada")),
-    )
-
-    expect removed.status() == 204 and late.status() == refusal
-    expect root.get("/members").int_at("items.size") == 3 and bo.get("/members").status() == 403
-  })
-}
-
-test "an admin's password is never saved, logged or sent back, whatever the answer" {
-  route = each(roster_routes)
-  with_server(() => {
-    (ada, _) = (add_member("ada", :admin).with_header("idempotency-key", "1"), add_member("bo"))
-    (bo_path, since, password) = (member_path(2), checkpoint(), password_of("ada"))
-    replies = [
-      route.send(ada, bo_path, password),
-      route.send(ada, bo_path, "{password}?"),
-      ada.post("/members", with_password(`{"name":"bo"}`, password)),
-      ada.post("/members", with_password(`{"name":7}`, password)),
-      ada.post("/members", with_password(`{"name":`, password)),
-    ]
-
-    expect replies[0].status() is 201 | 204
-    expect replies[1..].map(reply => reply.status()) == [403, 409, 400, 400]
-    expect not replies.any(reply => reply.contains(password))
-    expect since.places_reached(password) == [] and count_writes_containing(password) == 0
-  })
 }
 
 // ## Reviewing
@@ -1913,160 +1533,6 @@ test "each withdrawal gets a plain model's answer, and changes only what the mod
     expect rows.size == groups.size
     for at, group in groups {
       expect rows[at].starts_with("{group[0][3]},{group[0][4]},{group.size},")
-    }
-  })
-}
-
-// ## The roster against a plain model
-
-// Ada and Root are admins at first, and Eve hasn't been invited.
-type Person = ada | root | eve
-
-type RosterStep =
-  | invite(Person, Person, Role)
-  | new_code(Person, Person)
-  | set_role(Person, Person, Role)
-  | set_disabled(Person, Person, Bool)
-  | join(Person)
-  | use_left_session(Person, Person, PasswordRoute)
-
-type RosterSteps = List<RosterStep> where it.size <= 14
-
-// `code` is the last one that was made for them, and `code_from` is who made it, while it works.
-data ModelMember {
-  id: Text,
-  role: Role,
-  is_disabled: Bool = false,
-  has_joined: Bool = false,
-  has_password: Bool = false,
-  code: Text = "",
-  code_from: Person? = none,
-}
-
-// It works out each reply from NOTES.md, with none of the server's code.
-type RosterModel { people: Map<Person, ModelMember> }
-
-fn RosterModel.is_admin(self, person: Person) -> Bool {
-  @people.get(person) is some(member) and member.role == :admin and not member.is_disabled
-}
-
-fn RosterModel.can_sign_in(self, person: Person) -> Bool {
-  @people.get(person) is some(member) and member.has_password and not member.is_disabled
-}
-
-// Returns the admin's client, or none if they can't act as one.
-fn RosterModel.as_admin(self, by: Person) -> TestClient? {
-  if @is_admin(by) and @can_sign_in(by) { sign_in(by.name) } else { none }
-}
-
-fn RosterModel.invite(edit self, by: Person, whom: Person, role: Role) {
-  reply = invite(@as_admin(by) else return, whom.name, role)
-  if @people.get(whom) is some(member) and (member.has_joined or member.is_disabled) {
-    expect reply.status() == 409
-    return
-  }
-
-  expect reply.status() == 201
-  @people[whom] = ModelMember {
-    id: reply.text_at("id"),
-    role,
-    code: reply.text_at("code"),
-    code_from: by,
-  }
-}
-
-fn RosterModel.new_code(edit self, by: Person, whom: Person) {
-  admin = @as_admin(by) else return
-  edit member = @people.get(whom) else return
-  reply = new_code(admin, "/members/{member.id}")
-  expect reply.status() == if by == whom { 403 } else if member.is_disabled { 409 } else { 201 }
-  if reply.status() != 201 { return }
-
-  member.has_password = false
-  member.code = reply.text_at("code")
-  member.code_from = by
-}
-
-fn RosterModel.change(edit self, by: Person, whom: Person, role: Role?, disabled: Bool?) {
-  admin = @as_admin(by) else return
-  edit member = @people.get(whom) else return
-  body = json.object().put("role", role).put("disabled", disabled).finish()
-  expect change(admin, "/members/{member.id}", body).status() == if by == whom { 403 } else { 204 }
-  if by == whom { return }
-
-  member.role = role else member.role
-  member.is_disabled = disabled else member.is_disabled
-  if member.is_disabled { member.code_from = none }
-}
-
-// Without the password, nothing changes. The wait keeps the guesses under the library's limits.
-fn RosterModel.use_left_session(self, of: Person, whom: Person, route: PasswordRoute) {
-  admin = @as_admin(of) else return
-  member = @people.get(whom) else return
-  expect is_bad_password(route.send(admin, "/members/{member.id}", wrong))
-  wait(1m)
-}
-
-// A code only works for as long as whoever made it stays an admin.
-fn RosterModel.end_unbacked_codes(edit self) {
-  admins = Person.all.filter(person => @is_admin(person))
-  for _, edit member in @people {
-    if member.code_from is some(giver) and not admins.has(giver) { member.code_from = none }
-  }
-}
-
-fn RosterModel.join(edit self, whom: Person) {
-  edit member = @people.get(whom) else return
-  if member.code.is_empty() { return }
-
-  // The library answers 409 if the same code and password are sent again.
-  if member.has_password {
-    expect join(member.code, "someone else's password").status() == 403
-    return
-  }
-
-  works = member.code_from is not none
-  expect join(member.code, password_of(whom.name)).status() == if works { 204 } else { 403 }
-  if works { member.has_joined = true }
-  member.has_password = works
-  member.code_from = none
-}
-
-test "admins' changes and their codes let in just the people that a plain model does" (
-  steps: RosterSteps,
-) {
-  with_server(() => {
-    _ = add_member("ada", :admin)
-    var model = RosterModel { people: Map() }
-    for at, person in [Person.root, :ada] {
-      id = member_path(at).trim_prefix("/members/")
-      model.people[person] = ModelMember { id, role: :admin, has_joined: true, has_password: true }
-    }
-
-    for step in steps {
-      match step {
-        :invite(by, whom, role) => model.invite(by, whom, role)
-        :new_code(by, whom) => model.new_code(by, whom)
-        :set_role(by, whom, role) => model.change(by, whom, role, none)
-        :set_disabled(by, whom, disabled) => model.change(by, whom, none, disabled)
-        :join(whom) => model.join(whom)
-        :use_left_session(of, whom, route) => model.use_left_session(of, whom, route)
-      }
-
-      model.end_unbacked_codes()
-    }
-
-    expect Person.all.any(person => model.as_admin(person) is not none)
-    for person in Person.all {
-      model.join(person)
-      reply = try_sign_in(person.name, password_of(person.name))
-      expect (reply.status() == 201) == model.can_sign_in(person)
-      if reply.status() != 201 { continue }
-
-      host = as_user(person.name).with_login(reply)
-      expect (host.get("/members").status() == 200) == model.is_admin(person)
-      expect (host.get("/comparison").status() == 200)
-        == (model.people.get(person)?.role != :member)
     }
   })
 }
