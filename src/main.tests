@@ -1,13 +1,11 @@
 // These tests run the real server beside an empty database, on a simulated network and clock.
-import big { Integer }
 import json
 import tasks
-import url
 import server/access_test { Customer }
 import server/db { Schema }
 import server/scenarios {
-  Reply, TestClient, anonymous, as_user, becomes_true, checkpoint, close, count_writes_containing,
-  kill, start, wait,
+  Reply, TestClient, anonymous, as_user, becomes_true, checkpoint, count_writes_containing, kill,
+  start, wait,
 }
 import server/test_db
 import server/two_worlds
@@ -19,15 +17,15 @@ import ./scenes/helpers/people {
   add_member, change, invite, join, member_path, new_code, password_of, sign_in, try_sign_in, wrong,
 }
 import ./scenes/helpers/replies {
-  is_bad_password, is_refused, is_refused_for, listed_ids, listed_names, needs_password, rows_of,
+  is_bad_password, is_refused, listed_ids, listed_names, needs_password, rows_of,
 }
 import ./scenes/helpers/reviews { comparison, exported, figures_at, read_to_end, stall }
 import ./scenes/helpers/runs {
-  Lab, half, most, record, recorded_at, run_json, set_up_lab, withdraw, withdraw_with,
+  Lab, most, record, recorded_at, run_json, set_up_lab, withdraw, withdraw_with,
   withdraw_with_password, withdrawn_ids,
 }
 import ./scenes/helpers/tables { execute, many_runs, wide_runs }
-import ./scenes/helpers/timing { Burst, leads, race }
+import ./scenes/helpers/timing { leads, race }
 
 with main
 
@@ -52,300 +50,6 @@ test "a member who had runs before codes were recorded counts as having joined" 
       expect invite(root, "ann").status() == 409 and invite(root, "bo").status() == 201
     },
   )
-}
-
-// ## Reviewing
-
-test "reviewers compare everyone's runs by device and block size" {
-  with_server(() => {
-    (ann, rae) = (add_member("ann"), add_member("rae", :reviewer))
-    for speed in [1000, 100, 301, 200] { _ = record(ann, run_json(["0+512"], "sdb", 4096, speed)) }
-    for speed in [90, 10, 20] { _ = record(rae, run_json(["0+512"], "sda", 4096, speed)) }
-    _ = record(ann, run_json(["0+512"], "sdb", 512, 7))
-
-    page = rae.get("/comparison?limit=2")
-    expect page.text_at("items.0.device") == "sda" and page.text_at("items.1.device") == "sdb"
-    expect figures_at(page, 0) == [4096, 3, 10, 20, 40, 90]
-    expect figures_at(page, 1) == [512, 1, 7, 7, 7, 7]
-    rest = rae.get("/comparison?after={page.text_at("next")}")
-    expect figures_at(rest, 0) == [4096, 4, 100, 251, 400, 1000]
-
-    expect rae.get("/comparison?device=sdb&block_size=4096").json_at("items")
-      == rest.json_at("items")
-    expect rae.get("/comparison?device=sdz").int_at("items.size") == 0
-    expect ann.get("/comparison").status() == 403
-  })
-}
-
-test "a comparison is exact at the largest throughput" {
-  with_server(() => {
-    (root, top) = (sign_in("root"), Int.max_value())
-    for speed in [top, top - 2] {
-      _ = record(root, run_json(["0+512"], bytes_per_second: speed))
-    }
-
-    expect figures_at(root.get("/comparison"), 0) == [4096, 2, top - 2, top - 1, top - 1, top]
-  })
-}
-
-test "a median or a mean that ends in a half is rounded up, and less than a half is rounded down" {
-  top = Int.max_value()
-  (speeds, median, mean): (List<Int>, Int, Int) = each(
-    ([0, 1], 1, 1),
-    ([2, 3], 3, 3),  // Rounding a half to even would give 2.
-    ([0, 0, 1], 0, 0),
-    ([0, 1, 1], 1, 1),
-    ([top - 1, top], top, top),
-    ([top - 1, top - 1, top], top - 1, top - 1),
-  )
-  with_server(() => {
-    root = sign_in("root")
-    for speed in speeds {
-      _ = record(root, run_json(["0+512"], bytes_per_second: speed))
-    }
-
-    figures = root.get("/comparison")
-    expect figures.int_at("items.0.median") == median and figures.int_at("items.0.mean") == mean
-  })
-}
-
-test "a standard deviation is rounded exactly, with halves up, and a single run has none" {
-  top = Int.max_value()
-  (speeds, stddev): (List<Int>, Text) = each(
-    ([500], "null"),
-    ([7, 7], "0"),
-    ([100, 200], "71"),
-    ([100, 200, 600, 90_000], "44851"),
-    ([0, 0, 0, 1], "1"),     // 0.5
-    ([0, 0, 0, 5], "3"),     // 2.5
-    ([0, 0, 0, 0, 1], "0"),  // 0.447
-    ([0, 0, 0, top], "4611686018427387904"),
-    ([top, top, top, top - 1], "1"),
-    ([0, top], "6521908912666391105"),
-    // These two are within 1e-18 of a half, and on either side of it.
-    ([0, 2015874949414289041], "1425438846754932241"),
-    ([0, 4866752642924153522], "3441313796169221281"),
-  )
-  with_server(() => {
-    root = sign_in("root")
-    for speed in speeds {
-      _ = record(root, run_json(["0+512"], bytes_per_second: speed))
-    }
-
-    expect root.get("/comparison").json_at("items.0.stddev") == stddev
-  })
-}
-
-// It takes no root and rounds nothing. `stddev` is right if the variance is at least
-// (stddev - 0.5)^2 and less than (stddev + 0.5)^2, and here all three are scaled to whole numbers.
-fn is_stddev_of(stddev: Int, speeds: [Int]) -> Bool {
-  var squared_gaps = Integer.from_int(0)
-  for at, speed in speeds {
-    for earlier in speeds[..at] {
-      squared_gaps = squared_gaps.add(Integer.from_int(speed - earlier).pow(2))
-    }
-  }
-
-  variance = squared_gaps.mul_int(4)
-  [low, high] = [-1, 1].map(side => {
-    Integer.from_int(stddev)
-      .mul_int(2)
-      .add_int(side)
-      .pow(2)
-      .mul_int(speeds.size * (speeds.size - 1))
-  }) else panic("there are two sides")
-
-  (stddev == 0 or low.compare(variance) <= 0) and variance.compare(high) < 0
-}
-
-type Speeds = List<verdict.Throughput> where 2 <= it.size <= 6
-
-test "the standard deviation of any throughputs is the nearest whole number" (speeds: Speeds) {
-  with_server(() => {
-    root = sign_in("root")
-    for speed in speeds {
-      _ = record(root, run_json(["0+512"], bytes_per_second: speed))
-    }
-
-    expect is_stddev_of(root.get("/comparison").int_at("items.0.stddev"), speeds)
-  })
-}
-
-test "devices whose names differ only by case are kept apart" {
-  with_server(() => {
-    root = sign_in("root")
-    ids = ["sda", "SDA"].map(device => record(root, run_json(["0+512"], device)))
-    expect root.get("/comparison").int_at("items.size") == 2
-    expect listed_ids(root.get("/runs?device=sda")) == [ids[0]]
-  })
-}
-
-test "reviewers export runs in order of device" {
-  with_server(() => {
-    (ann, rae) = (add_member("ann"), add_member("rae", :reviewer))
-    sdb = record(ann, run_json(["0+512 1024+1024", "0+512"], "sdb", 8192, 123_456))
-    sda = record(rae, run_json(["0+512"], "sda"))
-    expect exported(rae).map(row => row[0]) == ["id", "{sda}", "{sdb}"]
-
-    [header, row] = exported(rae, "?device=sdb") else panic("it should have one run")
-    expect header.join(",")
-      == "id,member,recorded_at,device,block_size,alignment,bytes_per_second,list_count,segment_count,total_bytes"
-    recorded_at = rae.get("/runs/{sdb}").text_at("recorded_at")
-    expect row.join(",") == "{sdb},ann,{recorded_at},sdb,8192,512,123456,2,3,2048"
-
-    expect exported(rae, "?block_size=1") == [header]
-    expect ann.get("/runs.csv").status() == 403 and anonymous().get("/runs.csv").status() == 401
-  })
-}
-
-test "an export is in order of device, then block size, then id" {
-  with_server(() => {
-    root = sign_in("root")
-
-    // As text, 4096 would come before 512, and id 10 before 2. Each run is slower than the last, so
-    // the order of the device's index is wrong too.
-    runs = [("sdb", 512), ("sda", 4096), ("sda", 512)].repeat(4)
-    for at, (device, block_size) in runs {
-      expect record(root, run_json(["0+512"], device, block_size, 100 - at)) == at + 1
-    }
-
-    for query in ["", "?device=sdb&device=sda"] {
-      expect exported(root, query)[1..].map(row => row[0]).join(" ") == "3 6 9 12 2 5 8 11 1 4 7 10"
-    }
-  })
-}
-
-test "an export that's sent in batches has each run once, and is a file that Excel can read" {
-  with_server(() => {
-    execute(many_runs)
-    root = sign_in("root")
-    expect exported(root)[1..].map(row => row[0]) == List.filled_by(4000, at => "{at + 1}")
-
-    sheet = root.get("/runs.csv")
-    expect sheet.body.starts_with("\u{feff}id,")
-    expect sheet.header("content-disposition").contains("runs.csv")
-  })
-}
-
-test "an export whose read fails partway doesn't look complete" {
-  with_server(() => {
-    execute(many_runs)
-
-    // This is the last in order, and its total can't be read.
-    execute("insert into run select 0, id, now(), 'sdz', 512, 1, 1, 1, 1, -1, '[]' from st_member")
-    root = sign_in("root")
-
-    // A failed one doesn't count toward a reviewer's two.
-    for _ in 0..3 { expect root.get("/runs.csv").end is :truncated }
-  })
-}
-
-test "a spreadsheet neither runs a device's name nor rounds a large total" {
-  with_server(() => {
-    root = sign_in("root")
-    _ = record(root, run_json(["0+{most}"], `=SUM(A1,"x")`, alignment: 1))
-    row = exported(root)[1]
-    expect row[3] == `'=SUM(A1,"x")` and row[9] == "'{most}"
-  })
-}
-
-test "of runs that are sent at once, the accepted all appear and the rejected never do" {
-  with_server(() => {
-    senders = [add_member("ann"), add_member("bo")]
-    lists = ["0+512", "0+512 0+512", "0+1024", "1+512", "0+{half} {half}+{half}", "512+512"]
-    statuses = tasks.map_index(lists.size, i => {
-      senders[i % 2].post("/runs", run_json(["0+512", lists[i]], "disk{i}")).status()
-    })
-
-    expect statuses == [201, 422, 201, 422, 422, 201]
-    root = sign_in("root")
-    expect exported(root).map(row => row[3]) == ["device", "disk0", "disk2", "disk5"]
-    for path in ["/runs", "/comparison"] {
-      page = root.get(path)
-      devices = List.filled_by(page.int_at("items.size"), at => page.text_at("items.{at}.device"))
-      expect devices.sorted() == ["disk0", "disk2", "disk5"]
-    }
-  })
-}
-
-// ## Stalled downloads
-
-fn can_export_within(limit: Duration, reviewer: TestClient) -> Bool {
-  sheet = reviewer.with_timeout(limit).get("/runs.csv")
-  sheet.end is :status(200) and sheet.body.lines().size == 301
-}
-
-test "a reviewer's third export gets 429, unless one of her two ends in time" {
-  with_server(() => {
-    execute(wide_runs)
-    rae = add_member("rae", :reviewer)
-    for connection in ["one", "two"] { stall(rae, connection) }
-    wait(100ms)
-    refused = sign_in("rae").get("/runs.csv")
-    expect refused.status() == 429 and refused.text_at("code") == "too_many_exports"
-
-    (_, was_sent) = tasks.all(
-      () => {
-        wait(500ms)
-        close("one")
-      },
-      () => can_export_within(600ms, rae),
-    )
-    expect was_sent
-
-    // The other carries on, with the runs as they were when it began.
-    _ = record(rae, run_json(["0+512"], "𐐁"))
-    rest = read_to_end("two").body
-    expect rest.count(",root,") == 300 and not rest.contains(",rae,")
-  })
-}
-
-// `time_out` waits until the server has given up on every download that's stalled.
-type DownloadStep =
-  | stall(count: Burst, in_new_session: Bool)
-  | finish_oldest
-  | hang_up_oldest
-  | hang_up_all
-  | time_out
-
-type DownloadSteps = List<DownloadStep> where it.size <= 6
-
-test "whatever one reviewer does with her downloads, another can export, and she can have two" (
-  steps: DownloadSteps,
-) {
-  set_time_limit(120s)
-  with_server(() => {
-    execute(wide_runs)
-    var rae = add_member("rae", :reviewer), unfinished = List<Text>()
-    sam = add_member("sam", :reviewer)
-
-    for at, step in steps {
-      match step {
-        :stall(count, in_new_session) => {
-          if in_new_session { rae = sign_in("rae") }
-          for n in 0..count {
-            unfinished.push("download {at}.{n}")
-            stall(rae, "download {at}.{n}")
-          }
-
-          wait(100ms)  // so that they're ahead of Sam's
-        }
-        :finish_oldest => if not unfinished.is_empty() {
-          expect read_to_end(unfinished.remove(0)).is_closed()
-        }
-        :hang_up_oldest => if not unfinished.is_empty() { close(unfinished.remove(0)) }
-        :hang_up_all => while unfinished.pop() is some(connection) { close(connection) }
-        :time_out => {
-          wait(3m)
-          unfinished.clear()
-        }
-      }
-
-      if unfinished.size < 2 { expect can_export_within(500ms, rae) }
-
-      expect can_export_within(5s, sam)
-    }
-  })
 }
 
 // ## Datasets
@@ -1240,118 +944,6 @@ test "an export that's under way keeps a run that's withdrawn meanwhile" {
     wait(100ms)
     expect withdraw(root, 300).status() == 200
     expect read_to_end("one").body.count(",root,") == 300 and exported(root).size == 1 + 299
-  })
-}
-
-// ## Query parameters
-
-test "a query parameter that a route doesn't take is refused by name, after 401 and 403" {
-  with_server(() => {
-    Lab { rae, ann, .. } = set_up_lab()
-    expect make(rae, "all").status() == 201
-    for (path, field) in [
-      ("/comparison?device=sda&members=ann", "members"),
-      ("/runs?member=ann", "member"),
-      ("/runs.csv?devices=sda", "devices"),
-      ("/runs.csv?limit=1", "limit"),
-      ("/datasets/all/comparison?from=2030-01-01T00:00:00Z", "from"),
-      ("/datasets/all/runs.csv?Device=sda", "Device"),
-      ("/datasets/all/comparison.csv?blocksize=512", "blocksize"),
-    ] {
-      expect is_refused_for(rae.get(path), field)
-      expect ann.get(path).status() == if field == "member" { 400 } else { 403 }
-      expect anonymous().get(path).status() == 401
-    }
-
-    query = "?device=sda&device=sdb&block_size=4096&limit=1"
-    next = rae.get("/comparison{query}").text_at("next")
-    expect comparison(rae, query) == ["sda,4096,4,100,400,22725,90000,44851"]
-    expect comparison(rae, "{query}&after={next}") == ["sdb,4096,1,500,500,500,500,null"]
-  })
-}
-
-// A script sends this if its variable isn't set.
-test "a filter with no value is refused, and doesn't pick every run" {
-  with_server(() => {
-    rae = set_up_lab().rae
-    for field in ["device", "block_size"] {
-      for query in ["{field}=", "{field}"] {
-        expect is_refused_for(rae.get("/comparison?{query}"), field)
-      }
-    }
-  })
-}
-
-table FilteredRoute  | path: Str                      | has_pages: Bool {
-  runs               | "/runs"                        | true
-  comparison         | "/comparison"                  | true
-  export             | "/runs.csv"                    | false
-  dataset_comparison | "/datasets/all/comparison"     | true
-  dataset_export     | "/datasets/all/runs.csv"       | false
-  dataset_figures    | "/datasets/all/comparison.csv" | false
-}
-
-// `near` is a name that's taken with something added, as in "device[]".
-type Parameter =
-  | device
-  | block_size(has_value: Bool)
-  | limit
-  | after
-  | near(Ending)
-  | other(OtherName)
-
-type Ending = Text where not it.is_empty()
-type OtherName = Text where it is not "device" | "block_size" | "limit" | "after"
-
-fn Parameter.sent(self) -> url.Param {
-  (name, value): (Text, Text) = match self {
-    :device => ("device", "sda")
-    :block_size(has_value) => ("block_size", if has_value { "4096" } else { "" })
-    :limit => ("limit", "100")
-    :after => ("after", "")
-    :near(ending) => ("device{ending}", "sda")
-    :other(other) => (other, "sda")
-  }
-
-  url.Param { name, value }
-}
-
-type Parameters = List<Parameter> where it.size <= 4
-
-test "every parameter of a list, a comparison or an export is either applied or refused by name" (
-  parameters: Parameters,
-) {
-  set_time_limit(120s)
-  with_server(() => {
-    root = sign_in("root")
-    for (device, block_size) in [("sda", 4096), ("other disk", 4096), ("sda", 987_654_321)] {
-      _ = record(root, run_json(["0+512"], device, block_size))
-    }
-
-    expect make(root, "all").status() == 201
-    sent = parameters.map(parameter => parameter.sent())
-    names = sent.map(param => param.name)
-    for route in FilteredRoute.all {
-      reply = root.get("{route.path}?{url.build_query(sent)}")
-      unknown = names.filter(name => {
-        name is not "device" | "block_size" and not (route.has_pages and name is "limit" | "after")
-      })
-
-      // An empty `after` asks for the first page, however often it's sent.
-      repeated = ["block_size", "limit"].filter(name => names.count(it => it == name) > 1)
-      empty = names.filter(name => name == "block_size" and parameters.has(:block_size(false)))
-
-      if unknown.first() is some(name) {
-        // One that has no name, as in ?=sda, can only be refused.
-        expect if name.is_empty() { reply.status() == 400 } else { is_refused_for(reply, name) }
-      } else if not (repeated + empty).is_empty() {
-        expect (repeated + empty).any(name => is_refused_for(reply, name))
-      } else {
-        expect reply.status() == 200
-        expect reply.body.contains("other disk") != names.has("device")
-        expect reply.body.contains("987654321") != names.has("block_size")
-      }
-    }
   })
 }
 

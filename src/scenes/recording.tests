@@ -1,8 +1,10 @@
 // Recording a run, and having one rejected or refused.
+import tasks
 import server/scenarios { anonymous }
 import server/test_db
 import /src/main { with_server }
-import ./helpers/people { sign_in }
+import ./helpers/people { add_member, sign_in }
+import ./helpers/reviews { exported }
 import ./helpers/runs { half, most, record, run_json }
 import ./helpers/tables { count_saved_runs, execute }
 
@@ -116,5 +118,24 @@ test "the database refuses to change or delete a run, even for another program" 
       and "{e}".contains("run_is_never_changed")
     expect execute("delete from run") fails e and "{e}".contains("run_is_never_deleted")
     expect test_db.rows("select * from run") == saved
+  })
+}
+
+test "of runs that are sent at once, the accepted all appear and the rejected never do" {
+  with_server(() => {
+    senders = [add_member("ann"), add_member("bo")]
+    lists = ["0+512", "0+512 0+512", "0+1024", "1+512", "0+{half} {half}+{half}", "512+512"]
+    statuses = tasks.map_index(lists.size, i => {
+      senders[i % 2].post("/runs", run_json(["0+512", lists[i]], "disk{i}")).status()
+    })
+
+    expect statuses == [201, 422, 201, 422, 422, 201]
+    root = sign_in("root")
+    expect exported(root).map(row => row[3]) == ["device", "disk0", "disk2", "disk5"]
+    for path in ["/runs", "/comparison"] {
+      page = root.get(path)
+      devices = List.filled_by(page.int_at("items.size"), at => page.text_at("items.{at}.device"))
+      expect devices.sorted() == ["disk0", "disk2", "disk5"]
+    }
   })
 }
