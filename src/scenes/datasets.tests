@@ -177,11 +177,11 @@ test "a dataset's answers outlast new runs, changes to the roster and a restart"
     saved = names.map(name => answers_of(sam, name))
 
     _ = record(ann, run_json(["0+512"], "sda"))
-    expect change(root, member_path(4), `{"disabled":true}`).status() == 204
-    expect change(root, member_path(1), `{"role":"member"}`).status() == 204
+    expect change(root, member_path("bo"), `{"disabled":true}`).status() == 204
+    expect change(root, member_path("rae"), `{"role":"member"}`).status() == 204
 
     // Inviting Ann again mustn't respell the name on her runs.
-    code = new_code(root, member_path(3)).text_at("code")
+    code = new_code(root, member_path("ann")).text_at("code")
     expect invite(root, "Ann").status() == 409 and join(code, password_of("ann")).status() == 204
     kill()
     start([])
@@ -261,7 +261,7 @@ test "a host that I left makes no dataset once I've been told that it's signed o
 test "a reviewer who's made a member can't finish a dataset that they were sending" {
   with_server(() => {
     Lab { root, rae, .. } = set_up_lab()
-    (rae_path, slow) = (member_path(1), rae.with_slow_body(2s))
+    (rae_path, slow) = (member_path("rae"), rae.with_slow_body(2s))
     (demoted, late) =
       race(1s, () => change(root, rae_path, `{"role":"member"}`), () => make(slow, "x"))
     expect demoted.status() == 204 and late.status() == 403

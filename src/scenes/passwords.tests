@@ -15,7 +15,7 @@ with main
 test "a session that an admin left behind isn't enough to change who is in the lab" {
   with_server(() => {
     (bo, rae) = (add_member("bo"), add_member("rae", :reviewer))
-    (left, bo_path, rae_path) = (sign_in("root"), member_path(1), member_path(2))
+    (left, bo_path, rae_path) = (sign_in("root"), member_path("bo"), member_path("rae"))
     roster = left.get("/members").body
 
     replies = [
@@ -46,7 +46,7 @@ test "an invitation needs the caller's own password, every time" {
 
 test "a new code needs the password, and without it the member keeps theirs and their session" {
   with_server(() => {
-    (root, bo, bo_path) = (sign_in("root"), add_member("bo"), member_path(1))
+    (root, bo, bo_path) = (sign_in("root"), add_member("bo"), member_path("bo"))
     expect root.post("{bo_path}/code", "").status() == 400
     expect is_bad_password(root.post("{bo_path}/code", with_password(`{}`, wrong)))
     expect is_signed_in(bo) and is_signed_in(sign_in("bo"))
@@ -59,7 +59,7 @@ test "a new code needs the password, and without it the member keeps theirs and 
 
 test "changing a member needs the password, and something to change" {
   with_server(() => {
-    (root, bo, bo_path) = (sign_in("root"), add_member("bo"), member_path(1))
+    (root, bo, bo_path) = (sign_in("root"), add_member("bo"), member_path("bo"))
     roster = root.get("/members").body
     expect root.patch(bo_path, `{"role":"admin"}`).status() == 400
     expect is_bad_password(root.patch(bo_path, with_password(`{"disabled":true}`, wrong)))
@@ -76,8 +76,10 @@ test "a request with a wrong password ends no code" {
     (root, ada) = (sign_in("root"), add_member("ada", :admin))
     code = invite(ada, "kim").text_at("code")
     expect is_bad_password(ada.post("/members", with_password(`{"name":"kim"}`, wrong)))
-    expect is_bad_password(root.patch(member_path(1), with_password(`{"disabled":true}`, wrong)))
-    expect is_bad_password(root.post("{member_path(2)}/code", with_password(`{}`, wrong)))
+    expect is_bad_password(
+      root.patch(member_path("ada"), with_password(`{"disabled":true}`, wrong))
+    )
+    expect is_bad_password(root.post("{member_path("kim")}/code", with_password(`{}`, wrong)))
     expect join(code, password_of("kim")).status() == 204
   })
 }
@@ -89,7 +91,7 @@ test "a wrong password is refused before a taken name, an unknown id or the call
     taken = invite(root, "bo")
     expect taken.status() == 409 and taken.text_at("code") == "taken"
 
-    for (path, refusal) in [("/members/nobody", 404), (member_path(0), 403)] {
+    for (path, refusal) in [("/members/nobody", 404), (member_path("root"), 403)] {
       expect is_bad_password(root.patch(path, with_password(`{"disabled":true}`, wrong)))
       expect is_bad_password(root.post("{path}/code", with_password(`{}`, wrong)))
       for reply in [change(root, path, `{"disabled":true}`), new_code(root, path)] {
@@ -105,7 +107,7 @@ test "someone who isn't an admin is refused, whichever password they send" {
   route = each(roster_routes)
   with_server(() => {
     (root, bo, rae) = (sign_in("root"), add_member("bo"), add_member("rae", :reviewer))
-    (bo_path, roster) = (member_path(1), root.get("/members").body)
+    (bo_path, roster) = (member_path("bo"), root.get("/members").body)
     for password in [password_of("rae"), password_of("root"), wrong] {
       refused = route.send(rae, bo_path, password)
       expect refused.status() == 403 and not refused.contains("bad_password")
@@ -121,7 +123,7 @@ test "a sixth wrong password on any route is held back, just as on POST /passwor
   sixth = each(PasswordRoute.all)
   with_server(() => {
     (root, _) = (sign_in("root"), add_member("bo"))
-    expect guess_in_turn(root, member_path(1), first_five + [sixth])
+    expect guess_in_turn(root, member_path("bo"), first_five + [sixth])
       == [false, false, false, false, false, true]
     expect root.get("/members").status() == 200
   })
@@ -130,7 +132,7 @@ test "a sixth wrong password on any route is held back, just as on POST /passwor
 test "guessing on every route at once, from two sessions, gives no more guesses" {
   with_server(() => {
     (hosts, _) = ([sign_in("root"), sign_in("root")], add_member("bo"))
-    (bo_path, began) = (member_path(1), Clock.monotonic())
+    (bo_path, began) = (member_path("bo"), Clock.monotonic())
     was_answered_soon = tasks.map_index(20, i => {
       reply = PasswordRoute.all[i % 5].send(hosts[i / 10], bo_path, wrong)
       expect is_bad_password(reply) or reply.status() == 429
@@ -146,7 +148,7 @@ test "an admin who loses their role or session while their password is held back
   (removal, refusal) = each((`{"role":"reviewer"}`, 403), (`{"disabled":true}`, 401))
   with_server(() => {
     (root, ada, bo) = (sign_in("root"), add_member("ada", :admin), add_member("bo"))
-    (ada_path, bo_path) = (member_path(1), member_path(2))
+    (ada_path, bo_path) = (member_path("ada"), member_path("bo"))
     _ = guess_in_turn(ada, bo_path, List.filled(5, route))
     (removed, late) = race(
       500ms,
@@ -163,7 +165,7 @@ test "an admin's password is never saved, logged or sent back, whatever the answ
   route = each(roster_routes)
   with_server(() => {
     (ada, _) = (add_member("ada", :admin).with_header("idempotency-key", "1"), add_member("bo"))
-    (bo_path, since, password) = (member_path(2), checkpoint(), password_of("ada"))
+    (bo_path, since, password) = (member_path("bo"), checkpoint(), password_of("ada"))
     replies = [
       route.send(ada, bo_path, password),
       route.send(ada, bo_path, "{password}?"),

@@ -5,10 +5,20 @@ import ./helpers/people {
   add_member, change, invite, is_signed_in, join, member_path, new_code, password_of, sign_in,
   try_sign_in,
 }
+import ./helpers/replies { listed_names }
 import ./helpers/runs { record, run_json }
 import ./helpers/timing { leads, race, skip_time }
 
 with main
+
+test "members are listed in the order that they were invited, after the first admin" {
+  with_server(() => {
+    root = sign_in("root")
+    for name in ["sam", "ann"] { _ = add_member(name) }
+    for name in ["kim", "bo", "kim"] { expect invite(root, name).status() == 201 }
+    expect listed_names(root.get("/members")) == ["root", "sam", "ann", "kim", "bo"]
+  })
+}
 
 test "only the latest invitation works, and only once" {
   with_server(() => {
@@ -39,7 +49,7 @@ test "an invitation as an admin can be replaced like any other" {
 test "only an admin manages the roster, and can't lower or disable themselves" {
   with_server(() => {
     callers = [add_member("ann"), add_member("rae", :reviewer)]
-    ann_path = member_path(1)
+    ann_path = member_path("ann")
     for caller in callers {
       expect caller.get("/members").status() == 403
       expect invite(caller, "eve").status() == 403
@@ -48,8 +58,8 @@ test "only an admin manages the roster, and can't lower or disable themselves" {
     }
 
     root = sign_in("root")
-    expect change(root, member_path(0), `{"role":"member"}`).status() == 403
-    expect change(root, member_path(0), `{"disabled":true}`).status() == 403
+    expect change(root, member_path("root"), `{"role":"member"}`).status() == 403
+    expect change(root, member_path("root"), `{"disabled":true}`).status() == 403
     expect change(root, ann_path, `{"role":"admin"}`).status() == 204
     expect callers[0].get("/members").status() == 200
   })
@@ -58,7 +68,7 @@ test "only an admin manages the roster, and can't lower or disable themselves" {
 test "an admin can replace another admin's password, but not their own" {
   with_server(() => {
     ada = add_member("ada", :admin)
-    (root_path, ada_path) = (member_path(0), member_path(1))
+    (root_path, ada_path) = (member_path("root"), member_path("ada"))
     expect new_code(ada, ada_path).status() == 403
     expect join(new_code(ada, root_path).text_at("code"), "a new password").status() == 204
     expect try_sign_in("root", "a new password").status() == 201
@@ -68,7 +78,7 @@ test "an admin can replace another admin's password, but not their own" {
 test "an admin who's made a member can't finish an invitation that they were sending" {
   with_server(() => {
     (root, ada) = (sign_in("root"), add_member("ada", :admin).with_slow_body(2s))
-    ada_path = member_path(1)
+    ada_path = member_path("ada")
     (demoted, late) =
       race(1s, () => change(root, ada_path, `{"role":"member"}`), () => invite(ada, "eve", :admin))
     expect demoted.status() == 204 and late.status() == 403
@@ -80,7 +90,7 @@ test "if two admins remove each other at once, exactly one is left" {
   body = each(`{"disabled":true}`, `{"role":"member"}`)
   with_server(() => {
     admins = [sign_in("root"), add_member("ada", :admin)]
-    paths = [member_path(1), member_path(0)]
+    paths = [member_path("ada"), member_path("root")]
     statuses =
       simulate(only: [], () => tasks.map_index(2, i => change(admins[i], paths[i], body).status()))
     expect statuses.count(status => status == 204) == 1
@@ -91,11 +101,11 @@ test "if two admins remove each other at once, exactly one is left" {
 test "a disabled member is signed out, and can't sign in until they're enabled" {
   with_server(() => {
     (root, ann) = (sign_in("root"), add_member("ann"))
-    expect change(root, member_path(1), `{"disabled":true}`).status() == 204
+    expect change(root, member_path("ann"), `{"disabled":true}`).status() == 204
     expect ann.post("/runs", run_json(["0+512"])).status() == 401
     expect try_sign_in("ann", password_of("ann")).status() == 403
 
-    expect change(root, member_path(1), `{"disabled":false}`).status() == 204
+    expect change(root, member_path("ann"), `{"disabled":false}`).status() == 204
     expect ann.post("/runs", run_json(["0+512"])).status() == 401
     expect sign_in("ann").post("/runs", run_json(["0+512"])).status() == 201
   })
@@ -117,7 +127,7 @@ test "disabling a member works even with an idempotency key that did so before" 
 test "a new code replaces a forgotten password, and keeps the member's role" {
   with_server(() => {
     (root, rae) = (sign_in("root"), add_member("rae", :reviewer))
-    code = new_code(root, member_path(1)).text_at("code")
+    code = new_code(root, member_path("rae")).text_at("code")
     expect rae.post("/runs", run_json(["0+512"])).status() == 401
     expect try_sign_in("rae", password_of("rae")).status() == 401
     expect join(code, "a password to remember").status() == 204
@@ -130,7 +140,7 @@ test "inviting a namesake doesn't hand them the account of a member who forgot t
   with_server(() => {
     root = sign_in("root")
     _ = record(add_member("rae", :reviewer), run_json(["0+512"]))
-    code = new_code(root, member_path(1)).text_at("code")
+    code = new_code(root, member_path("rae")).text_at("code")
 
     expect invite(root, "Rae").status() == 409
     expect join(code, password_of("rae")).status() == 204
@@ -151,10 +161,10 @@ test "an admin who has been removed can't come back with a code that they kept" 
   with_server(() => {
     (root, ada) = (sign_in("root"), add_member("ada", :admin))
     _ = add_member("rae", :reviewer)
-    kept = [invite(ada, "eve", :admin), new_code(ada, member_path(2))]
+    kept = [invite(ada, "eve", :admin), new_code(ada, member_path("rae"))]
     roots = invite(root, "bo").text_at("code")
 
-    expect change(root, member_path(1), removal).status() == 204
+    expect change(root, member_path("ada"), removal).status() == 204
     for reply in kept {
       expect join(reply.text_at("code"), "a way back in").status() == 403
     }
@@ -168,7 +178,7 @@ test "a code that an admin makes as they're being removed doesn't work afterward
   lead = each(leads)
   with_server(() => {
     (root, ada) = (sign_in("root"), add_member("ada", :admin))
-    ada_path = member_path(1)
+    ada_path = member_path("ada")
     (removed, invited) = race(
       lead * 2,
       () => change(root, ada_path, `{"disabled":true}`),
@@ -192,9 +202,9 @@ test "removing an admin doesn't sign out those whom they invited, or end another
     ann = sign_in("ann")
     _ = invite(ada, "bo")
     _ = invite(ada, "cy")
-    newer = [invite(root, "bo"), new_code(root, member_path(4))]
+    newer = [invite(root, "bo"), new_code(root, member_path("cy"))]
 
-    expect change(root, member_path(1), `{"disabled":true}`).status() == 204
+    expect change(root, member_path("ada"), `{"disabled":true}`).status() == 204
     expect is_signed_in(ann)
     for reply in newer {
       expect join(reply.text_at("code"), "a new password").status() == 204
@@ -206,7 +216,7 @@ test "a code works for 7 days, whether it's an invitation or for a forgotten pas
   with_server(() => {
     root = sign_in("root")
     for name in ["ann", "bo"] { _ = add_member(name) }
-    resets = [1, 2].map(at => new_code(root, member_path(at)).text_at("code"))
+    resets = ["ann", "bo"].map(name => new_code(root, member_path(name)).text_at("code"))
     invitations = ["cy", "di"].map(name => invite(root, name).text_at("code"))
 
     skip_time(24h * 7 - 1m)

@@ -5,7 +5,7 @@ import /src/access { Role }
 import /src/main { with_server }
 import ./helpers/guessing { PasswordRoute }
 import ./helpers/people {
-  add_member, change, invite, join, member_path, new_code, password_of, sign_in, try_sign_in, wrong,
+  add_member, change, invite, join, member_id, new_code, password_of, sign_in, try_sign_in, wrong,
 }
 import ./helpers/replies { is_bad_password }
 
@@ -130,8 +130,8 @@ test "admins' changes and their codes let in just the people that a plain model 
   with_server(() => {
     _ = add_member("ada", :admin)
     var model = RosterModel { people: Map() }
-    for at, person in [Person.root, :ada] {
-      id = member_path(at).trim_prefix("/members/")
+    for person in [Person.root, :ada] {
+      id = member_id(person.name)
       model.people[person] = ModelMember { id, role: :admin, has_joined: true, has_password: true }
     }
 

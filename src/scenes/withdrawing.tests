@@ -185,7 +185,7 @@ test "a reviewer who loses her role or session while her password is held back w
   (removal, refusal) = each((`{"role":"member"}`, 403), (`{"disabled":true}`, 401))
   with_server(() => {
     Lab { root, rae, .. } = set_up_lab()
-    rae_path = member_path(1)
+    rae_path = member_path("rae")
     _ = guess_in_turn(rae, "", List.filled(5, PasswordRoute.withdraw))
     (removed, late) = race(
       500ms,
@@ -240,7 +240,7 @@ test "a comparison's row goes once it has no run left" {
 test "an admin can withdraw a disabled member's runs" {
   with_server(() => {
     Lab { root, rae, ann, bo, .. } = set_up_lab()
-    expect change(root, member_path(4), `{"disabled":true}`).status() == 204
+    expect change(root, member_path("bo"), `{"disabled":true}`).status() == 204
     expect withdraw(bo, 3).status() == 401
     for (caller, id) in [(root, 3), (root, 4), (root, 6), (ann, 1)] {
       expect withdraw_with_password(caller, id).status() == 200
@@ -333,7 +333,7 @@ test "a withdrawal is kept once it's confirmed, and touches no other run, whatev
 test "a reviewer who's made a member can't finish withdrawing another's run" {
   with_server(() => {
     Lab { root, rae, .. } = set_up_lab()
-    (rae_path, slow) = (member_path(1), rae.with_slow_body(2s))
+    (rae_path, slow) = (member_path("rae"), rae.with_slow_body(2s))
     (demoted, late) = race(
       1s,
       () => change(root, rae_path, `{"role":"member"}`),

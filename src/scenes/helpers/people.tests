@@ -2,6 +2,7 @@
 import json
 import server/scenarios { Reply, TestClient, anonymous, as_user }
 import /src/access { Role }
+import ./replies { listed_names }
 
 pub fn password_of(name: Str) -> Text { "the password of {name}" }
 
@@ -52,7 +53,10 @@ pub fn add_member(name: Str, role: Role = :member) -> TestClient {
   sign_in(name)
 }
 
-// Members are listed in the order that they were invited, after the first admin.
-pub fn member_path(position: Int) -> Text {
-  "/members/{sign_in("root").get("/members").text_at("items.{position}.id")}"
+pub fn member_id(name: Str) -> Text {
+  roster = sign_in("root").get("/members")
+  at = listed_names(roster).find_where(listed => listed == name) else panic("no such member")
+  roster.text_at("items.{at}.id")
 }
+
+pub fn member_path(name: Str) -> Text { "/members/{member_id(name)}" }
