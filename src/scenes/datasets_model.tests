@@ -5,7 +5,7 @@ import /src/main { with_server }
 import ./helpers/dataset_calls { answers_of, excluding, held_ids, make }
 import ./helpers/people { add_member, sign_in }
 import ./helpers/replies { is_refused, listed_names }
-import ./helpers/runs { record, recorded_at, run_json, withdraw, withdraw_with_password }
+import ./helpers/runs { record, recorded_at, run_json, withdraw, withdraw_with_own_password }
 
 with main
 
@@ -119,7 +119,7 @@ test "each dataset holds the runs that a plain model picks, and goes on holding 
           wait(1ms)
         }
         :withdraw(id) => {
-          expect withdraw_with_password(root, id).status()
+          expect withdraw_with_own_password(root, id).status()
             == if runs.any(run => run.id == id) { 200 } else { 409 }
           runs.retain(run => run.id != id)
         }

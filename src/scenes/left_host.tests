@@ -7,7 +7,7 @@ import /src/main { with_server }
 import ./helpers/dataset_calls { make }
 import ./helpers/guessing { PasswordRoute }
 import ./helpers/people {
-  add_member, is_signed_in, password_of, sign_in, try_sign_in, with_password, wrong,
+  add_member, is_signed_in, password_of, sign_in, try_sign_in, with_admin_password, wrong,
 }
 import ./helpers/replies { is_refused }
 import ./helpers/runs { record, run_json, withdraw }
@@ -128,7 +128,7 @@ test "of two hosts that sign each other out, one stays signed in, whichever star
 
 test "a request that's still arriving from a host that I sign out does nothing" {
   // If a small body takes 5 s, the library refuses it before its handler starts, and with 503.
-  invitation = with_password(`{"name":"eve","role":"admin"}`, password_of("root"))
+  invitation = with_admin_password(`{"name":"eve","role":"admin"}`, password_of("root"))
   (path, body, sending_time, refusal) = each(
     ("/runs", run_json(["0+512"]), 5s, 401),
     ("/members", invitation, 2s, 401),

@@ -5,7 +5,7 @@ import /src/main { with_server }
 import ./helpers/guessing { PasswordRoute, guess_in_turn }
 import ./helpers/people {
   add_member, change, invite, is_signed_in, join, member_path, new_code, password_of, sign_in,
-  with_password, wrong,
+  with_admin_password, wrong,
 }
 import ./helpers/replies { is_bad_password }
 import ./helpers/timing { race }
@@ -34,7 +34,7 @@ test "an invitation needs the caller's own password, every time" {
     _ = add_member("ada", :admin)
     (root, eve) = (sign_in("root"), `{"name":"eve","role":"admin"}`)
     expect root.post("/members", eve).status() == 400
-    expect is_bad_password(root.post("/members", with_password(eve, password_of("ada"))))
+    expect is_bad_password(root.post("/members", with_admin_password(eve, password_of("ada"))))
     expect not root.get("/members").contains(`"eve"`)
 
     invited = invite(root, "eve", :admin)
@@ -48,7 +48,7 @@ test "a new code needs the password, and without it the member keeps theirs and 
   with_server(() => {
     (root, bo, bo_path) = (sign_in("root"), add_member("bo"), member_path("bo"))
     expect root.post("{bo_path}/code", "").status() == 400
-    expect is_bad_password(root.post("{bo_path}/code", with_password(`{}`, wrong)))
+    expect is_bad_password(root.post("{bo_path}/code", with_admin_password(`{}`, wrong)))
     expect is_signed_in(bo) and is_signed_in(sign_in("bo"))
 
     replaced = new_code(root, bo_path)
@@ -62,7 +62,7 @@ test "changing a member needs the password, and something to change" {
     (root, bo, bo_path) = (sign_in("root"), add_member("bo"), member_path("bo"))
     roster = root.get("/members").body
     expect root.patch(bo_path, `{"role":"admin"}`).status() == 400
-    expect is_bad_password(root.patch(bo_path, with_password(`{"disabled":true}`, wrong)))
+    expect is_bad_password(root.patch(bo_path, with_admin_password(`{"disabled":true}`, wrong)))
     expect change(root, bo_path, `{}`).status() == 400
     expect root.get("/members").body == roster and bo.get("/comparison").status() == 403
 
@@ -75,11 +75,11 @@ test "a request with a wrong password ends no code" {
   with_server(() => {
     (root, ada) = (sign_in("root"), add_member("ada", :admin))
     code = invite(ada, "kim").text_at("code")
-    expect is_bad_password(ada.post("/members", with_password(`{"name":"kim"}`, wrong)))
+    expect is_bad_password(ada.post("/members", with_admin_password(`{"name":"kim"}`, wrong)))
     expect is_bad_password(
-      root.patch(member_path("ada"), with_password(`{"disabled":true}`, wrong))
+      root.patch(member_path("ada"), with_admin_password(`{"disabled":true}`, wrong))
     )
-    expect is_bad_password(root.post("{member_path("kim")}/code", with_password(`{}`, wrong)))
+    expect is_bad_password(root.post("{member_path("kim")}/code", with_admin_password(`{}`, wrong)))
     expect join(code, password_of("kim")).status() == 204
   })
 }
@@ -87,13 +87,13 @@ test "a request with a wrong password ends no code" {
 test "a wrong password is refused before a taken name, an unknown id or the caller's own" {
   with_server(() => {
     (root, _) = (sign_in("root"), add_member("bo"))
-    expect is_bad_password(root.post("/members", with_password(`{"name":"bo"}`, wrong)))
+    expect is_bad_password(root.post("/members", with_admin_password(`{"name":"bo"}`, wrong)))
     taken = invite(root, "bo")
     expect taken.status() == 409 and taken.text_at("code") == "taken"
 
     for (path, refusal) in [("/members/nobody", 404), (member_path("root"), 403)] {
-      expect is_bad_password(root.patch(path, with_password(`{"disabled":true}`, wrong)))
-      expect is_bad_password(root.post("{path}/code", with_password(`{}`, wrong)))
+      expect is_bad_password(root.patch(path, with_admin_password(`{"disabled":true}`, wrong)))
+      expect is_bad_password(root.post("{path}/code", with_admin_password(`{}`, wrong)))
       for reply in [change(root, path, `{"disabled":true}`), new_code(root, path)] {
         expect reply.status() == refusal and not reply.contains("bad_password")
       }
@@ -169,9 +169,9 @@ test "an admin's password is never saved, logged or sent back, whatever the answ
     replies = [
       route.send(ada, bo_path, password),
       route.send(ada, bo_path, "{password}?"),
-      ada.post("/members", with_password(`{"name":"bo"}`, password)),
-      ada.post("/members", with_password(`{"name":7}`, password)),
-      ada.post("/members", with_password(`{"name":`, password)),
+      ada.post("/members", with_admin_password(`{"name":"bo"}`, password)),
+      ada.post("/members", with_admin_password(`{"name":7}`, password)),
+      ada.post("/members", with_admin_password(`{"name":`, password)),
     ]
 
     expect replies[0].status() is 201 | 204

@@ -11,8 +11,8 @@ import ./helpers/people { change, member_path, password_of, sign_in, wrong }
 import ./helpers/replies { is_bad_password, is_refused, listed_ids, needs_password }
 import ./helpers/reviews { comparison, exported, figures_at, read_to_end, stall }
 import ./helpers/runs {
-  Lab, most, record, recorded_at, run_json, set_up_lab, withdraw, withdraw_with,
-  withdraw_with_password, withdrawn_ids,
+  Lab, most, record, recorded_at, run_json, set_up_lab, withdraw, withdraw_with_own_password,
+  withdrawn_ids,
 }
 import ./helpers/tables { execute, wide_runs }
 import ./helpers/timing { leads, race }
@@ -45,7 +45,7 @@ test "a withdrawn run is still shown as it was recorded, with who withdrew it, w
 test "a member sees who withdrew their run, and their other runs have no withdrawal" {
   with_server(() => {
     Lab { rae, ann, .. } = set_up_lab()
-    expect withdraw_with_password(rae, 5).status() == 200
+    expect withdraw_with_own_password(rae, 5).status() == 200
     page = ann.get("/runs")
     expect listed_ids(page) == [5, 2, 1] and page.text_at("items.0.withdrawal.by") == "rae"
     expect page.body.count("withdrawal") == 1
@@ -100,7 +100,7 @@ test "the first withdrawal stands, even after a restart or a repeat with the sam
     with_key = bo.with_header("idempotency-key", "k")
     first = withdraw(with_key, 4)
     wait(1s)
-    expect is_refused(withdraw_with_password(rae, 4, "again"), 409, "already_withdrawn")
+    expect is_refused(withdraw_with_own_password(rae, 4, "again"), 409, "already_withdrawn")
     expect is_refused(withdraw(with_key, 4), 409, "already_withdrawn")
 
     kill()
@@ -129,15 +129,15 @@ test "withdrawing another's run needs the caller's own password every time, even
   with_server(() => {
     Lab { root, rae, .. } = set_up_lab()
     for caller in [rae, root] { expect needs_password(withdraw(caller, 4)) }
-    expect is_bad_password(withdraw_with(password_of("bo"), rae, 4))
+    expect is_bad_password(withdraw(rae, 4, password: password_of("bo")))
     expect figures_at(rae.get("/comparison"), 1) == [4096, 4, 100, 400, 22_725, 90_000]
 
-    withdrawn = withdraw_with(password_of("rae"), rae, 4)
+    withdrawn = withdraw_with_own_password(rae, 4)
     expect withdrawn.status() == 200 and withdrawn.text_at("withdrawal.by") == "rae"
     expect figures_at(rae.get("/comparison"), 1) == [4096, 3, 100, 200, 300, 600]
 
     expect needs_password(withdraw(rae, 4))
-    expect is_refused(withdraw_with(password_of("rae"), rae, 4), 409, "already_withdrawn")
+    expect is_refused(withdraw_with_own_password(rae, 4), 409, "already_withdrawn")
   })
 }
 
@@ -146,17 +146,17 @@ test "withdrawing one's own run needs no password, but a wrong one is refused be
     Lab { rae, ann, .. } = set_up_lab()
     missing = withdraw(ann, 99)
     for id in [3, 99] {
-      for refused in [withdraw(ann, id), withdraw_with(password_of("ann"), ann, id)] {
+      for refused in [withdraw(ann, id), withdraw_with_own_password(ann, id)] {
         expect refused.status() == 404 and refused.body == missing.body
       }
     }
 
-    for id in [1, 3, 99] { expect is_bad_password(withdraw_with(wrong, ann, id)) }
+    for id in [1, 3, 99] { expect is_bad_password(withdraw(ann, id, password: wrong)) }
     expect is_bad_password(ann.post("/runs/x/withdrawal", `{"reason":"x","password":""}`))
     expect withdraw(rae, 99).body == missing.body
 
     expect withdraw(ann, 1).status() == 200
-    expect withdraw_with(password_of("ann"), ann, 2).status() == 200
+    expect withdraw_with_own_password(ann, 2).status() == 200
     expect record(rae, run_json(["0+512"])) == 7 and withdraw(rae, 7).status() == 200
     expect withdrawn_ids(rae) == [7, 2, 1]
   })
@@ -167,11 +167,11 @@ test "a withdrawal's password is never saved, logged or sent back, whatever the 
     rae = set_up_lab().rae.with_header("idempotency-key", "1")
     (since, password) = (checkpoint(), password_of("rae"))
     replies = [
-      withdraw_with(password, rae, 1),
-      withdraw_with(password, rae, 1),
-      withdraw_with(password, rae, 99),
-      withdraw_with("{password}?", rae, 2),
-      withdraw_with(password, rae, 2, reason: ""),
+      withdraw(rae, 1, password: password),
+      withdraw(rae, 1, password: password),
+      withdraw(rae, 99, password: password),
+      withdraw(rae, 2, password: "{password}?"),
+      withdraw(rae, 2, reason: "", password: password),
       rae.post("/runs/2/withdrawal", "\{\"password\":\"{password}\",\"reason\":"),
     ]
 
@@ -187,11 +187,8 @@ test "a reviewer who loses her role or session while her password is held back w
     Lab { root, rae, .. } = set_up_lab()
     rae_path = member_path("rae")
     _ = guess_in_turn(rae, "", List.filled(5, PasswordRoute.withdraw))
-    (removed, late) = race(
-      500ms,
-      () => change(root, rae_path, removal),
-      () => withdraw_with(password_of("rae"), rae, 1),
-    )
+    (removed, late) =
+      race(500ms, () => change(root, rae_path, removal), () => withdraw_with_own_password(rae, 1))
 
     expect removed.status() == 204 and late.status() == refusal and withdrawn_ids(root) == []
   })
@@ -230,7 +227,7 @@ test "a comparison's row goes once it has no run left" {
   with_server(() => {
     Lab { rae, .. } = set_up_lab()
     (rows, header) = (comparison(rae), exported(rae)[0])
-    expect withdraw_with_password(rae, 5).status() == 200
+    expect withdraw_with_own_password(rae, 5).status() == 200
     expect comparison(rae) == rows[..2] and comparison(rae, "?device=sdb") == []
     expect exported(rae, "?device=sdb") == [header]
     expect listed_ids(rae.get("/runs?device=sdb")) == [5]
@@ -243,7 +240,7 @@ test "an admin can withdraw a disabled member's runs" {
     expect change(root, member_path("bo"), `{"disabled":true}`).status() == 204
     expect withdraw(bo, 3).status() == 401
     for (caller, id) in [(root, 3), (root, 4), (root, 6), (ann, 1)] {
-      expect withdraw_with_password(caller, id).status() == 200
+      expect withdraw_with_own_password(caller, id).status() == 200
     }
 
     expect comparison(rae) == ["sda,4096,1,200,200,200,200,null", "sdb,4096,1,500,500,500,500,null"]
@@ -273,7 +270,7 @@ test "a dataset keeps its runs, byte for byte, even once they've all been withdr
     expect make(rae, "paper-1", excluding([3])).status() == 201
     (saved, listed) = (answers_of(sam, "paper-1"), sam.get("/datasets").body)
     for id in 1..=6 {
-      expect withdraw_with_password(rae, id).status() == 200
+      expect withdraw_with_own_password(rae, id).status() == 200
       expect answers_of(sam, "paper-1") == saved and sam.get("/datasets").body == listed
     }
 
@@ -284,7 +281,7 @@ test "a dataset keeps its runs, byte for byte, even once they've all been withdr
 test "a new dataset doesn't pick a withdrawn run" {
   with_server(() => {
     Lab { rae, .. } = set_up_lab()
-    for id in [4, 5] { expect withdraw_with_password(rae, id).status() == 200 }
+    for id in [4, 5] { expect withdraw_with_own_password(rae, id).status() == 200 }
     expect make(rae, "all").int_at("run_count") == 4 and held_ids(rae, "all") == [6, 1, 2, 3]
 
     stray = make(rae, "x", excluding([1, 4]))
@@ -302,7 +299,7 @@ test "if two withdraw a run at once, exactly one does, and is named" {
     Lab { rae, bo, .. } = set_up_lab()
     callers = [bo, rae]
     replies =
-      simulate(only: [], () => tasks.map_index(2, i => withdraw_with_password(callers[i], 3)))
+      simulate(only: [], () => tasks.map_index(2, i => withdraw_with_own_password(callers[i], 3)))
     expect replies.map(reply => reply.status()).sorted() == [200, 409]
 
     shown = rae.get("/runs/3")
@@ -337,10 +334,10 @@ test "a reviewer who's made a member can't finish withdrawing another's run" {
     (demoted, late) = race(
       1s,
       () => change(root, rae_path, `{"role":"member"}`),
-      () => withdraw_with_password(slow, 1),
+      () => withdraw_with_own_password(slow, 1),
     )
     expect demoted.status() == 204 and late.status() == 403
-    expect withdraw_with_password(rae, 1).status() == 404 and withdrawn_ids(root) == []
+    expect withdraw_with_own_password(rae, 1).status() == 404 and withdrawn_ids(root) == []
   })
 }
 

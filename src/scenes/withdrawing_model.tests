@@ -5,7 +5,7 @@ import /src/verdict
 import ./helpers/people { password_of }
 import ./helpers/replies { is_bad_password, is_refused, needs_password }
 import ./helpers/reviews { comparison, exported }
-import ./helpers/runs { Lab, set_up_lab, withdraw_with }
+import ./helpers/runs { Lab, set_up_lab, withdraw }
 
 with main
 
@@ -30,7 +30,7 @@ test "each withdrawal gets a plain model's answer, and changes only what the mod
 
     for (who, id, reason, password_owner) in attempts {
       password = password_owner.map(owner => password_of(owner.name))
-      reply = withdraw_with(password, [ann, bo, rae, root][Int(who)], id, reason)
+      reply = withdraw([ann, bo, rae, root][Int(who)], id, reason, password)
       if password_owner is some(owner) and owner != who {
         expect is_bad_password(reply)
       } else if id > 6 or who is :ann | :bo and who != owners[id - 1] {

@@ -1,23 +1,23 @@
 // Sending a password, right or wrong, to each route that takes one.
 import json
 import server/scenarios { Reply, TestClient }
-import ./people { with_password, wrong }
+import ./people { with_admin_password, wrong }
 import ./replies { is_bad_password }
-import ./runs { withdraw_with }
+import ./runs { withdraw }
 
 // The routes that take a signed-in caller's password.
 pub type PasswordRoute = invite | new_code | change_member | change_password | withdraw
 
 pub fn PasswordRoute.send(self, caller: TestClient, target_path: Str, password: Str) -> Reply {
   match self {
-    :invite => caller.post("/members", with_password(`{"name":"eve"}`, password))
-    :new_code => caller.post("{target_path}/code", with_password(`{}`, password))
-    :change_member => caller.patch(target_path, with_password(`{"role":"admin"}`, password))
+    :invite => caller.post("/members", with_admin_password(`{"name":"eve"}`, password))
+    :new_code => caller.post("{target_path}/code", with_admin_password(`{}`, password))
+    :change_member => caller.patch(target_path, with_admin_password(`{"role":"admin"}`, password))
     :change_password => caller.post(
       "/password",
       json.object().put("old_password", password).put("new_password", "a better password").finish(),
     )
-    :withdraw => withdraw_with(password, caller, 1)
+    :withdraw => withdraw(caller, 1, password: password)
   }
 }
 

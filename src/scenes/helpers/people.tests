@@ -22,8 +22,8 @@ pub fn is_signed_in(host: TestClient) -> Bool {
   status == 200
 }
 
-// Adds `admin_password` to a JSON object.
-pub fn with_password(body: Str, password: Str) -> Text {
+// `body` is a JSON object.
+pub fn with_admin_password(body: Str, password: Str) -> Text {
   comma = if body == `{}` { "" } else { "," }
   "\{\"admin_password\":{json.quote(password)}{comma}{body.trim_prefix(`{`)}"
 }
@@ -31,15 +31,15 @@ pub fn with_password(body: Str, password: Str) -> Text {
 // This and the next two send the caller's own password.
 pub fn invite(admin: TestClient, name: Str, role: Role = :member) -> Reply {
   body = json.object().put("name", name).put("role", role).finish()
-  admin.post("/members", with_password(body, password_of(admin.name)))
+  admin.post("/members", with_admin_password(body, password_of(admin.name)))
 }
 
 pub fn change(admin: TestClient, path: Str, changes: Str) -> Reply {
-  admin.patch(path, with_password(changes, password_of(admin.name)))
+  admin.patch(path, with_admin_password(changes, password_of(admin.name)))
 }
 
 pub fn new_code(admin: TestClient, path: Str) -> Reply {
-  admin.post("{path}/code", with_password(`{}`, password_of(admin.name)))
+  admin.post("{path}/code", with_admin_password(`{}`, password_of(admin.name)))
 }
 
 pub fn join(code: Str, password: Str) -> Reply {

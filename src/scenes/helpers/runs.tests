@@ -38,23 +38,19 @@ pub fn recorded_at(reviewer: TestClient, id: Int) -> Text {
   reviewer.get("/runs/{id}").text_at("recorded_at")
 }
 
-pub fn withdraw(caller: TestClient, id: Int, reason: Str = "mistyped") -> Reply {
-  withdraw_with(none, caller, id, reason)
-}
-
-pub fn withdraw_with(
-  password: Str?,
+pub fn withdraw(
   caller: TestClient,
   id: Int,
   reason: Str = "mistyped",
+  password: Str? = none,
 ) -> Reply {
   body = json.object().put("reason", reason)
   sent = if password is some(text) { body.put("password", text) } else { body }
   caller.post("/runs/{id}/withdrawal", sent.finish())
 }
 
-pub fn withdraw_with_password(caller: TestClient, id: Int, reason: Str = "mistyped") -> Reply {
-  withdraw_with(password_of(caller.name), caller, id, reason)
+pub fn withdraw_with_own_password(caller: TestClient, id: Int, reason: Str = "mistyped") -> Reply {
+  withdraw(caller, id, reason, password_of(caller.name))
 }
 
 // Newest first, as /runs shows them.
