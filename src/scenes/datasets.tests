@@ -232,32 +232,6 @@ test "a run that's being recorded as a dataset is made is in for good or out for
   })
 }
 
-test "a host that I left makes no dataset once I've been told that it's signed out" {
-  set_time_limit(120s)
-  lead = each(leads)
-  with_server(() => {
-    (here, left) = (sign_in("root"), sign_in("root"))
-    _ = record(here, run_json(["0+512"]))
-    var made_by_then = 0
-    (signed_out, made) = race(
-      lead * 2,
-      () => {
-        reply = here.delete("/sessions/others")
-        made_by_then = test_db.read_rows().count(row => row.table == "dataset")
-        reply
-      },
-      () => make(left, "x"),
-    )
-
-    expect signed_out.status() == 204 and listed_names(here.get("/datasets")).size == made_by_then
-    if made_by_then == 1 {
-      expect made.status() == 201 and lead != leads.first()
-    } else {
-      expect made.status() == 401 and lead != leads.last()
-    }
-  })
-}
-
 test "a reviewer who's made a member can't finish a dataset that they were sending" {
   with_server(() => {
     Lab { root, rae, .. } = set_up_lab()

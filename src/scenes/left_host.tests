@@ -9,8 +9,8 @@ import ./helpers/guessing { PasswordRoute }
 import ./helpers/people {
   add_member, is_signed_in, password_of, sign_in, try_sign_in, with_admin_password, wrong,
 }
-import ./helpers/replies { is_refused }
-import ./helpers/runs { record, run_json, withdraw }
+import ./helpers/replies { is_refused, listed_ids, listed_names }
+import ./helpers/runs { record, run_json, withdraw, withdrawn_ids }
 import ./helpers/tables { count_saved_runs }
 import ./helpers/timing { Burst, leads, race }
 
@@ -87,31 +87,73 @@ test "a host that I left can't stay signed in by changing my password as I sign 
   })
 }
 
-test "a host that I left saves no run once I've been told that it's signed out" {
+// A dataset takes more statements than the others, so it needs longer leads to win.
+table Write    | saved_in: Str | success: Int | lead_scale: Int {
+  record       | "run"         | 201          | 1
+  make_dataset | "dataset"     | 201          | 2
+  withdraw     | "withdrawal"  | 200          | 1
+}
+
+fn Write.send(self, host: TestClient) -> Reply {
+  match self {
+    :record => host.post("/runs", run_json(["0+512"]))
+    :make_dataset => make(host, "x")
+    :withdraw => withdraw(host, 1)
+  }
+}
+
+fn Write.count_shown(self, host: TestClient) -> Int {
+  match self {
+    :record => listed_ids(host.get("/runs")).size
+    :make_dataset => listed_names(host.get("/datasets")).size
+    :withdraw => withdrawn_ids(host).size
+  }
+}
+
+// This read isn't slowed in a race, so it's over before the server's next statement.
+fn Write.count_saved(self) -> Int { test_db.read_rows().count(row => row.table == @saved_in) }
+
+// A left host's write is either saved before I'm told that it's signed out, or refused.
+fn race_signing_out_against(write: Write) {
   lead = each(leads)
   with_server(() => {
     (here, left) = (sign_in("root"), sign_in("root"))
+    _ = record(here, run_json(["0+512"]))
+    saved_before = write.count_saved()
     var saved_by_then = 0
-    (signed_out, recorded) = race(
-      lead,
+    (signed_out, written) = race(
+      lead * write.lead_scale,
       () => {
         reply = here.delete("/sessions/others")
-
-        // This read isn't slowed, so it's over before the server's next statement.
-        saved_by_then = test_db.read_rows().count(row => row.table == "run")
+        saved_by_then = write.count_saved()
         reply
       },
-      () => left.post("/runs", run_json(["0+512"])),
+      () => write.send(left),
     )
 
     expect signed_out.status() == 204 and is_signed_in(here) and not is_signed_in(left)
-    expect count_saved_runs() == saved_by_then
-    if saved_by_then == 1 {
-      expect recorded.status() == 201 and lead != leads.first()
+    expect write.count_saved() == saved_by_then and write.count_shown(here) == saved_by_then
+    if saved_by_then == saved_before + 1 {
+      expect written.status() == write.success and lead != leads.first()
     } else {
-      expect recorded.status() == 401 and lead != leads.last()
+      expect written.status() == 401 and lead != leads.last()
     }
   })
+}
+
+test "a host that I left saves no run once I've been told that it's signed out" {
+  set_time_limit(120s)
+  race_signing_out_against(:record)
+}
+
+test "a host that I left makes no dataset once I've been told that it's signed out" {
+  set_time_limit(120s)
+  race_signing_out_against(:make_dataset)
+}
+
+test "a host that I left withdraws no run once I've been told that it's signed out" {
+  set_time_limit(120s)
+  race_signing_out_against(:withdraw)
 }
 
 test "of two hosts that sign each other out, one stays signed in, whichever starts first" {

@@ -3,7 +3,6 @@ import tasks
 import server/scenarios {
   anonymous, becomes_true, checkpoint, count_writes_containing, kill, start, wait,
 }
-import server/test_db
 import /src/main { with_server }
 import ./helpers/dataset_calls { answers_of, excluding, held_ids, make }
 import ./helpers/guessing { PasswordRoute, guess_in_turn }
@@ -338,32 +337,6 @@ test "a reviewer who's made a member can't finish withdrawing another's run" {
     )
     expect demoted.status() == 204 and late.status() == 403
     expect withdraw_with_own_password(rae, 1).status() == 404 and withdrawn_ids(root) == []
-  })
-}
-
-test "a host that I left withdraws no run once I've been told that it's signed out" {
-  set_time_limit(120s)
-  lead = each(leads)
-  with_server(() => {
-    (here, left) = (sign_in("root"), sign_in("root"))
-    id = record(here, run_json(["0+512"]))
-    var withdrawn_by_then = 0
-    (signed_out, withdrawn) = race(
-      lead,
-      () => {
-        reply = here.delete("/sessions/others")
-        withdrawn_by_then = test_db.read_rows().count(row => row.table == "withdrawal")
-        reply
-      },
-      () => withdraw(left, id),
-    )
-
-    expect signed_out.status() == 204 and withdrawn_ids(here).size == withdrawn_by_then
-    if withdrawn_by_then == 1 {
-      expect withdrawn.status() == 200 and lead != leads.first()
-    } else {
-      expect withdrawn.status() == 401 and lead != leads.last()
-    }
   })
 }
 

@@ -5,18 +5,19 @@ import server/scenarios { Reply, kill, set_peer, start, wait }
 // In `race`, the rival wins with the longest of these leads, and loses with the shortest.
 pub const leads = List.filled_by(61, step => 5ms * (step - 30))
 
-// Starts `rival` ahead of `sign_out` by `lead`. The database is slow meanwhile, so each lead
-// shifts one call's statements along the other's by less than a statement takes.
+// Starts `rival` ahead of `request` by `lead`, and returns the request's reply and then the
+// rival's. The database is slow meanwhile, so each lead shifts one call's statements along the
+// other's by less than a statement takes.
 pub fn race(
   lead: Duration,
-  sign_out: fn() -> Reply,
+  request: fn() -> Reply,
   rival: concurrent fn() -> Reply,
 ) -> (Reply, Reply) {
   set_peer("sql", :slow(10ms))
   replies = tasks.all(
     () => {
       wait(max(lead, 0s))
-      sign_out()
+      request()
     },
     () => {
       wait(max(-lead, 0s))
