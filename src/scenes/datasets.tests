@@ -9,8 +9,8 @@ import ./helpers/people {
 }
 import ./helpers/replies { is_refused, listed_names, rows_of }
 import ./helpers/reviews { stall }
-import ./helpers/runs { Lab, record, run_json, set_up_lab }
-import ./helpers/tables { execute }
+import ./helpers/runs { Lab, record, recorded_at, run_json, set_up_lab }
+import ./helpers/tables { RawRun, execute, insert_runs, widest_device }
 import ./helpers/timing { leads, race }
 
 with main
@@ -105,11 +105,7 @@ test "a dataset's comparison and export are the lab's as they were when it was m
 
 test "comparison.csv has every page's rows, and is a file that a spreadsheet won't run" {
   with_server(() => {
-    execute("""
-      insert into run
-      select n, (select id from st_member), now(), '=1+1', n, 1, 1, 1, 1, 0, '[]'
-      from generate_series(1, 250) n
-      """)
+    insert_runs(List.filled_by(250, at => RawRun { device: "=1+1", block_size: at + 1 }))
     root = sign_in("root")
     expect make(root, "x").status() == 201
     sheet = root.get("/datasets/x/comparison.csv")
@@ -151,11 +147,7 @@ test "a dataset's downloads count towards a reviewer's two exports" {
     Lab { rae, sam, .. } = set_up_lab()
 
     // Each has its own row in the comparison, so that stalls too.
-    execute("""
-      insert into run
-      select n, (select min(id) from st_member), now(), repeat(chr(66560), 200), n, 1, 1, 1, 1, 0, '[]'
-      from generate_series(7, 306) n
-      """)
+    insert_runs(List.filled_by(300, at => RawRun { device: widest_device, block_size: at + 1 }))
     expect make(rae, "all").status() == 201
     for connection in ["one", "two"] { stall(rae, connection, stalled) }
     wait(100ms)
@@ -202,10 +194,9 @@ test "a run that's saved late never joins a dataset, though its id and its time 
     expect record(root, run_json(["0+512"])) == 3 and make(root, "x").status() == 201
     saved = answers_of(root, "x")
 
-    execute("""
-      insert into run
-      select 2, member_id, recorded_at, device, block_size, 1, 1, 1, 1, 0, '[]' from run where id = 1
-      """)
+    insert_runs([
+      RawRun { id: 2, recorded_at: recorded_at(root, 1), device: "nvme0n1", block_size: 4096 },
+    ])
     expect answers_of(root, "x") == saved and held_ids(root, "x") == [1, 3]
   })
 }

@@ -5,7 +5,7 @@ import /src/main { with_server }
 import ./helpers/people { add_member, sign_in }
 import ./helpers/reviews { exported, read_to_end, stall }
 import ./helpers/runs { most, record, run_json }
-import ./helpers/tables { execute, many_runs, wide_runs }
+import ./helpers/tables { RawRun, insert_many_runs, insert_runs, insert_wide_runs }
 import ./helpers/timing { Burst }
 
 with main
@@ -47,7 +47,7 @@ test "an export is in order of device, then block size, then id" {
 
 test "an export that's sent in batches has each run once, and is a file that Excel can read" {
   with_server(() => {
-    execute(many_runs)
+    insert_many_runs()
     root = sign_in("root")
     expect exported(root)[1..].map(row => row[0]) == List.filled_by(4000, at => "{at + 1}")
 
@@ -59,10 +59,10 @@ test "an export that's sent in batches has each run once, and is a file that Exc
 
 test "an export whose read fails partway doesn't look complete" {
   with_server(() => {
-    execute(many_runs)
+    insert_many_runs()
 
     // This is the last in order, and its total can't be read.
-    execute("insert into run select 0, id, now(), 'sdz', 512, 1, 1, 1, 1, -1, '[]' from st_member")
+    insert_runs([RawRun { device: "sdz", total_bytes: -1 }])
     root = sign_in("root")
 
     // A failed one doesn't count toward a reviewer's two.
@@ -88,7 +88,7 @@ fn can_export_within(limit: Duration, reviewer: TestClient) -> Bool {
 
 test "a reviewer's third export gets 429, unless one of her two ends in time" {
   with_server(() => {
-    execute(wide_runs)
+    insert_wide_runs()
     rae = add_member("rae", :reviewer)
     for connection in ["one", "two"] { stall(rae, connection) }
     wait(100ms)
@@ -126,7 +126,7 @@ test "whatever one reviewer does with her downloads, another can export, and she
 ) {
   set_time_limit(120s)
   with_server(() => {
-    execute(wide_runs)
+    insert_wide_runs()
     var rae = add_member("rae", :reviewer), unfinished = List<Text>()
     sam = add_member("sam", :reviewer)
 

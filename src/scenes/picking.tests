@@ -7,7 +7,7 @@ import ./helpers/people { add_member, invite, join, sign_in, try_sign_in }
 import ./helpers/replies { is_refused, listed_names, rows_of }
 import ./helpers/reviews { exported, figures_at }
 import ./helpers/runs { Lab, record, recorded_at, run_json, set_up_lab }
-import ./helpers/tables { execute, many_runs }
+import ./helpers/tables { RawRun, insert_many_runs, insert_runs }
 
 with main
 
@@ -52,12 +52,10 @@ test "a list of over a thousand devices picks the same runs as a short one" {
 
 test "from and until are exact, however little they differ from a run's time" {
   with_server(() => {
-    execute("""
-      insert into run
-      select n, (select id from st_member), '2027-01-01T00:00:00Z'::timestamptz + n * interval '1 us',
-        'sda', 1, 1, 1, 1, 1, 0, '[]'
-      from generate_series(1, 5) n
-      """)
+    insert_runs(List.filled_by(5, at => RawRun {
+      recorded_at: "2027-01-01T00:00:00.00000{at + 1}Z",
+    }))
+
     root = sign_in("root")
     _ = make(root, "shown", between(recorded_at(root, 2), recorded_at(root, 4)))
     expect held_ids(root, "shown") == [2, 3]
@@ -203,7 +201,7 @@ test "an excluded run is left out of that dataset, and of nothing else" {
 
 test "exclusions are described in order of id, and may fill a body of over 64 KiB" {
   with_server(() => {
-    execute(many_runs)
+    insert_many_runs()
     (root, reason) = (sign_in("root"), "𐐀".repeat(200))
     ids = List.filled_by(100, at => 2 * at + 1)
     made = make(root, "x", excluding(ids.reversed(), reason))

@@ -13,7 +13,7 @@ import ./helpers/runs {
   Lab, most, record, recorded_at, run_json, set_up_lab, withdraw, withdraw_with_own_password,
   withdrawn_ids,
 }
-import ./helpers/tables { execute, wide_runs }
+import ./helpers/tables { execute, insert_wide_runs }
 import ./helpers/timing { leads, race }
 
 with main
@@ -361,7 +361,7 @@ test "a run that's withdrawn as a dataset is made is in for good, or was never p
 
 test "an export that's under way keeps a run that's withdrawn meanwhile" {
   with_server(() => {
-    execute(wide_runs)
+    insert_wide_runs()
     root = sign_in("root")
     stall(root, "one")
     wait(100ms)
