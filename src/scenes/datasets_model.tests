@@ -2,7 +2,7 @@
 import json
 import server/scenarios { Reply, TestClient, wait }
 import /src/main { with_server }
-import ./helpers/dataset_calls { answers_of, excluding, held_ids, make }
+import ./helpers/dataset_calls { answers_of, excluding, held_ids, make_dataset }
 import ./helpers/people { add_member, sign_in }
 import ./helpers/replies { is_refused, listed_names }
 import ./helpers/runs { record, recorded_at, run_json, withdraw, withdraw_with_own_password }
@@ -124,7 +124,7 @@ test "each dataset holds the runs that a plain model picks, and goes on holding 
           runs.retain(run => run.id != id)
         }
         :make(choice) => {
-          reply = make(root, "{at}", choice.fields(root))
+          reply = make_dataset(root, "{at}", choice.fields(root))
           ids = choice.expect_reply(reply, runs) else continue
           made.push(("{at}", ids, answers_of(root, "{at}")))
         }

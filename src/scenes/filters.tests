@@ -2,7 +2,7 @@
 import url
 import server/scenarios { anonymous }
 import /src/main { with_server }
-import ./helpers/dataset_calls { make }
+import ./helpers/dataset_calls { make_dataset }
 import ./helpers/people { sign_in }
 import ./helpers/replies { is_refused_for }
 import ./helpers/reviews { comparison }
@@ -13,7 +13,7 @@ with main
 test "a query parameter that a route doesn't take is refused by name, after 401 and 403" {
   with_server(() => {
     Lab { rae, ann, .. } = set_up_lab()
-    expect make(rae, "all").status() == 201
+    expect make_dataset(rae, "all").status() == 201
     for (path, field) in [
       ("/comparison?device=sda&members=ann", "members"),
       ("/runs?member=ann", "member"),
@@ -93,7 +93,7 @@ test "every parameter of a list, a comparison or an export is either applied or 
       _ = record(root, run_json(["0+512"], device, block_size))
     }
 
-    expect make(root, "all").status() == 201
+    expect make_dataset(root, "all").status() == 201
     sent = parameters.map(parameter => parameter.sent())
     names = sent.map(param => param.name)
     for route in FilteredRoute.all {

@@ -4,10 +4,10 @@ import tasks
 import server/scenarios { Reply, TestClient, anonymous, as_user, becomes_true, set_peer, wait }
 import server/test_db
 import /src/main { with_server }
-import ./helpers/dataset_calls { make }
+import ./helpers/dataset_calls { make_dataset }
 import ./helpers/guessing { PasswordRoute }
 import ./helpers/people {
-  add_member, is_signed_in, password_of, sign_in, try_sign_in, with_admin_password, wrong,
+  add_member, is_signed_in, password_of, sign_in, try_sign_in, with_admin_password, wrong_password,
 }
 import ./helpers/replies { is_refused, listed_ids, listed_names }
 import ./helpers/runs { record, run_json, withdraw, withdrawn_ids }
@@ -97,7 +97,7 @@ table Write    | saved_in: Str | success: Int | lead_scale: Int {
 fn Write.send(self, host: TestClient) -> Reply {
   match self {
     :record => host.post("/runs", run_json(["0+512"]))
-    :make_dataset => make(host, "x")
+    :make_dataset => make_dataset(host, "x")
     :withdraw => withdraw(host, 1)
   }
 }
@@ -231,7 +231,7 @@ test "I sign out a host that keeps signing me out and guessing my password, at t
       // Two guesses can wait their turn, so it takes a third to get 429.
       () => tasks
         .map_index(3, _ => {
-          keep_sending(end, () => PasswordRoute.change_password.send(left, "", wrong))
+          keep_sending(end, () => PasswordRoute.change_password.send(left, "", wrong_password))
         })
         .flat_map(it => it),
     )
@@ -250,7 +250,7 @@ test "I sign out a host that keeps signing me out and guessing my password, at t
 test "a sign-in ends no session if it's refused, or doesn't ask to" {
   with_server(() => {
     first = add_member("ann")
-    expect is_refused(try_sign_in_with("true", "ann", wrong), 401, "bad_password")
+    expect is_refused(try_sign_in_with("true", "ann", wrong_password), 401, "bad_password")
     for malformed in [`"yes"`, "1", "null"] {
       expect try_sign_in_with(malformed, "ann", password_of("ann")).status() == 400
     }
@@ -271,10 +271,10 @@ fn Misdeed.send(self, left: TestClient, sending_time: Duration) -> Reply {
   match self {
     :sign_out_others => left.delete("/sessions/others")
     :sign_out => left.delete("/sessions/current")
-    :guess(route) => route.send(sender, "/members/nobody", wrong)
+    :guess(route) => route.send(sender, "/members/nobody", wrong_password)
     :record => sender.post("/runs", run_json(["0+512"]))
     :withdraw => withdraw(sender, 1)
-    :make => make(sender, "x")
+    :make => make_dataset(sender, "x")
     :export => left.get("/runs.csv")
   }
 }

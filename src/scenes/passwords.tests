@@ -4,8 +4,8 @@ import server/scenarios { anonymous, checkpoint, count_writes_containing }
 import /src/main { with_server }
 import ./helpers/guessing { PasswordRoute, guess_in_turn }
 import ./helpers/people {
-  add_member, change, invite, is_signed_in, join, member_path, new_code, password_of, sign_in,
-  with_admin_password, wrong,
+  add_member, change_member, invite, is_signed_in, join, member_path, new_code, password_of,
+  sign_in, with_admin_password, wrong_password,
 }
 import ./helpers/replies { is_bad_password }
 import ./helpers/timing { race }
@@ -48,7 +48,7 @@ test "a new code needs the password, and without it the member keeps theirs and 
   with_server(() => {
     (root, bo, bo_path) = (sign_in("root"), add_member("bo"), member_path("bo"))
     expect root.post("{bo_path}/code", "").status() == 400
-    expect is_bad_password(root.post("{bo_path}/code", with_admin_password(`{}`, wrong)))
+    expect is_bad_password(root.post("{bo_path}/code", with_admin_password(`{}`, wrong_password)))
     expect is_signed_in(bo) and is_signed_in(sign_in("bo"))
 
     replaced = new_code(root, bo_path)
@@ -62,11 +62,13 @@ test "changing a member needs the password, and something to change" {
     (root, bo, bo_path) = (sign_in("root"), add_member("bo"), member_path("bo"))
     roster = root.get("/members").body
     expect root.patch(bo_path, `{"role":"admin"}`).status() == 400
-    expect is_bad_password(root.patch(bo_path, with_admin_password(`{"disabled":true}`, wrong)))
-    expect change(root, bo_path, `{}`).status() == 400
+    expect is_bad_password(
+      root.patch(bo_path, with_admin_password(`{"disabled":true}`, wrong_password))
+    )
+    expect change_member(root, bo_path, `{}`).status() == 400
     expect root.get("/members").body == roster and bo.get("/comparison").status() == 403
 
-    expect change(root, bo_path, `{"role":"reviewer"}`).status() == 204
+    expect change_member(root, bo_path, `{"role":"reviewer"}`).status() == 204
     expect bo.get("/comparison").status() == 200
   })
 }
@@ -75,11 +77,15 @@ test "a request with a wrong password ends no code" {
   with_server(() => {
     (root, ada) = (sign_in("root"), add_member("ada", :admin))
     code = invite(ada, "kim").text_at("code")
-    expect is_bad_password(ada.post("/members", with_admin_password(`{"name":"kim"}`, wrong)))
     expect is_bad_password(
-      root.patch(member_path("ada"), with_admin_password(`{"disabled":true}`, wrong))
+      ada.post("/members", with_admin_password(`{"name":"kim"}`, wrong_password))
     )
-    expect is_bad_password(root.post("{member_path("kim")}/code", with_admin_password(`{}`, wrong)))
+    expect is_bad_password(
+      root.patch(member_path("ada"), with_admin_password(`{"disabled":true}`, wrong_password))
+    )
+    expect is_bad_password(
+      root.post("{member_path("kim")}/code", with_admin_password(`{}`, wrong_password))
+    )
     expect join(code, password_of("kim")).status() == 204
   })
 }
@@ -87,14 +93,18 @@ test "a request with a wrong password ends no code" {
 test "a wrong password is refused before a taken name, an unknown id or the caller's own" {
   with_server(() => {
     (root, _) = (sign_in("root"), add_member("bo"))
-    expect is_bad_password(root.post("/members", with_admin_password(`{"name":"bo"}`, wrong)))
+    expect is_bad_password(
+      root.post("/members", with_admin_password(`{"name":"bo"}`, wrong_password))
+    )
     taken = invite(root, "bo")
     expect taken.status() == 409 and taken.text_at("code") == "taken"
 
     for (path, refusal) in [("/members/nobody", 404), (member_path("root"), 403)] {
-      expect is_bad_password(root.patch(path, with_admin_password(`{"disabled":true}`, wrong)))
-      expect is_bad_password(root.post("{path}/code", with_admin_password(`{}`, wrong)))
-      for reply in [change(root, path, `{"disabled":true}`), new_code(root, path)] {
+      expect is_bad_password(
+        root.patch(path, with_admin_password(`{"disabled":true}`, wrong_password))
+      )
+      expect is_bad_password(root.post("{path}/code", with_admin_password(`{}`, wrong_password)))
+      for reply in [change_member(root, path, `{"disabled":true}`), new_code(root, path)] {
         expect reply.status() == refusal and not reply.contains("bad_password")
       }
     }
@@ -108,7 +118,7 @@ test "someone who isn't an admin is refused, whichever password they send" {
   with_server(() => {
     (root, bo, rae) = (sign_in("root"), add_member("bo"), add_member("rae", :reviewer))
     (bo_path, roster) = (member_path("bo"), root.get("/members").body)
-    for password in [password_of("rae"), password_of("root"), wrong] {
+    for password in [password_of("rae"), password_of("root"), wrong_password] {
       refused = route.send(rae, bo_path, password)
       expect refused.status() == 403 and not refused.contains("bad_password")
       expect route.send(anonymous(), bo_path, password).status() == 401
@@ -134,7 +144,7 @@ test "guessing on every route at once, from two sessions, gives no more guesses"
     (hosts, _) = ([sign_in("root"), sign_in("root")], add_member("bo"))
     (bo_path, began) = (member_path("bo"), Clock.monotonic())
     was_answered_soon = tasks.map_index(20, i => {
-      reply = PasswordRoute.all[i % 5].send(hosts[i / 10], bo_path, wrong)
+      reply = PasswordRoute.all[i % 5].send(hosts[i / 10], bo_path, wrong_password)
       expect is_bad_password(reply) or reply.status() == 429
       is_bad_password(reply) and Clock.monotonic() - began < 1s
     })
@@ -152,7 +162,7 @@ test "an admin who loses their role or session while their password is held back
     _ = guess_in_turn(ada, bo_path, List.filled(5, route))
     (removed, late) = race(
       500ms,
-      () => change(root, ada_path, removal),
+      () => change_member(root, ada_path, removal),
       () => route.send(ada, bo_path, password_of("ada")),
     )
 

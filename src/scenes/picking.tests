@@ -2,7 +2,7 @@
 import json
 import server/scenarios { as_user }
 import /src/main { with_server }
-import ./helpers/dataset_calls { between, compared, excluding, held_ids, make }
+import ./helpers/dataset_calls { between, compared, excluding, held_ids, make_dataset }
 import ./helpers/people { add_member, invite, join, sign_in, try_sign_in }
 import ./helpers/replies { is_refused, listed_names, rows_of }
 import ./helpers/reviews { exported, figures_at }
@@ -26,7 +26,7 @@ test "a dataset holds the runs that meet all of its fields, and its description 
       (`"until":"2100-01-01T02:00:00+02:00"`, [6, 1, 2, 3, 4, 5]),
     ]
     for at, (fields, ids) in cases {
-      made = make(rae, "{at}", fields)
+      made = make_dataset(rae, "{at}", fields)
       expect made.body.ends_with("\"run_count\":{ids.size},{fields},\"exclude\":[]}")
       expect held_ids(rae, "{at}") == ids
     }
@@ -44,7 +44,7 @@ test "a list of over a thousand devices picks the same runs as a short one" {
 
     for repeats in [1, 251] {
       devices = [`"{a,\b}"`, "NULL", "sda", "é"].repeat(repeats)
-      expect make(root, "{repeats}", "\"devices\":{json.encode(devices)}").status() == 201
+      expect make_dataset(root, "{repeats}", "\"devices\":{json.encode(devices)}").status() == 201
       expect held_ids(root, "{repeats}") == [1, 2, 3, 5]
     }
   })
@@ -57,9 +57,9 @@ test "from and until are exact, however little they differ from a run's time" {
     }))
 
     root = sign_in("root")
-    _ = make(root, "shown", between(recorded_at(root, 2), recorded_at(root, 4)))
+    _ = make_dataset(root, "shown", between(recorded_at(root, 2), recorded_at(root, 4)))
     expect held_ids(root, "shown") == [2, 3]
-    _ = make(
+    _ = make_dataset(
       root,
       "finer",
       between("2027-01-01T00:00:00.000002001Z", "2027-01-01T00:00:00.000004001Z"),
@@ -71,7 +71,7 @@ test "from and until are exact, however little they differ from a run's time" {
 test "a malformed field gets 400, before a name that's in use gets 409" {
   with_server(() => {
     Lab { rae, .. } = set_up_lab()
-    expect make(rae, "paper-1").status() == 201
+    expect make_dataset(rae, "paper-1").status() == 201
     for fields in [
       `"devices":[]`,
       `"devices":null`,
@@ -96,10 +96,10 @@ test "a malformed field gets 400, before a name that's in use gets 409" {
       `"exclude":[{"id":4,"reason":"slow"},{"id":1,"reason":"slow"},{"id":4,"reason":"hot"}]`,
       excluding([4], "é".repeat(201)),
     ] {
-      for name in ["paper-1", "x"] { expect make(rae, name, fields).status() == 400 }
+      for name in ["paper-1", "x"] { expect make_dataset(rae, name, fields).status() == 400 }
     }
 
-    expect is_refused(make(rae, "paper-1", `"devices":["sdc"]`), 409, "taken")
+    expect is_refused(make_dataset(rae, "paper-1", `"devices":["sdc"]`), 409, "taken")
     expect listed_names(rae.get("/datasets")) == ["paper-1"]
   })
 }
@@ -121,12 +121,12 @@ test "each listed device and member that has no run left is named, and nothing i
       (between(recorded_at(rae, 2), recorded_at(rae, 2)), ""),
     ]
     for (fields, named) in cases {
-      refused = make(rae, "x", fields)
+      refused = make_dataset(rae, "x", fields)
       expect is_refused(refused, 422, "no_runs")
       expect refused.text_at("error") == "no run is left{named}"
     }
 
-    made = make(rae, "x")
+    made = make_dataset(rae, "x")
     expect made.int_at("run_count") == 6 and made.json_at("exclude") == "[]"
   })
 }
@@ -140,12 +140,12 @@ test "a member can be picked though their name begins as one of the library's ow
       _ = record(add_member(name), run_json(["0+512"]))
     }
 
-    expect make(rae, "kims", by_members(["visitor:kim", "Ext:Kim"])).status() == 201
-    expect make(rae, "lab", by_members(["key:lab"])).status() == 201
+    expect make_dataset(rae, "kims", by_members(["visitor:kim", "Ext:Kim"])).status() == 201
+    expect make_dataset(rae, "lab", by_members(["key:lab"])).status() == 201
     expect held_ids(rae, "kims") == [7, 9] and held_ids(rae, "lab") == [8]
 
-    expect is_refused(make(rae, "x", by_members(["visitor:lee"])), 422, "no_runs")
-    expect make(rae, "x", by_members([""])).status() == 400
+    expect is_refused(make_dataset(rae, "x", by_members(["visitor:lee"])), 422, "no_runs")
+    expect make_dataset(rae, "x", by_members([""])).status() == 400
   })
 }
 
@@ -167,7 +167,7 @@ test "whatever member and device /runs shows, a dataset can pick by those names"
     member = as_user("newcomer").with_login(try_sign_in(name, "any password"))
     shown = root.get("/runs/{record(member, run_json(["0+512"], name))}")
     for field in ["member", "device"] {
-      expect make(root, field, "\"{field}s\":[{shown.json_at(field)}]").status() == 201
+      expect make_dataset(root, field, "\"{field}s\":[{shown.json_at(field)}]").status() == 201
       expect held_ids(root, field) == [2]
     }
   })
@@ -176,7 +176,7 @@ test "whatever member and device /runs shows, a dataset can pick by those names"
 test "an excluded run is left out of that dataset, and of nothing else" {
   with_server(() => {
     Lab { rae, sam, .. } = set_up_lab()
-    made = make(rae, "paper-1", excluding([4]))
+    made = make_dataset(rae, "paper-1", excluding([4]))
     expect made.status() == 201 and made.text_at("made_by") == "rae"
     expect made.body.ends_with(`"run_count":5,"exclude":[{"id":4,"reason":"mistyped throughput"}]}`)
     expect sam.get("/datasets/paper-1").body == made.body
@@ -195,7 +195,8 @@ test "an excluded run is left out of that dataset, and of nothing else" {
     whole = sam.get("/comparison")
     expect figures_at(whole, 1) == [4096, 4, 100, 400, 22_725, 90_000]
     expect whole.int_at("items.1.stddev") == 44_851 and whole.json_at("items.2.stddev") == "null"
-    expect sam.get("/runs/4").status() == 200 and make(sam, "other").int_at("run_count") == 6
+    expect sam.get("/runs/4").status() == 200
+      and make_dataset(sam, "other").int_at("run_count") == 6
   })
 }
 
@@ -204,7 +205,7 @@ test "exclusions are described in order of id, and may fill a body of over 64 Ki
     insert_many_runs()
     (root, reason) = (sign_in("root"), "𐐀".repeat(200))
     ids = List.filled_by(100, at => 2 * at + 1)
-    made = make(root, "x", excluding(ids.reversed(), reason))
+    made = make_dataset(root, "x", excluding(ids.reversed(), reason))
     expect made.body.ends_with("\"run_count\":3900,{excluding(ids, reason)}}")
     expect held_ids(root, "x") == List.filled_by(4000, at => at + 1).filter(id => not ids.has(id))
   })
@@ -213,7 +214,7 @@ test "exclusions are described in order of id, and may fill a body of over 64 Ki
 test "the lowest excluded id that isn't a picked run's is named, after 409 and before no_runs" {
   with_server(() => {
     Lab { rae, .. } = set_up_lab()
-    expect make(rae, "paper-1").status() == 201
+    expect make_dataset(rae, "paper-1").status() == 201
     cases: List<(Text, List<Int>, Int)> = [
       (`"devices":["sdb"],`, [99, 4], 4),
       (`"devices":["sdb"],`, [5, 100, 99], 99),
@@ -223,9 +224,9 @@ test "the lowest excluded id that isn't a picked run's is named, after 409 and b
       ("", [0, Int.min_value()], Int.min_value()),
     ]
     for (fields, ids, lowest) in cases {
-      refused = make(rae, "x", fields + excluding(ids))
+      refused = make_dataset(rae, "x", fields + excluding(ids))
       expect is_refused(refused, 422, "bad_exclusion") and refused.int_at("id") == lowest
-      expect is_refused(make(rae, "paper-1", fields + excluding(ids)), 409, "taken")
+      expect is_refused(make_dataset(rae, "paper-1", fields + excluding(ids)), 409, "taken")
     }
 
     expect listed_names(rae.get("/datasets")) == ["paper-1"]
@@ -239,7 +240,7 @@ test "a dataset's standard deviation is exact, and a spreadsheet doesn't round i
       for speed in [0, 0, 0, highest] { _ = record(ann, run_json(["0+512"], device, 4096, speed)) }
     }
 
-    expect make(rae, "x", `"devices":["tiny","huge"]`).status() == 201
+    expect make_dataset(rae, "x", `"devices":["tiny","huge"]`).status() == 201
     expect compared(rae, "x").map(row => row.cut_last(',').1) == ["'4611686018427387904", "1"]
     expect rae.get("/comparison?device=tiny&device=huge").body
       == rae.get("/datasets/x/comparison").body

@@ -4,8 +4,8 @@ import server/access_test { Customer }
 import server/scenarios { anonymous }
 import server/two_worlds
 import /src/main { with_server }
-import ./helpers/dataset_calls { between, excluding, make }
-import ./helpers/people { add_member, change, invite, new_code, password_of, sign_in }
+import ./helpers/dataset_calls { between, excluding, make_dataset }
+import ./helpers/people { add_member, change_member, invite, new_code, password_of, sign_in }
 import ./helpers/replies { listed_ids }
 import ./helpers/runs { record, run_json, withdraw }
 import ./helpers/tables { execute }
@@ -30,7 +30,7 @@ fn set_up_member(name: Str) -> Customer {
   // The test can't make up an admin's password, so it needs requests to copy.
   root = sign_in("root")
   invited = "/members/{invite(root, "guest of {name}").text_at("id")}"
-  _ = change(root, invited, `{"role":"reviewer"}`)
+  _ = change_member(root, invited, `{"role":"reviewer"}`)
   _ = new_code(root, invited)
 
   // Nor can it make up a dataset's fields so that they pick a run.
@@ -41,7 +41,7 @@ fn set_up_member(name: Str) -> Customer {
     `"block_size":4096`,
     excluding(ids[..1]),
   ]
-  expect make(reviewer, "paper-of-{name.lower_ascii()}", fields.join(",")).status() == 201
+  expect make_dataset(reviewer, "paper-of-{name.lower_ascii()}", fields.join(",")).status() == 201
   Customer {
     people: [sign_in(name), sign_in(name)],
     staff: [root, reviewer],

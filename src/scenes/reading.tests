@@ -2,7 +2,7 @@
 import server/scenarios { anonymous }
 import /src/access { Role }
 import /src/main { with_server }
-import ./helpers/people { add_member, change, member_path, sign_in }
+import ./helpers/people { add_member, change_member, member_path, sign_in }
 import ./helpers/replies { listed_ids }
 import ./helpers/reviews { exported }
 import ./helpers/runs { half, most, record, run_json }
@@ -49,7 +49,7 @@ test "a reviewer or an admin who's made a member loses the sight of others' runs
     expect listed_ids(rae.get(next_page)) == [anns[1], anns[0]]
 
     // She keeps her session, and a cursor from when she could see more.
-    expect change(root, member_path("rae"), `{"role":"member"}`).status() == 204
+    expect change_member(root, member_path("rae"), `{"role":"member"}`).status() == 204
     expect paths.map(path => rae.get(path).status()) == [404, 404, 403, 403]
     expect listed_ids(rae.get("/runs")) == [raes] and listed_ids(rae.get(next_page)) == []
   })
@@ -62,7 +62,7 @@ test "a disabled member's runs stay, under their name" {
     paths = ["/runs", "/runs/{id}", "/runs/{id}/lists", "/comparison", "/runs.csv"]
     before = paths.map(path => root.get(path).body)
 
-    expect change(root, member_path("ann"), `{"disabled":true}`).status() == 204
+    expect change_member(root, member_path("ann"), `{"disabled":true}`).status() == 204
     expect paths.map(path => root.get(path).body) == before
     expect root.get("/runs/{id}").text_at("member") == "ann" and exported(root)[1][1] == "ann"
   })

@@ -2,8 +2,8 @@
 import tasks
 import /src/main { with_server }
 import ./helpers/people {
-  add_member, change, invite, is_signed_in, join, member_path, new_code, password_of, sign_in,
-  try_sign_in,
+  add_member, change_member, invite, is_signed_in, join, member_path, new_code, password_of,
+  sign_in, try_sign_in,
 }
 import ./helpers/replies { listed_names }
 import ./helpers/runs { record, run_json }
@@ -53,14 +53,14 @@ test "only an admin manages the roster, and can't lower or disable themselves" {
     for caller in callers {
       expect caller.get("/members").status() == 403
       expect invite(caller, "eve").status() == 403
-      expect change(caller, ann_path, `{"role":"reviewer"}`).status() == 403
+      expect change_member(caller, ann_path, `{"role":"reviewer"}`).status() == 403
       expect new_code(caller, ann_path).status() == 403
     }
 
     root = sign_in("root")
-    expect change(root, member_path("root"), `{"role":"member"}`).status() == 403
-    expect change(root, member_path("root"), `{"disabled":true}`).status() == 403
-    expect change(root, ann_path, `{"role":"admin"}`).status() == 204
+    expect change_member(root, member_path("root"), `{"role":"member"}`).status() == 403
+    expect change_member(root, member_path("root"), `{"disabled":true}`).status() == 403
+    expect change_member(root, ann_path, `{"role":"admin"}`).status() == 204
     expect callers[0].get("/members").status() == 200
   })
 }
@@ -79,8 +79,11 @@ test "an admin who's made a member can't finish an invitation that they were sen
   with_server(() => {
     (root, ada) = (sign_in("root"), add_member("ada", :admin).with_slow_body(2s))
     ada_path = member_path("ada")
-    (demoted, late) =
-      race(1s, () => change(root, ada_path, `{"role":"member"}`), () => invite(ada, "eve", :admin))
+    (demoted, late) = race(
+      1s,
+      () => change_member(root, ada_path, `{"role":"member"}`),
+      () => invite(ada, "eve", :admin),
+    )
     expect demoted.status() == 204 and late.status() == 403
     expect root.get("/members").int_at("items.size") == 2
   })
@@ -91,8 +94,10 @@ test "if two admins remove each other at once, exactly one is left" {
   with_server(() => {
     admins = [sign_in("root"), add_member("ada", :admin)]
     paths = [member_path("ada"), member_path("root")]
-    statuses =
-      simulate(only: [], () => tasks.map_index(2, i => change(admins[i], paths[i], body).status()))
+    statuses = simulate(
+      only: [],
+      () => tasks.map_index(2, i => change_member(admins[i], paths[i], body).status()),
+    )
     expect statuses.count(status => status == 204) == 1
     expect admins.count(admin => admin.get("/members").status() == 200) == 1
   })
@@ -101,11 +106,11 @@ test "if two admins remove each other at once, exactly one is left" {
 test "a disabled member is signed out, and can't sign in until they're enabled" {
   with_server(() => {
     (root, ann) = (sign_in("root"), add_member("ann"))
-    expect change(root, member_path("ann"), `{"disabled":true}`).status() == 204
+    expect change_member(root, member_path("ann"), `{"disabled":true}`).status() == 204
     expect ann.post("/runs", run_json(["0+512"])).status() == 401
     expect try_sign_in("ann", password_of("ann")).status() == 403
 
-    expect change(root, member_path("ann"), `{"disabled":false}`).status() == 204
+    expect change_member(root, member_path("ann"), `{"disabled":false}`).status() == 204
     expect ann.post("/runs", run_json(["0+512"])).status() == 401
     expect sign_in("ann").post("/runs", run_json(["0+512"])).status() == 201
   })
@@ -117,8 +122,8 @@ test "disabling a member works even with an idempotency key that did so before" 
     with_key = root.with_header("idempotency-key", "1")
     ann_path = "/members/{invite(root, "ann").text_at("id")}"
     for _ in 0..2 {
-      expect change(root, ann_path, `{"disabled":false}`).status() == 204
-      expect change(with_key, ann_path, `{"disabled":true}`).status() == 204
+      expect change_member(root, ann_path, `{"disabled":false}`).status() == 204
+      expect change_member(with_key, ann_path, `{"disabled":true}`).status() == 204
       expect root.get("/members").json_at("items.1.disabled") == "true"
     }
   })
@@ -164,7 +169,7 @@ test "an admin who has been removed can't come back with a code that they kept" 
     kept = [invite(ada, "eve", :admin), new_code(ada, member_path("rae"))]
     roots = invite(root, "bo").text_at("code")
 
-    expect change(root, member_path("ada"), removal).status() == 204
+    expect change_member(root, member_path("ada"), removal).status() == 204
     for reply in kept {
       expect join(reply.text_at("code"), "a way back in").status() == 403
     }
@@ -181,7 +186,7 @@ test "a code that an admin makes as they're being removed doesn't work afterward
     ada_path = member_path("ada")
     (removed, invited) = race(
       lead * 2,
-      () => change(root, ada_path, `{"disabled":true}`),
+      () => change_member(root, ada_path, `{"disabled":true}`),
       () => invite(ada, "eve", :admin),
     )
 
@@ -204,7 +209,7 @@ test "removing an admin doesn't sign out those whom they invited, or end another
     _ = invite(ada, "cy")
     newer = [invite(root, "bo"), new_code(root, member_path("cy"))]
 
-    expect change(root, member_path("ada"), `{"disabled":true}`).status() == 204
+    expect change_member(root, member_path("ada"), `{"disabled":true}`).status() == 204
     expect is_signed_in(ann)
     for reply in newer {
       expect join(reply.text_at("code"), "a new password").status() == 204

@@ -5,7 +5,8 @@ import /src/access { Role }
 import /src/main { with_server }
 import ./helpers/guessing { PasswordRoute }
 import ./helpers/people {
-  add_member, change, invite, join, member_id, new_code, password_of, sign_in, try_sign_in, wrong,
+  add_member, change_member, invite, join, member_id, new_code, password_of, sign_in, try_sign_in,
+  wrong_password,
 }
 import ./helpers/replies { is_bad_password }
 
@@ -83,7 +84,8 @@ fn RosterModel.change(edit self, by: Person, whom: Person, role: Role?, disabled
   admin = @as_admin(by) else return
   edit member = @people.get(whom) else return
   body = json.object().put("role", role).put("disabled", disabled).finish()
-  expect change(admin, "/members/{member.id}", body).status() == if by == whom { 403 } else { 204 }
+  expect change_member(admin, "/members/{member.id}", body).status()
+    == if by == whom { 403 } else { 204 }
   if by == whom { return }
 
   member.role = role else member.role
@@ -95,7 +97,7 @@ fn RosterModel.change(edit self, by: Person, whom: Person, role: Role?, disabled
 fn RosterModel.use_left_session(self, of: Person, whom: Person, route: PasswordRoute) {
   admin = @as_admin(of) else return
   member = @people.get(whom) else return
-  expect is_bad_password(route.send(admin, "/members/{member.id}", wrong))
+  expect is_bad_password(route.send(admin, "/members/{member.id}", wrong_password))
   wait(1m)
 }
 

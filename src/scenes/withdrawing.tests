@@ -4,9 +4,9 @@ import server/scenarios {
   anonymous, becomes_true, checkpoint, count_writes_containing, kill, start, wait,
 }
 import /src/main { with_server }
-import ./helpers/dataset_calls { answers_of, excluding, held_ids, make }
+import ./helpers/dataset_calls { answers_of, excluding, held_ids, make_dataset }
 import ./helpers/guessing { PasswordRoute, guess_in_turn }
-import ./helpers/people { change, member_path, password_of, sign_in, wrong }
+import ./helpers/people { change_member, member_path, password_of, sign_in, wrong_password }
 import ./helpers/replies { is_bad_password, is_refused, listed_ids, needs_password }
 import ./helpers/reviews { comparison, exported, figures_at, read_to_end, stall }
 import ./helpers/runs {
@@ -150,7 +150,10 @@ test "withdrawing one's own run needs no password, but a wrong one is refused be
       }
     }
 
-    for id in [1, 3, 99] { expect is_bad_password(withdraw(ann, id, password: wrong)) }
+    for id in [1, 3, 99] {
+      expect is_bad_password(withdraw(ann, id, password: wrong_password))
+    }
+
     expect is_bad_password(ann.post("/runs/x/withdrawal", `{"reason":"x","password":""}`))
     expect withdraw(rae, 99).body == missing.body
 
@@ -186,8 +189,11 @@ test "a reviewer who loses her role or session while her password is held back w
     Lab { root, rae, .. } = set_up_lab()
     rae_path = member_path("rae")
     _ = guess_in_turn(rae, "", List.filled(5, PasswordRoute.withdraw))
-    (removed, late) =
-      race(500ms, () => change(root, rae_path, removal), () => withdraw_with_own_password(rae, 1))
+    (removed, late) = race(
+      500ms,
+      () => change_member(root, rae_path, removal),
+      () => withdraw_with_own_password(rae, 1),
+    )
 
     expect removed.status() == 204 and late.status() == refusal and withdrawn_ids(root) == []
   })
@@ -236,7 +242,7 @@ test "a comparison's row goes once it has no run left" {
 test "an admin can withdraw a disabled member's runs" {
   with_server(() => {
     Lab { root, rae, ann, bo, .. } = set_up_lab()
-    expect change(root, member_path("bo"), `{"disabled":true}`).status() == 204
+    expect change_member(root, member_path("bo"), `{"disabled":true}`).status() == 204
     expect withdraw(bo, 3).status() == 401
     for (caller, id) in [(root, 3), (root, 4), (root, 6), (ann, 1)] {
       expect withdraw_with_own_password(caller, id).status() == 200
@@ -266,14 +272,14 @@ test "a retry doesn't bring a withdrawn run back, but it can be recorded again" 
 test "a dataset keeps its runs, byte for byte, even once they've all been withdrawn" {
   with_server(() => {
     Lab { rae, sam, .. } = set_up_lab()
-    expect make(rae, "paper-1", excluding([3])).status() == 201
+    expect make_dataset(rae, "paper-1", excluding([3])).status() == 201
     (saved, listed) = (answers_of(sam, "paper-1"), sam.get("/datasets").body)
     for id in 1..=6 {
       expect withdraw_with_own_password(rae, id).status() == 200
       expect answers_of(sam, "paper-1") == saved and sam.get("/datasets").body == listed
     }
 
-    expect comparison(sam) == [] and is_refused(make(rae, "x"), 422, "no_runs")
+    expect comparison(sam) == [] and is_refused(make_dataset(rae, "x"), 422, "no_runs")
   })
 }
 
@@ -281,11 +287,12 @@ test "a new dataset doesn't pick a withdrawn run" {
   with_server(() => {
     Lab { rae, .. } = set_up_lab()
     for id in [4, 5] { expect withdraw_with_own_password(rae, id).status() == 200 }
-    expect make(rae, "all").int_at("run_count") == 4 and held_ids(rae, "all") == [6, 1, 2, 3]
+    expect make_dataset(rae, "all").int_at("run_count") == 4
+      and held_ids(rae, "all") == [6, 1, 2, 3]
 
-    stray = make(rae, "x", excluding([1, 4]))
+    stray = make_dataset(rae, "x", excluding([1, 4]))
     expect is_refused(stray, 422, "bad_exclusion") and stray.int_at("id") == 4
-    emptied = make(rae, "x", `"devices":["sda","sdb"]`)
+    emptied = make_dataset(rae, "x", `"devices":["sda","sdb"]`)
     expect is_refused(emptied, 422, "no_runs")
     expect emptied.text_at("error") == "no run is left for device sdb"
   })
@@ -332,7 +339,7 @@ test "a reviewer who's made a member can't finish withdrawing another's run" {
     (rae_path, slow) = (member_path("rae"), rae.with_slow_body(2s))
     (demoted, late) = race(
       1s,
-      () => change(root, rae_path, `{"role":"member"}`),
+      () => change_member(root, rae_path, `{"role":"member"}`),
       () => withdraw_with_own_password(slow, 1),
     )
     expect demoted.status() == 204 and late.status() == 403
@@ -347,7 +354,7 @@ test "a run that's withdrawn as a dataset is made is in for good, or was never p
     root = sign_in("root")
     for device in ["sda", "sdb"] { _ = record(root, run_json(["0+512"], device)) }
     (made, withdrawn) =
-      race(lead, () => make(root, "x", `"devices":["sda","sdb"]`), () => withdraw(root, 2))
+      race(lead, () => make_dataset(root, "x", `"devices":["sda","sdb"]`), () => withdraw(root, 2))
 
     expect withdrawn.status() == 200
     if made.status() == 201 {

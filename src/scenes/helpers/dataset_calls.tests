@@ -4,7 +4,7 @@ import server/scenarios { Reply, TestClient }
 import ./replies { rows_of }
 
 // `fields` are the others of the body, as in `"block_size":512`.
-pub fn make(reviewer: TestClient, name: Str, fields: Str = "") -> Reply {
+pub fn make_dataset(reviewer: TestClient, name: Str, fields: Str = "") -> Reply {
   comma = if fields.is_empty() { "" } else { "," }
   reviewer.post("/datasets", "\{\"name\":{json.quote(name)}{comma}{fields}}")
 }

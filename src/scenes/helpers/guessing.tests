@@ -1,7 +1,7 @@
 // Sending a password, right or wrong, to each route that takes one.
 import json
 import server/scenarios { Reply, TestClient }
-import ./people { with_admin_password, wrong }
+import ./people { with_admin_password, wrong_password }
 import ./replies { is_bad_password }
 import ./runs { withdraw }
 
@@ -25,7 +25,7 @@ pub fn PasswordRoute.send(self, caller: TestClient, target_path: Str, password: 
 pub fn guess_in_turn(caller: TestClient, target_path: Str, routes: [PasswordRoute]) -> List<Bool> {
   routes.map(route => {
     began = Clock.monotonic()
-    expect is_bad_password(route.send(caller, target_path, wrong))
+    expect is_bad_password(route.send(caller, target_path, wrong_password))
     Clock.monotonic() - began >= 1s
   })
 }

@@ -6,7 +6,7 @@ import ./replies { listed_names }
 
 pub fn password_of(name: Str) -> Text { "the password of {name}" }
 
-pub const wrong = "not anyone's password"
+pub const wrong_password = "not anyone's password"
 
 pub fn try_sign_in(name: Str, password: Str) -> Reply {
   anonymous().post("/sessions", json.object().put("name", name).put("password", password).finish())
@@ -34,7 +34,7 @@ pub fn invite(admin: TestClient, name: Str, role: Role = :member) -> Reply {
   admin.post("/members", with_admin_password(body, password_of(admin.name)))
 }
 
-pub fn change(admin: TestClient, path: Str, changes: Str) -> Reply {
+pub fn change_member(admin: TestClient, path: Str, changes: Str) -> Reply {
   admin.patch(path, with_admin_password(changes, password_of(admin.name)))
 }
 
