@@ -1,6 +1,7 @@
 // Starts the real server beside an empty database, on a simulated network and clock. The tests that
 // call it are in scenes/, by subject.
 import server/db { Schema }
+import server/scenarios { anonymous }
 import server/test_db
 import ./scenes/helpers/people { invite, sign_in }
 
@@ -10,6 +11,13 @@ const first_admin = ["ADMIN_NAME=root", "ADMIN_PASSWORD=the password of root"]
 
 pub fn with_server(scene: fn()) {
   test_db.run(main, database.Migrations.steps, settings: first_admin, scene)
+}
+
+test "anyone can ask whether the server is up" {
+  with_server(() => {
+    health = anonymous().get("/healthz")
+    expect health.status() == 200 and health.body == "ok"
+  })
 }
 
 test "a member who had runs before codes were recorded counts as having joined" {

@@ -79,6 +79,16 @@ test "a spreadsheet neither runs a device's name nor rounds a large total" {
   })
 }
 
+test "an export marks 1/2 and a 16-digit number, but not MAR12 or a 15-digit one" {
+  with_server(() => {
+    (ann, rae) = (add_member("ann"), add_member("rae", :reviewer))
+    _ = record(ann, run_json(["0+512"], "1/2", 4096, 1_000_000_000_000_000))
+    _ = record(ann, run_json(["0+512"], "MAR12", 4096, 999_999_999_999_999))
+    expect exported(rae)[1..].map(row => "{row[3]} {row[6]}")
+      == ["'1/2 '1000000000000000", "MAR12 999999999999999"]
+  })
+}
+
 // ## Stalled downloads
 
 fn can_export_within(limit: Duration, reviewer: TestClient) -> Bool {

@@ -3,8 +3,8 @@ import url
 import server/scenarios { anonymous }
 import /src/main { with_server }
 import ./helpers/dataset_calls { make_dataset }
-import ./helpers/people { sign_in }
-import ./helpers/replies { is_refused_for }
+import ./helpers/people { add_member, sign_in }
+import ./helpers/replies { is_refused_for, listed_names }
 import ./helpers/reviews { comparison }
 import ./helpers/runs { Lab, record, run_json, set_up_lab }
 
@@ -43,6 +43,42 @@ test "a filter with no value is refused, and doesn't pick every run" {
       for query in ["{field}=", "{field}"] {
         expect is_refused_for(rae.get("/comparison?{query}"), field)
       }
+    }
+  })
+}
+
+test "a page's limit is from 1 to 100" {
+  with_server(() => {
+    rae = set_up_lab().rae
+    expect make_dataset(rae, "all").status() == 201
+    for path in ["/runs?limit=0", "/runs?limit=101", "/datasets?limit=0"] {
+      expect is_refused_for(rae.get(path), "limit")
+    }
+
+    expect rae.get("/runs?limit=100").status() == 200
+  })
+}
+
+test "a route that takes no filter ignores a parameter that it doesn't know" {
+  with_server(() => {
+    rae = set_up_lab().rae
+    expect make_dataset(rae, "all").status() == 201
+    expect listed_names(rae.get("/datasets?x=1")) == ["all"]
+    shown = rae.get("/runs/1?x=1")
+    expect shown.int_at("id") == 1 and shown.body == rae.get("/runs/1").body
+  })
+}
+
+test "an unknown parameter is named before a bad filter, a bad limit or a missing dataset" {
+  with_server(() => {
+    rae = add_member("rae", :reviewer)
+    for (path, field) in [
+      ("/datasets/nope/comparison?x=1", "x"),
+      ("/datasets/nope/comparison?limit=0", "limit"),
+      ("/runs?limit=0&block_size=0&x=1", "x"),
+      ("/runs?limit=0&block_size=0", "block_size"),
+    ] {
+      expect is_refused_for(rae.get(path), field)
     }
   })
 }

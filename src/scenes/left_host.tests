@@ -3,6 +3,7 @@ import json
 import tasks
 import server/scenarios { Reply, TestClient, anonymous, as_user, becomes_true, set_peer, wait }
 import server/test_db
+import /src/access { Role }
 import /src/main { with_server }
 import ./helpers/dataset_calls { make_dataset }
 import ./helpers/guessing { PasswordRoute }
@@ -260,6 +261,21 @@ test "a sign-in ends no session if it's refused, or doesn't ask to" {
     for host in [first, as_user("ann").with_login(second), sign_in("ann")] {
       expect host.get("/sessions").int_at("items.size") == 3
     }
+  })
+}
+
+test "a sign-in that ends a member's other sessions changes nothing else about anyone" {
+  with_server(() => {
+    root = sign_in("root")
+    for (name, role) in [("rae", Role.reviewer), ("ann", :member), ("bo", :member)] {
+      _ = add_member(name, role)
+    }
+
+    roster = root.get("/members").body
+    ann = as_user("ann").with_login(sign_in_alone("ann"))
+    expect ann.get("/comparison").status() == 403 and ann.get("/members").status() == 403
+    expect root.get("/members").body == roster
+    expect try_sign_in("ann", password_of("ann")).status() == 201
   })
 }
 

@@ -4,6 +4,7 @@ import server/scenarios { anonymous }
 import server/test_db
 import /src/main { with_server }
 import ./helpers/people { add_member, sign_in }
+import ./helpers/replies { is_refused, listed_ids }
 import ./helpers/reviews { exported }
 import ./helpers/runs { half, most, record, run_json }
 import ./helpers/tables { count_saved_runs, execute }
@@ -107,6 +108,42 @@ test "a retry with the same idempotency key doesn't record a run twice" {
     _ = simulate(only: [:lost_reply], () => root.post("/runs", run_json(["0+512"])))
     expect root.post("/runs", run_json(["0+512"])).status() == 201
     expect count_saved_runs() == 1
+  })
+}
+
+test "an idempotency key belongs to one member, in any of their sessions, and to one run" {
+  with_server(() => {
+    (ann, bo, rae) = (add_member("ann"), add_member("bo"), add_member("rae", :reviewer))
+    (body, faster) = (run_json(["0+512"], "sda", 4096, 100), run_json(["0+512"], "sda", 4096, 200))
+    for host in [ann, sign_in("ann")] {
+      recorded = host.with_header("idempotency-key", "k").post("/runs", body)
+      expect recorded.status() == 201 and recorded.int_at("id") == 1
+    }
+
+    expect is_refused(
+      ann.with_header("idempotency-key", "k").post("/runs", faster),
+      409,
+      "key_reused",
+    )
+    bos = bo.with_header("idempotency-key", "k").post("/runs", body)
+    expect bos.status() == 201 and bos.int_at("id") != 1
+
+    page = rae.get("/runs")
+    expect listed_ids(page) == [bos.int_at("id"), 1]
+    expect page.text_at("items.0.member") == "bo" and page.text_at("items.1.member") == "ann"
+  })
+}
+
+test "a rejected run doesn't use up its idempotency key" {
+  with_server(() => {
+    ann = add_member("ann").with_header("idempotency-key", "j")
+    expect is_refused(ann.post("/runs", run_json(["1+512"], "sda", 4096, 100)), 422, "misaligned")
+
+    mended = run_json(["0+512"], "sda", 4096, 100)
+    (first, again) = (ann.post("/runs", mended), ann.post("/runs", mended))
+    expect first.status() == 201 and again.status() == 201
+    expect again.int_at("id") == first.int_at("id")
+    expect listed_ids(ann.get("/runs")) == [first.int_at("id")]
   })
 }
 

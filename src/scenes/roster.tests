@@ -3,7 +3,7 @@ import tasks
 import /src/main { with_server }
 import ./helpers/people {
   add_member, change_member, invite, is_signed_in, join, member_path, new_code, password_of,
-  sign_in, try_sign_in,
+  roster_field, sign_in, try_sign_in,
 }
 import ./helpers/replies { listed_names }
 import ./helpers/runs { record, run_json }
@@ -138,6 +138,21 @@ test "a new code replaces a forgotten password, and keeps the member's role" {
     expect join(code, "a password to remember").status() == 204
     expect try_sign_in("rae", "a password to remember").status() == 201
     expect root.get("/members").text_at("items.1.role") == "reviewer"
+  })
+}
+
+test "a member is shown as invited from when they're given a code until they use it" {
+  with_server(() => {
+    root = sign_in("root")
+    invitation = invite(root, "kim").text_at("code")
+    expect roster_field("kim", "invited") == "true"
+    expect join(invitation, password_of("kim")).status() == 204
+    expect roster_field("kim", "invited") == "false"
+
+    replacement = new_code(root, member_path("kim")).text_at("code")
+    expect roster_field("kim", "invited") == "true"
+    expect join(replacement, "a new password").status() == 204
+    expect roster_field("kim", "invited") == "false"
   })
 }
 

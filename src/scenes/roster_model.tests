@@ -5,8 +5,8 @@ import /src/access { Role }
 import /src/main { with_server }
 import ./helpers/guessing { PasswordRoute }
 import ./helpers/people {
-  add_member, change_member, invite, join, member_id, new_code, password_of, sign_in, try_sign_in,
-  wrong_password,
+  add_member, change_member, invite, join, new_code, password_of, roster_field, sign_in,
+  try_sign_in, wrong_password,
 }
 import ./helpers/replies { is_bad_password }
 
@@ -133,7 +133,7 @@ test "admins' changes and their codes let in just the people that a plain model 
     _ = add_member("ada", :admin)
     var model = RosterModel { people: Map() }
     for person in [Person.root, :ada] {
-      id = member_id(person.name)
+      id = roster_field(person.name, "id")
       model.people[person] = ModelMember { id, role: :admin, has_joined: true, has_password: true }
     }
 

@@ -1,5 +1,5 @@
 // Signing in and out, and how long a session lasts.
-import server/scenarios { as_user, kill, start }
+import server/scenarios { as_user, kill, start, wait }
 import /src/main { with_server }
 import ./helpers/people { add_member, is_signed_in, password_of, sign_in, try_sign_in }
 import ./helpers/timing { skip_time }
@@ -12,6 +12,21 @@ test "only the right name and password get a token" {
     expect signed_in.status() == 201 and not signed_in.text_at("token").is_empty()
     expect try_sign_in("root", "another password").status() == 401
     expect try_sign_in("nobody", password_of("root")).status() == 401
+  })
+}
+
+test "each session is listed as the current one to its own host, and to no other" {
+  with_server(() => {
+    first = add_member("ann")
+    wait(2s)
+    for own, host in [first, sign_in("ann")] {
+      page = host.get("/sessions")
+      expect page.int_at("items.size") == 2
+      oldest_first = [0, 1].sorted_by(at => page.text_at("items.{at}.started_at"))
+      for turn, at in oldest_first {
+        expect page.json_at("items.{at}.is_current") == "{turn == own}"
+      }
+    }
   })
 }
 

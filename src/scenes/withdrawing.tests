@@ -6,7 +6,9 @@ import server/scenarios {
 import /src/main { with_server }
 import ./helpers/dataset_calls { answers_of, excluding, held_ids, make_dataset }
 import ./helpers/guessing { PasswordRoute, guess_in_turn }
-import ./helpers/people { change_member, member_path, password_of, sign_in, wrong_password }
+import ./helpers/people {
+  add_member, change_member, member_path, password_of, sign_in, wrong_password,
+}
 import ./helpers/replies { is_bad_password, is_refused, listed_ids, needs_password }
 import ./helpers/reviews { comparison, exported, figures_at, read_to_end, stall }
 import ./helpers/runs {
@@ -161,6 +163,16 @@ test "withdrawing one's own run needs no password, but a wrong one is refused be
     expect withdraw_with_own_password(ann, 2).status() == 200
     expect record(rae, run_json(["0+512"])) == 7 and withdraw(rae, 7).status() == 200
     expect withdrawn_ids(rae) == [7, 2, 1]
+  })
+}
+
+test "a password that's null counts as not sent" {
+  with_server(() => {
+    (ann, rae) = (add_member("ann"), add_member("rae", :reviewer))
+    expect record(ann, run_json(["0+512"], "sda", 4096, 100)) == 1
+    body = `{"reason": "mistyped", "password": null}`
+    expect needs_password(rae.post("/runs/1/withdrawal", body))
+    expect ann.post("/runs/1/withdrawal", body).status() == 200
   })
 }
 

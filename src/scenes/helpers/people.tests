@@ -53,10 +53,11 @@ pub fn add_member(name: Str, role: Role = :member) -> TestClient {
   sign_in(name)
 }
 
-pub fn member_id(name: Str) -> Text {
+// Returns one field of a member, as GET /members shows it.
+pub fn roster_field(name: Str, field: Str) -> Text {
   roster = sign_in("root").get("/members")
   at = listed_names(roster).find_where(listed => listed == name) else panic("no such member")
-  roster.text_at("items.{at}.id")
+  roster.text_at("items.{at}.{field}")
 }
 
-pub fn member_path(name: Str) -> Text { "/members/{member_id(name)}" }
+pub fn member_path(name: Str) -> Text { "/members/{roster_field(name, "id")}" }
