@@ -97,7 +97,7 @@ fn all_runs(reviewer: Reviewer) -> sql.Rows<Runs> { Runs.whole().for_staff(revie
 
 // The runs that count in a comparison, an export or a new dataset. With `not exists`, Postgres
 // would sort every run for each page of a comparison, and not follow the index.
-pub fn accepted_runs(reviewer: Reviewer) -> sql.Rows<Runs> {
+pub fn unwithdrawn_runs(reviewer: Reviewer) -> sql.Rows<Runs> {
   all_runs(reviewer).where("""
     not id <@ (
       select coalesce(range_agg(int8range(withdrawal.run_id, withdrawal.run_id + 1)), int8multirange())

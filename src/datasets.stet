@@ -53,7 +53,7 @@ fn make(reviewer: Reviewer, new: NewDataset) -> Response {
   picked = db.snapshot(tx => {
     taken = tx.one<Int>("select id from {access.all_datasets(reviewer)} where name = {new.name}")
     if taken is not none { fail error.conflict(code: "taken") }
-    picking.pick(edit tx, access.accepted_runs(reviewer), new.choice.value)
+    picking.pick(edit tx, access.unwithdrawn_runs(reviewer), new.choice.value)
   }) catch Refusal(refusal) {
     return http.json(422, json.encode(explain(refusal)))
   }

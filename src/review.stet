@@ -1,4 +1,4 @@
-// What reviewers do with everyone's accepted runs, or with a dataset's.
+// Comparing and exporting the lab's runs that haven't been withdrawn, or a dataset's.
 import csv { Csv }
 import error
 import json { Json }
@@ -68,7 +68,7 @@ fn compare(
   filter: Filter,
   paging: Paging,
 ) -> Page<Figures> {
-  compare_runs(filter.applied_to(access.accepted_runs(reviewer), strict), paging)
+  compare_runs(filter.applied_to(access.unwithdrawn_runs(reviewer), strict), paging)
 }
 
 fn compare_dataset(
@@ -91,7 +91,7 @@ fn export_runs(
   strict: Strict<NoPaging>,
   filter: Filter,
 ) {
-  runs = filter.applied_to(access.accepted_runs(reviewer), strict)
+  runs = filter.applied_to(access.unwithdrawn_runs(reviewer), strict)
   export(reviewer, edit out, "runs.csv", in_export_order(runs))
 }
 

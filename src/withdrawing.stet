@@ -1,4 +1,4 @@
-// Withdrawing a run that was mistyped. It stays on show, but no longer counts as accepted.
+// Withdrawing a run that was mistyped. It stays on show, but is left out of the lab's figures.
 import error
 import json { Json }
 import server/account
