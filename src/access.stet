@@ -16,7 +16,8 @@ import server/tables
 import server/verbs
 import ./database { accounts }
 import ./iovec
-import ./verdict { AcceptedRun, Reason, Run }
+import ./names { DatasetName, Reason }
+import ./verdict { AcceptedRun, Run }
 
 // ## Callers
 
@@ -206,10 +207,6 @@ pub fn insert_withdrawal(edit tx: Tx, by: Withdrawer, run_id: Int, reason: Reaso
 
 pub type Datasets {}
 Datasets is tables.Shared { name = "dataset" }
-
-pub type DatasetName = Text
-  where 1 <= it.size <= 64 and it.bytes.all(byte => byte is 'a'..='z' | '0'..='9' | '-'),
-    "needs 1 to 64 of a-z, 0-9 and -"
 
 pub fn all_datasets(_: Reviewer) -> sql.Rows<Datasets> { Datasets.rows().read_only() }
 

@@ -9,7 +9,8 @@ import server/members_sql
 import server/row
 import server/slots
 import server/verbs { Verbs }
-import ./access { DatasetName, DatasetRow, Reviewer }
+import ./access { DatasetRow, Reviewer }
+import ./names { DatasetName }
 import ./picking { Choice, Picked, Refusal }
 import ./results { Paging }
 

@@ -6,12 +6,8 @@ import server/db { Tx }
 import server/members_sql
 import server/row
 import ./access { Runs }
-import ./verdict { BlockSize, Device, Reason }
-
-// This is looser than the rule that members join by, so that it never refuses one of their names.
-type MemberName = Text
-  where 1 <= it.size <= 1024 and not it.bytes.any(byte => byte is 0..=31 | 127),
-    "isn't a name that a member could have"
+import ./names { Device, MemberName, Reason }
+import ./verdict { BlockSize }
 
 type Devices = List<Device> where not it.is_empty(), "needs at least one device"
 type Members = List<MemberName> where not it.is_empty(), "needs at least one member"

@@ -12,7 +12,8 @@ import server/members_sql
 import server/owned
 import server/verbs { Verbs }
 import ./access { Runs }
-import ./verdict { BlockSize, Device }
+import ./names { Device }
+import ./verdict { BlockSize }
 
 pub fn add_routes(edit router: http.Router<Text>) {
   router.read("GET /runs", list_runs)

@@ -8,7 +8,8 @@ import server/http
 import server/sheets
 import server/slots
 import server/verbs { Verbs }
-import ./access { DatasetName, Reviewer, Runs }
+import ./access { Reviewer, Runs }
+import ./names { DatasetName }
 import ./results { Filter, NoPaging, Paging, Strict, Summary }
 
 pub fn add_routes(edit router: http.Router<Text>) {

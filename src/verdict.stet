@@ -1,16 +1,8 @@
 // Decides whether a run is accepted. Only this module can make an AcceptedRun.
 import json { Json }
 import u128 { U128 }
-import server/account
 import ./iovec { Alignment, Crossing, Overlap, Segment }
-
-// Runs are compared by this name, so two that look the same shouldn't differ by a hidden character.
-pub type Device = Text
-  where 1 <= it.char_count() <= 200 and account.is_visible_name(it),
-    "needs 1 to 200 visible characters, with no space at either end"
-
-// Why a run was withdrawn, or excluded from a dataset. It follows the same rules.
-pub type Reason = Device
+import ./names { Device }
 
 pub type BlockSize = Int where it >= 1
 pub type Throughput = Int where it >= 0

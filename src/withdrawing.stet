@@ -7,8 +7,8 @@ import server/http { MaybeStaff, Request, Response }
 import server/members
 import server/verbs { Verbs }
 import ./access
+import ./names { Reason }
 import ./results { Entry }
-import ./verdict { Reason }
 
 pub fn add_routes(edit router: http.Router<Text>) {
   router.with(members.slow, group => group.write("POST /runs/:id/withdrawal", withdraw))

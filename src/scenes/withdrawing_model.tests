@@ -1,7 +1,7 @@
 // Generated withdrawals, against a plain model.
 import server/test_db
 import /src/main { with_server }
-import /src/verdict
+import /src/names
 import ./helpers/people { password_of }
 import ./helpers/replies { is_bad_password, is_refused, needs_password }
 import ./helpers/reviews { comparison, exported }
@@ -15,7 +15,7 @@ type Withdrawer = ann | bo | rae | root
 type RunId = Int where 1 <= it <= 9
 
 // Each attempt may send anyone's password, or none.
-type Attempts = List<(Withdrawer, RunId, verdict.Reason, Withdrawer?)> where it.size <= 10
+type Attempts = List<(Withdrawer, RunId, names.Reason, Withdrawer?)> where it.size <= 10
 
 test "each withdrawal gets a plain model's answer, and changes only what the model does" (
   attempts: Attempts,
