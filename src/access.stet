@@ -4,7 +4,6 @@
 import error
 import json { Json }
 import sql
-import u128 { U128 }
 import server/account
 import server/db { Tx }
 import server/http { MaybeStaff, Request, SignedIn, Staff }
@@ -15,9 +14,8 @@ import server/rules
 import server/tables
 import server/verbs
 import ./database { accounts }
-import ./iovec
 import ./names { DatasetName, Reason }
-import ./verdict { AcceptedRun, Run }
+import ./run_row { RunRow }
 
 // ## Callers
 
@@ -112,47 +110,10 @@ pub fn visible_runs(user: MaybeStaff<Text>) -> sql.Rows<Runs> {
   Runs.readable(user.caller.owner())
 }
 
-// The columns of a new row that come from the run itself.
-pub data RunRow {
-  device: Text,
-  block_size: Int,
-  alignment: Int,
-  bytes_per_second: Int,
-  list_count: Int,
-  segment_count: Int,
-  total_bytes: U128,
-  lists: Text,
-}
-
-pub spec fn RunRow.holds(self, run: Run) -> Bool {
-  @device == run.device
-    and @block_size == run.block_size
-    and @alignment == run.alignment
-    and @bytes_per_second == run.bytes_per_second
-    and @list_count == run.lists.size
-    and @segment_count == run.lists.sum(list => list.size)
-    and @total_bytes.value() == run.lists.sum(list => iovec.true_total(list))
-    and json.spells(@lists, run.lists)
-}
-
-// Returns the new run's id.
-pub fn save_run(edit tx: Tx, member: SignedIn<Text>, accepted: AcceptedRun) -> Int {
-  run = accepted.run
-  insert_run(edit tx, member, RunRow {
-    device: run.device,
-    block_size: run.block_size,
-    alignment: run.alignment,
-    bytes_per_second: run.bytes_per_second,
-    list_count: run.lists.size,
-    segment_count: run.lists.sum(list => list.size),
-    total_bytes: accepted.total_bytes(),
-    lists: json.encode(run.lists),
-  })
-}
-
-// This is the only write to the table, and main.stet claims that it's only given a sound run. So no
-// read has to filter out the others. A proof can't see into SQL, so keep any logic out of this.
-fn insert_run(edit tx: Tx, member: SignedIn<Text>, run: RunRow) -> Int {
+// Returns the new run's id. This is the only write to the table, and main.stet claims that it's
+// only given a sound run, so no read has to filter out the others. A proof can't see into SQL, so
+// keep any logic out of this.
+pub fn insert_run(edit tx: Tx, member: SignedIn<Text>, run: RunRow) -> Int {
   row.required(tx.execute_one<Int>("""
     insert into {Runs.writable(member.owner())} (
       device, block_size, alignment, bytes_per_second,

@@ -5,6 +5,7 @@ import server/db { Tx }
 import server/http { Response, SignedIn }
 import server/verbs { Verbs }
 import ./access
+import ./run_row { RunRow }
 import ./verdict { Rejection, Run }
 
 const large_runs = http.Options {
@@ -53,7 +54,8 @@ fn record(member: SignedIn<Text>, edit tx: Tx, take run: Run) -> Outcome {
   claim access.insert_run.calls.size <= if verdict.is_sound(old run) { 1 } else { 0 }
 
   match verdict.judge(run) {
-    :accepted(accepted) => :recorded(Recorded { id: access.save_run(edit tx, member, accepted) })
+    :accepted(accepted) =>
+      :recorded(Recorded { id: access.insert_run(edit tx, member, RunRow(accepted)) })
     :rejected(rejection) => :rejected(rejection)
   }
 }
