@@ -4,17 +4,15 @@
 import error
 import json { Json }
 import sql
-import server/account
 import server/db { Tx }
-import server/http { MaybeStaff, Request, SignedIn, Staff }
+import server/http { MaybeStaff, SignedIn, Staff }
 import server/members
-import server/members_sql
 import server/row
-import server/rules
 import server/tables
 import server/verbs
 import ./database { accounts }
 import ./names { DatasetName, Reason }
+import ./passwords { ConfirmedPassword }
 import ./run_row { RunRow }
 
 // ## Callers
@@ -37,30 +35,17 @@ pub Admin is verbs.Caller<Text> {
 }
 
 pub fn Admin.id(self) -> Str { @staff.id }
-
-// Its route has to be under `members.slow`. The library counts wrong guesses together with those on
-// POST /password.
-fn confirm_password(request: Request, caller: SignedIn<Text>, password: account.Password) {
-  members.confirm_password(request, caller, password, accounts) catch e {
-    // If the session has just ended, even the right password is refused. This then fails with 401.
-    _ = members_sql.list_sessions(request, rules.caller(caller), accounts)
-    fail e
-  }
-}
-
-// A session may have been left on a shared host, so main.stet claims that this comes before either
-// permission below.
-pub fn Admin.confirm_password(self, request: Request, password: account.Password) {
-  confirm_password(request, http.caller_of_staff(@staff), password)
-}
+pub fn Admin.caller(self) -> SignedIn<Text> { http.caller_of_staff(@staff) }
 
 // It covers someone who was invited as an admin. An invitation can't touch the caller's own
 // account, or any other that has a password.
-pub fn Admin.permission_to_invite(self) -> members.Permission { members.allowed_by_app() }
+pub fn Admin.permission_to_invite(self, _: ConfirmedPassword) -> members.Permission {
+  members.allowed_by_app()
+}
 
 // It covers other admins, since they can leave the lab too. It doesn't cover the caller, whose role
 // the library checks again in the transaction, so the lab can't lose its last admin.
-pub fn Admin.permission_over(self, member_id: Str) -> members.Permission {
+pub fn Admin.permission_over(self, member_id: Str, _: ConfirmedPassword) -> members.Permission {
   if member_id == @staff.id {
     fail error.forbidden("only another admin can change your account")
   }
@@ -133,32 +118,25 @@ Withdrawals is tables.Shared { name = "withdrawal" }
 // Whoever may see a run may see its withdrawal, so join these to runs that the caller may see.
 pub fn withdrawals() -> sql.Rows<Withdrawals> { Withdrawals.rows().read_only() }
 
-// Only `withdrawer` makes one, so `has_given_password` means that it was right.
-pub check Withdrawer { user: read MaybeStaff<Text>, pub readonly has_given_password: Bool }
-
-// Fails with 403 if there's a password, and it's wrong.
-pub fn withdrawer(
-  request: Request,
-  user: MaybeStaff<Text>,
-  password: account.Password?,
-) -> Withdrawer {
-  if password is some(given) { confirm_password(request, user.caller, given) }
-  Withdrawer { user, has_given_password: password is not none }
-}
-
 // A session may have been left on a shared host, so by itself it only reaches its member's runs.
-pub fn withdrawable_runs(by: Withdrawer) -> sql.Rows<Runs> {
-  if by.has_given_password { visible_runs(by.user) } else { Runs.readable(by.user.caller.owner()) }
+pub fn withdrawable_runs(user: MaybeStaff<Text>, password: ConfirmedPassword?) -> sql.Rows<Runs> {
+  if password is none { Runs.readable(user.caller.owner()) } else { visible_runs(user) }
 }
 
 // This is the only write to the table. Returns false if there's no such run that they may withdraw,
 // or it has been withdrawn before.
-pub fn insert_withdrawal(edit tx: Tx, by: Withdrawer, run_id: Int, reason: Reason) -> Bool {
-  claim if not by.has_given_password { all_runs never called }
+pub fn insert_withdrawal(
+  edit tx: Tx,
+  user: MaybeStaff<Text>,
+  password: ConfirmedPassword?,
+  run_id: Int,
+  reason: Reason,
+) -> Bool {
+  claim if password is none { all_runs never called }
 
   added = tx.execute_and_count("""
     insert into {Withdrawals.rows()} (run_id, withdrawn_by, reason)
-    select id, {by.user.caller.id}, {reason} from {withdrawable_runs(by)} where id = {run_id}
+    select id, {user.caller.id}, {reason} from {withdrawable_runs(user, password)} where id = {run_id}
     on conflict (run_id) do nothing
     """)
   added == 1

@@ -54,8 +54,8 @@ claim never uses members.allowed_by_app except [
 claim before access.sign_out_everywhere inside members.log_in { account.authenticate returned _ }
 
 // Without the caller's password, a withdrawal never reaches past their own runs.
-claim before access.insert_withdrawal(_, by, _, _) inside http.run_route {
-  not by.has_given_password or members.confirm_password returned _
+claim before access.insert_withdrawal(_, _, password, _, _) inside http.run_route {
+  password is none or members.confirm_password returned _
 }
 
 // Nothing else writes to the database, apart from the library, for its members and sessions. The

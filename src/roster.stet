@@ -13,6 +13,7 @@ import server/verbs { Verbs }
 import ./access { Admin, Role }
 import ./codes
 import ./database { accounts }
+import ./passwords
 
 pub fn add_routes(edit router: http.Router<Text>) {
   router.read("GET /members", list_members)
@@ -47,9 +48,9 @@ data Changes is Json {
 
 // Someone who leaves is disabled and not removed, so that their runs keep their name.
 fn change_member(admin: Admin, request: Request, id: Str, changes: Changes) {
-  admin.confirm_password(request, changes.admin_password)
+  password = passwords.confirm(request, admin.caller(), changes.admin_password)
   error.check(changes.role is not none or changes.disabled is not none, "give a role or disabled")
-  permission = admin.permission_over(id)
+  permission = admin.permission_over(id, password)
   db.transaction(tx => {
     if changes.disabled == true { members.disable(edit tx, id, permission, accounts) }
     if changes.disabled == false { members.enable(edit tx, id, permission, accounts) }
@@ -69,8 +70,8 @@ fn change_member(admin: Admin, request: Request, id: Str, changes: Changes) {
 data Invitee is Json { admin_password: account.Password, name: Text, role: Role = :member }
 
 fn invite(admin: Admin, request: Request, invitee: Invitee) -> Response {
-  admin.confirm_password(request, invitee.admin_password)
-  permission = admin.permission_to_invite()
+  password = passwords.confirm(request, admin.caller(), invitee.admin_password)
+  permission = admin.permission_to_invite(password)
   db.transaction(tx => {
     code = auth.new_token()
     member = password_reset.invite_by_hand(edit tx, invitee.name, code, permission, accounts)
@@ -84,8 +85,8 @@ data Confirmation is Json { admin_password: account.Password }
 
 // For a lost code or a forgotten password. The member's old password and sessions end.
 fn invite_again(admin: Admin, request: Request, id: Str, given: Confirmation) -> Response {
-  admin.confirm_password(request, given.admin_password)
-  permission = admin.permission_over(id)
+  password = passwords.confirm(request, admin.caller(), given.admin_password)
+  permission = admin.permission_over(id, password)
   db.transaction(tx => {
     member = error.found(tx.find<members_sql.MemberName>(members_sql.member_names(), id))
     members.set_password(edit tx, id, members.no_password(), permission, accounts)

@@ -8,6 +8,7 @@ import server/members
 import server/verbs { Verbs }
 import ./access
 import ./names { Reason }
+import ./passwords
 import ./results { Entry }
 
 pub fn add_routes(edit router: http.Router<Text>) {
@@ -23,14 +24,15 @@ fn withdraw(
   id: http.Later<Int>,
   new: NewWithdrawal,
 ) -> Response {
-  by = access.withdrawer(request, user, new.password)
+  password = new.password.map(given => passwords.confirm(request, user.caller, given))
   run_id = id.read() catch _ { fail error.not_found() }
   db.transaction(tx => {
-    is_first = access.insert_withdrawal(edit tx, by, run_id, new.reason)
+    is_first = access.insert_withdrawal(edit tx, user, password, run_id, new.reason)
     run = error.found(tx.find<Entry>(results.entries(access.visible_runs(user)), run_id))
     if is_first { return http.json(200, json.encode(run.shown())) }
 
-    if tx.one<Int>("select id from {access.withdrawable_runs(by)} where id = {run_id}") is none {
+    if tx.one<Int>("select id from {access.withdrawable_runs(user, password)} where id = {run_id}")
+        is none {
       fail error.forbidden("withdrawing another's run needs your password", code: "password_needed")
     }
 
