@@ -12,7 +12,8 @@ limits src/main.stet
   nobody may use db.unchecked
 
   // Before you list another function, see that it can't change who is in the lab without a
-  // permission from `allowed_by_app`, which src/main.stet claims needs the caller's password.
+  // permission from `allowed_by_app`. If it takes one, claim in src/main.stet that it needs the
+  // caller's password.
   nobody may use server/members except members.allowed_by_app, members.add_admin_from_env, members.log_in, members.Login.new, members.log_out, members.end_session, members.confirm_password, members.new_password, members.no_password, members.set_password, members.set_role, members.disable, members.enable, members.end_sessions
   nobody may use server/password_reset except password_reset.invite_by_hand, password_reset.finish
   only src/main may use members.add_admin_from_env

@@ -10,6 +10,7 @@ import server/db { Db }
 import server/http
 import server/members
 import server/members_sql
+import server/password_reset
 import server/session { Sessions }
 import server/session_sql
 import server/verbs { Verbs }
@@ -50,8 +51,19 @@ claim never uses members.allowed_by_app except [
   access.sign_out_everywhere,
 ]
 
-// That last one only ends sessions, and only in a sign-in whose password has been accepted.
+// That last one needs no session, and is only used in a sign-in whose password has been accepted.
 claim before access.sign_out_everywhere inside members.log_in { account.authenticate returned _ }
+
+// It may only end sessions, though its permission would allow more. So every other change that
+// takes a permission needs the confirmed password itself. These are all that package.stet allows.
+claim before password_reset.invite_by_hand inside http.run_route {
+  members.confirm_password returned _
+}
+
+claim before members.set_password inside http.run_route { members.confirm_password returned _ }
+claim before members.set_role inside http.run_route { members.confirm_password returned _ }
+claim before members.disable inside http.run_route { members.confirm_password returned _ }
+claim before members.enable inside http.run_route { members.confirm_password returned _ }
 
 // Without the caller's password, a withdrawal never reaches past their own runs.
 claim before access.insert_withdrawal(_, _, password, _, _) inside http.run_route {
