@@ -36,17 +36,7 @@ pub type Fault = total_overflow(Crossing) | misaligned(Int) | overlap(Overlap)
 // `list` is a position in the run's lists.
 pub data Rejection { list: Int, fault: Fault }
 
-spec fn is_true_of(rejection: Rejection, run: Run) -> Bool {
-  if not 0 <= rejection.list < run.lists.size { return false }
-  list = run.lists[rejection.list]
-  match rejection.fault {
-    :total_overflow(crossing) => iovec.is_first_crossing(list, crossing)
-    :misaligned(at) => 0 <= at < list.size and not iovec.is_aligned(list[at], run.alignment)
-    :overlap(pair) => iovec.is_overlap(list, pair)
-  }
-}
-
-// A run may have many faults, and NOTES.md says which one is named.
+// The run really has this fault, and of all its faults, it's the one that NOTES.md says to name.
 pub spec fn is_first_fault(rejection: Rejection, run: Run) -> Bool {
   if not 0 <= rejection.list < run.lists.size { return false }
   (earlier_lists, list) = (run.lists[..rejection.list], run.lists[rejection.list])
@@ -69,14 +59,7 @@ pub fn judge(take run: Run) -> Verdict {
   claim never panics
   claim (result is :accepted(_)) == is_sound(old run)
   claim if result is :accepted(accepted) { accepted.run == old run }
-  claim if result is :rejected(rejection) { is_true_of(rejection, old run) }
   claim if result is :rejected(rejection) { is_first_fault(rejection, old run) }
-
-  // The first list whose total is too large is always the one that's named.
-  claim every at, list in old run.lists {
-    iovec.fits_64_bits(list)
-      or result is :rejected(Rejection { list: named, fault: :total_overflow(_) }) and named <= at
-  }
 
   // A list that long nearly always has an overlap too, which would hide it. So totals go first.
   for at, list in run.lists {
