@@ -12,7 +12,7 @@ import server/verbs { Verbs }
 import ./access { DatasetRow, Reviewer }
 import ./names { DatasetName }
 import ./picking { Choice, Picked, Refusal }
-import ./results { Paging }
+import ./queries { Paging }
 
 const large_datasets = http.Options {
   time_limit: 5m,     // That includes its wait for a turn.

@@ -5,57 +5,17 @@ import format { Flat }
 import json { Json }
 import sql { Row }
 import u128 { U128 }
-import url
 import server/db { Page }
 import server/http { MaybeStaff, Request, Response }
 import server/members_sql
-import server/owned
 import server/verbs { Verbs }
 import ./access { Runs }
-import ./names { Device }
-import ./verdict { BlockSize }
+import ./queries { SentFilter, SentPaging }
 
 pub fn add_routes(edit router: http.Router<Text>) {
   router.read("GET /runs", list_runs)
   router.read("GET /runs/:id", show_run)
   router.read("GET /runs/:id/lists", show_lists)
-}
-
-// Reads a list's `after` and `limit` from the query string.
-pub type Paging = owned.Wanted<100>
-
-// As in ?device=sda&device=sdb&block_size=4096. With no device, it picks them all.
-pub data Filter { device: List<Device> = [], block_size: BlockSize? = none }
-
-// An empty `block_size` mustn't pick them all.
-pub Filter is http.Query { null_is_none = false }
-
-// The query has no parameter but a Filter's and a P's. The library would ignore any other, and a
-// mistyped filter would pick every run. Take this first, so that such a parameter is the one named.
-pub check Strict<P> {}
-pub data NoPaging is http.Query {}
-
-const names_of<T: http.Query>: List<Str> = format.names_of<T, http.InQuery>()
-
-pub Strict<P: http.Query> is http.Input {
-  source = :query
-  fn read(request: Request, _name: Str) -> Strict<P> {
-    for param in url.parse_query(request.target().cut('?').1 else "") {
-      if not names_of<Filter>.has(param.name) and not names_of<P>.has(param.name) {
-        unknown = error.bad_request("isn't a known parameter", code: "unknown_name")
-        fail error.with_field(unknown, param.name)
-      }
-    }
-
-    Strict<P> {}
-  }
-}
-
-pub fn Filter.applied_to<P>(self, take runs: sql.Rows<Runs>, _: Strict<P>) -> sql.Rows<Runs> {
-  var picked = runs
-  if not @device.is_empty() { picked = picked.where("device = any({@device})") }
-  if @block_size is some(block_size) { picked = picked.where("block_size = {block_size}") }
-  picked
 }
 
 // A run without its lists, which can be large. `member` is the name of whoever recorded it.
@@ -111,12 +71,13 @@ fn Entry.withdrawal(self) -> Withdrawal? {
 
 fn list_runs(
   user: MaybeStaff<Text>,
-  strict: Strict<Paging>,
-  filter: Filter,
-  paging: Paging,
+  request: Request,
+  sent_filter: SentFilter,
+  sent_paging: SentPaging,
 ) -> Page<ShownRun> {
-  runs = filter.applied_to(access.visible_runs(user), strict)
-  page = db.page<Entry>(entries(runs), "id desc", paging.page())
+  (filter, wanted) = queries.read_filter_and_page(request, sent_filter, sent_paging)
+  runs = filter.applied_to(access.visible_runs(user))
+  page = db.page<Entry>(entries(runs), "id desc", wanted)
   Page { items: page.items.map(entry => entry.shown()), next: page.next }
 }
 

@@ -3,14 +3,15 @@ import csv { Csv }
 import error
 import json { Json }
 import sql { Row }
-import server/db { Page }
-import server/http
+import server/db { Page, PageRequest }
+import server/http { Request }
 import server/sheets
 import server/slots
 import server/verbs { Verbs }
 import ./access { Reviewer, Runs }
 import ./names { DatasetName }
-import ./results { Filter, NoPaging, Paging, Strict, Summary }
+import ./queries { SentFilter, SentPaging }
+import ./results { Summary }
 
 pub fn add_routes(edit router: http.Router<Text>) {
   router.read("GET /comparison", compare)
@@ -65,34 +66,37 @@ fn figures(runs: sql.Rows<Runs>) -> sql.Rows<Figures> {
 
 fn compare(
   reviewer: Reviewer,
-  strict: Strict<Paging>,
-  filter: Filter,
-  paging: Paging,
+  request: Request,
+  sent_filter: SentFilter,
+  sent_paging: SentPaging,
 ) -> Page<Figures> {
-  compare_runs(filter.applied_to(access.unwithdrawn_runs(reviewer), strict), paging)
+  (filter, wanted) = queries.read_filter_and_page(request, sent_filter, sent_paging)
+  compare_runs(filter.applied_to(access.unwithdrawn_runs(reviewer)), wanted)
 }
 
 fn compare_dataset(
   reviewer: Reviewer,
   name: DatasetName,
-  strict: Strict<Paging>,
-  filter: Filter,
-  paging: Paging,
+  request: Request,
+  sent_filter: SentFilter,
+  sent_paging: SentPaging,
 ) -> Page<Figures> {
-  compare_runs(filter.applied_to(access.dataset_runs(reviewer, name), strict), paging)
+  (filter, wanted) = queries.read_filter_and_page(request, sent_filter, sent_paging)
+  compare_runs(filter.applied_to(access.dataset_runs(reviewer, name)), wanted)
 }
 
-fn compare_runs(runs: sql.Rows<Runs>, paging: Paging) -> Page<Figures> {
-  db.page<Figures>(figures(runs), "device, block_size", paging.page())
+fn compare_runs(runs: sql.Rows<Runs>, wanted: PageRequest) -> Page<Figures> {
+  db.page<Figures>(figures(runs), "device, block_size", wanted)
 }
 
 fn export_runs(
   reviewer: Reviewer,
   edit out: http.Stream,
-  strict: Strict<NoPaging>,
-  filter: Filter,
+  request: Request,
+  sent_filter: SentFilter,
 ) {
-  runs = filter.applied_to(access.unwithdrawn_runs(reviewer), strict)
+  filter = queries.read_filter(request, sent_filter)
+  runs = filter.applied_to(access.unwithdrawn_runs(reviewer))
   export(reviewer, edit out, "runs.csv", in_export_order(runs))
 }
 
@@ -100,10 +104,11 @@ fn export_dataset(
   reviewer: Reviewer,
   edit out: http.Stream,
   name: DatasetName,
-  strict: Strict<NoPaging>,
-  filter: Filter,
+  request: Request,
+  sent_filter: SentFilter,
 ) {
-  runs = filter.applied_to(access.dataset_runs(reviewer, name), strict)
+  filter = queries.read_filter(request, sent_filter)
+  runs = filter.applied_to(access.dataset_runs(reviewer, name))
   export(reviewer, edit out, "runs.csv", in_export_order(runs))
 }
 
@@ -115,10 +120,11 @@ fn export_comparison(
   reviewer: Reviewer,
   edit out: http.Stream,
   name: DatasetName,
-  strict: Strict<NoPaging>,
-  filter: Filter,
+  request: Request,
+  sent_filter: SentFilter,
 ) {
-  runs = filter.applied_to(access.dataset_runs(reviewer, name), strict)
+  filter = queries.read_filter(request, sent_filter)
+  runs = filter.applied_to(access.dataset_runs(reviewer, name))
   rows: sql.Statement<Figures> = "select * from {figures(runs)} figures order by device, block_size"
   export(reviewer, edit out, "comparison.csv", rows)
 }

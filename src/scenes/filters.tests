@@ -77,6 +77,7 @@ test "an unknown parameter is named before a bad filter, a bad limit or a missin
       ("/datasets/nope/comparison?limit=0", "limit"),
       ("/runs?limit=0&block_size=0&x=1", "x"),
       ("/runs?limit=0&block_size=0", "block_size"),
+      ("/runs?after=%ff&block_size=0", "block_size"),
     ] {
       expect is_refused_for(rae.get(path), field)
     }
