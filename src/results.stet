@@ -18,8 +18,9 @@ pub fn add_routes(edit router: http.Router<Text>) {
   router.read("GET /runs/:id/lists", show_lists)
 }
 
-// A run without its lists, which can be large. `member` is the name of whoever recorded it.
-pub data Summary is Json, Csv, Row {
+// A run as it was recorded, and as an export has it. That's without its lists, which can be large.
+// `member` is the name of whoever recorded it.
+pub data RecordedRun is Json, Csv, Row {
   id: Int,
   member: Text,
   recorded_at: Moment,
@@ -32,7 +33,7 @@ pub data Summary is Json, Csv, Row {
   total_bytes: U128,
 }
 
-pub fn summaries(runs: sql.Rows<Runs>) -> sql.Rows<Summary> {
+pub fn as_recorded(runs: sql.Rows<Runs>) -> sql.Rows<RecordedRun> {
   """
     select run.id, author.name as member, recorded_at, device, block_size, alignment,
       bytes_per_second, list_count, segment_count, total_bytes
@@ -40,18 +41,18 @@ pub fn summaries(runs: sql.Rows<Runs>) -> sql.Rows<Summary> {
     """
 }
 
-// A run and its withdrawal, whose columns are all null if it has none.
-pub data Entry is Row {
-  summary: Summary,
+// A row can't have an optional record, so these columns are all null if the run isn't withdrawn.
+pub data RunWithWithdrawalRow is Row {
+  recorded: RecordedRun,
   withdrawn_by: Text?,
   withdrawn_at: Moment?,
   reason: Text?,
 }
 
-pub fn entries(runs: sql.Rows<Runs>) -> sql.Rows<Entry> {
+pub fn with_withdrawals(runs: sql.Rows<Runs>) -> sql.Rows<RunWithWithdrawalRow> {
   """
     select run.*, withdrawer.name as withdrawn_by, withdrawn_at, reason
-    from {summaries(runs)} run
+    from {as_recorded(runs)} run
       left join {access.withdrawals()} on withdrawal.run_id = run.id
       left join {members_sql.member_names()} withdrawer on withdrawer.id = withdrawal.withdrawn_by
     """
@@ -59,13 +60,15 @@ pub fn entries(runs: sql.Rows<Runs>) -> sql.Rows<Entry> {
 
 // `by` is a member's name.
 pub data Withdrawal is Json { by: Text, at: Moment, reason: Text }
-pub data ShownRun is Json { summary: Flat<Summary>, withdrawal: Withdrawal? }
 
-pub fn Entry.shown(self) -> ShownRun {
-  ShownRun { summary: Flat(@summary), withdrawal: @withdrawal() }
+// A run as /runs shows it.
+pub data RunWithWithdrawalJson is Json { recorded: Flat<RecordedRun>, withdrawal: Withdrawal? }
+
+pub fn RunWithWithdrawalRow.for_json(self) -> RunWithWithdrawalJson {
+  RunWithWithdrawalJson { recorded: Flat(@recorded), withdrawal: @withdrawal() }
 }
 
-fn Entry.withdrawal(self) -> Withdrawal? {
+fn RunWithWithdrawalRow.withdrawal(self) -> Withdrawal? {
   Withdrawal { by: try @withdrawn_by, at: try @withdrawn_at, reason: try @reason }
 }
 
@@ -74,16 +77,17 @@ fn list_runs(
   request: Request,
   sent_filter: SentFilter,
   sent_paging: SentPaging,
-) -> Page<ShownRun> {
+) -> Page<RunWithWithdrawalJson> {
   (filter, wanted) = queries.read_filter_and_page(request, sent_filter, sent_paging)
   runs = filter.applied_to(access.visible_runs(user))
-  page = db.page<Entry>(entries(runs), "id desc", wanted)
-  Page { items: page.items.map(entry => entry.shown()), next: page.next }
+  page = db.page<RunWithWithdrawalRow>(with_withdrawals(runs), "id desc", wanted)
+  Page { items: page.items.map(run => run.for_json()), next: page.next }
 }
 
 // A run that the caller may not see gets 404, as if it didn't exist.
-fn show_run(user: MaybeStaff<Text>, id: Int) -> ShownRun {
-  error.found(db.find<Entry>(entries(access.visible_runs(user)), id)).shown()
+fn show_run(user: MaybeStaff<Text>, id: Int) -> RunWithWithdrawalJson {
+  error.found(db.find<RunWithWithdrawalRow>(with_withdrawals(access.visible_runs(user)), id))
+    .for_json()
 }
 
 fn show_lists(user: MaybeStaff<Text>, id: Int) -> Response {

@@ -11,7 +11,7 @@ import server/verbs { Verbs }
 import ./access { Reviewer, Runs }
 import ./names { DatasetName }
 import ./queries { SentFilter, SentPaging }
-import ./results { Summary }
+import ./results { RecordedRun }
 
 pub fn add_routes(edit router: http.Router<Text>) {
   router.read("GET /comparison", compare)
@@ -112,8 +112,8 @@ fn export_dataset(
   export(reviewer, edit out, "runs.csv", in_export_order(runs))
 }
 
-fn in_export_order(runs: sql.Rows<Runs>) -> sql.Statement<Summary> {
-  "select * from {results.summaries(runs)} run order by device, block_size, id"
+fn in_export_order(runs: sql.Rows<Runs>) -> sql.Statement<RecordedRun> {
+  "select * from {results.as_recorded(runs)} run order by device, block_size, id"
 }
 
 fn export_comparison(

@@ -11,7 +11,7 @@ import server/verbs { Verbs }
 import ./access { Runs }
 import ./names { Reason }
 import ./passwords { ConfirmedPassword }
-import ./results { Entry }
+import ./results { RunWithWithdrawalRow }
 
 pub fn add_routes(edit router: http.Router<Text>) {
   router.with(members.slow, group => group.write("POST /runs/:id/withdrawal", withdraw))
@@ -34,8 +34,10 @@ fn withdraw(
     was_withdrawn = access.insert_withdrawal(edit tx, user, password, run_id, new.reason)
     if not was_withdrawn { fail refusal(edit tx, user, password, run_id) }
 
-    run = row.required(tx.find<Entry>(results.entries(access.visible_runs(user)), run_id))
-    http.json(200, json.encode(run.shown()))
+    run = row.required(
+      tx.find<RunWithWithdrawalRow>(results.with_withdrawals(access.visible_runs(user)), run_id)
+    )
+    http.json(200, json.encode(run.for_json()))
   })
 }
 
