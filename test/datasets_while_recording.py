@@ -6,7 +6,7 @@ import threading
 import time
 from concurrent.futures import ThreadPoolExecutor
 
-from lab import PSQL, RUN, add_reviewer, call, ids_in, make_dataset, sign_in, start
+from lab import PSQL, RUN, Server, add_reviewer, call, ids_in, make_dataset, sign_in
 
 
 def record(token):
@@ -62,8 +62,7 @@ def check_room_to_record(root, rae):
     assert [each.result()[0] for each in waiting] == [201] * 30
 
 
-server = start()
-try:
+with Server():
     root = sign_in()
     rae, sam = [sign_in(add_reviewer(root, name)) for name in ["rae", "sam"]]
     check_fixed(root, rae)
@@ -72,6 +71,3 @@ try:
     with ThreadPoolExecutor() as pool:
         for name in [f"same-{n}" for n in range(10)]:
             assert sorted(pool.map(lambda token: make_dataset(token, name)[0], [rae, sam])) == [201, 409]
-finally:
-    server.kill()
-    server.wait()

@@ -13,17 +13,39 @@ PSQL = ["psql", os.environ["DATABASE_URL"]]
 RUN = {"device": "sda", "block_size": 1, "alignment": 1, "bytes_per_second": 1, "lists": [[{"offset": 0, "length": 1}]]}
 
 
-def start(**settings):
-    """Starts the server, and waits until it's listening."""
-    settings.update(ADMIN_NAME=ADMIN["name"], ADMIN_PASSWORD=ADMIN["password"])
-    server = subprocess.Popen([os.environ["PROGRAM"]], env={**os.environ, **settings})
-    while server.poll() is None:
-        try:
-            socket.create_connection(("127.0.0.1", PORT)).close()
-            return server
-        except ConnectionRefusedError:
-            time.sleep(0.05)
-    raise AssertionError("the server didn't start")
+class Server:
+    """Runs the built server for as long as a `with` block does."""
+
+    def __enter__(self):
+        self._start({})
+        return self
+
+    def __exit__(self, *_):
+        self._kill()
+
+    def restart(self, **settings):
+        self._kill()
+        self._start(settings)
+
+    def peak_megabytes(self):
+        with open(f"/proc/{self._process.pid}/status") as status:
+            return next(int(line.split()[1]) for line in status if line.startswith("VmHWM:")) >> 10
+
+    def _start(self, settings):
+        """Waits until it's listening."""
+        admin = {"ADMIN_NAME": ADMIN["name"], "ADMIN_PASSWORD": ADMIN["password"]}
+        self._process = subprocess.Popen([os.environ["PROGRAM"]], env={**os.environ, **admin, **settings})
+        while self._process.poll() is None:
+            try:
+                socket.create_connection(("127.0.0.1", PORT)).close()
+                return
+            except ConnectionRefusedError:
+                time.sleep(0.05)
+        raise AssertionError("the server didn't start")
+
+    def _kill(self):
+        self._process.kill()
+        self._process.wait()
 
 
 def call(method, path, token=None, body=None):
@@ -77,8 +99,3 @@ def make_dataset(token, name, **fields):
 
 def ids_in(sheet):
     return [int(line.partition(",")[0]) for line in sheet.splitlines()[1:]]
-
-
-def peak_megabytes(process):
-    with open(f"/proc/{process.pid}/status") as status:
-        return next(int(line.split()[1]) for line in status if line.startswith("VmHWM:")) >> 10

@@ -3,7 +3,7 @@
 import json
 import subprocess
 
-from lab import PSQL, call, ids_in, make_dataset, peak_megabytes, sign_in, start
+from lab import PSQL, Server, call, ids_in, make_dataset, sign_in
 
 RUNS = 1_000_000
 MAX_BODY = 8 << 20
@@ -28,8 +28,7 @@ def send_padded(token, size, **dataset):
     return call("POST", "/datasets", token, body.ljust(size))
 
 
-server = start()
-try:
+with Server() as server:
     token = sign_in()
 
     # The densest lists of names are refused like any other. With no runs yet, that's quick.
@@ -38,17 +37,15 @@ try:
             assert send_padded(token, MAX_BODY, name="x", **{field: names})[0] == 422
 
     # A new server has a new peak of memory.
-    server.kill()
-    server.wait()
-    server = start()
+    server.restart()
     subprocess.run([*PSQL, "-qc", ADD_RUNS], check=True)
-    before = peak_megabytes(server)
+    before = server.peak_megabytes()
     assert make_dataset(token, "all", devices=["sda"], members=["root"])[1]["run_count"] == RUNS
     assert ids_in(get(token, "all/runs.csv")) == list(range(1, RUNS + 1))
     rows = get(token, "all/comparison.csv").splitlines()[1:]
     assert rows == [f"sda,{n // 2},2,{n - 1},{n},{n},{n},1" for n in range(2, RUNS + 1, 2)]
     assert len(json.loads(get(token, "all/comparison"))["items"]) == 100
-    grown = peak_megabytes(server) - before
+    grown = server.peak_megabytes() - before
     assert grown < 25, f"the server's memory grew by {grown} MB"
 
     # The most exclusions, of which no two are neighbors.
@@ -58,6 +55,3 @@ try:
     assert status == 201 and get(token, "rest") == description
     assert json.loads(description)["exclude"] == exclude
     assert ids_in(get(token, "rest/runs.csv")) == [*range(2, 620_000, 2), *range(620_000, RUNS + 1)]
-finally:
-    server.kill()
-    server.wait()

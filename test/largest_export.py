@@ -1,6 +1,6 @@
 #!/usr/bin/env python3
 # Has the built server export a table of runs whose devices have the longest names.
-from lab import add_runs, call, peak_megabytes, sign_in, start
+from lab import Server, add_runs, call, sign_in
 
 RUNS = 350_000
 
@@ -12,10 +12,9 @@ def check_export(token, runs):
     assert ids == sorted(range(1, runs + 1), key=lambda n: (n % 3, n % 2, n))
 
 
-server = start()
-try:
+with Server() as server:
     token = sign_in()
-    before = peak_megabytes(server)
+    before = server.peak_megabytes()
 
     # No reply holds the whole table, so a higher limit isn't what lets the last one through.
     for first, last in [(1, RUNS // 5), (RUNS // 5 + 1, RUNS)]:
@@ -23,8 +22,5 @@ try:
         check_export(token, last)
         for path in ["/runs", "/comparison"]:
             assert call("GET", path, token)[0] == 200
-        grown = peak_megabytes(server) - before
+        grown = server.peak_megabytes() - before
         assert grown < 50, f"the server's memory grew by {grown} MB for {last} runs"
-finally:
-    server.kill()
-    server.wait()

@@ -4,7 +4,7 @@ import csv
 import json
 import random
 
-from lab import call, sign_in, start
+from lab import Server, call, sign_in
 
 MAX_BODY = 32 << 20
 
@@ -22,8 +22,7 @@ def record(token, lists):
     return status, json.loads(text)
 
 
-server = start()
-try:
+with Server() as server:
     token = sign_in()
 
     # The longest list, in an order that has to be sorted.
@@ -54,13 +53,8 @@ try:
         assert call("POST", "/runs", token, f'{{"lists":[{items}]}}')[0] == 400
 
     # What was accepted, and the session, are still there after a kill.
-    server.kill()
-    server.wait()
-    server = start()
+    server.restart()
     assert json.loads(call("GET", f"/runs/{one_list['id']}/lists", token)[1]) == [longest]
     sheet = csv.DictReader(call("GET", "/runs.csv", token)[1].splitlines())
     sizes = [(row["list_count"], row["segment_count"], row["total_bytes"]) for row in sheet]
     assert sizes == [("1", "1120000", "8960000"), ("1290000", "1290000", "10320000")], sizes
-finally:
-    server.kill()
-    server.wait()

@@ -4,7 +4,7 @@ import json
 import threading
 from concurrent.futures import ThreadPoolExecutor
 
-from lab import ADMIN, RUN, call, sign_in, start
+from lab import ADMIN, RUN, Server, call, sign_in
 
 CONNECTIONS = 24
 FLOODS = [
@@ -38,10 +38,6 @@ def check_signed_out_during(method, path, body):
     assert status == 200 and len(json.loads(sessions)["items"]) == 1, sessions
 
 
-server = start()
-try:
+with Server():
     for request in FLOODS:
         check_signed_out_during(*request)
-finally:
-    server.kill()
-    server.wait()

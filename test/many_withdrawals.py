@@ -4,7 +4,7 @@ import json
 import subprocess
 from concurrent.futures import ThreadPoolExecutor
 
-from lab import PSQL, add_reviewer, call, ids_in, make_dataset, sign_in, start
+from lab import PSQL, Server, add_reviewer, call, ids_in, make_dataset, sign_in
 
 RUNS = 200_000
 LONGEST_REASON = chr(66560) * 200
@@ -33,8 +33,7 @@ def withdraw(token, name, id):
     return call("POST", f"/runs/{id}/withdrawal", token, json.dumps(body))[0]
 
 
-server = start()
-try:
+with Server():
     root = sign_in()
     subprocess.run([*PSQL, "-qc", ADD_RUNS], check=True)
     rae = sign_in(add_reviewer(root, "rae"))
@@ -62,6 +61,3 @@ try:
     assert make_dataset(rae, "after", devices=["sda"], members=["root"])[0] == 201
     assert ids_in(get(rae, "/datasets/after/runs.csv")) == left
     assert get(rae, "/datasets/before/comparison.csv") == cited
-finally:
-    server.kill()
-    server.wait()

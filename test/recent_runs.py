@@ -5,7 +5,7 @@ import json
 import subprocess
 import time
 
-from lab import PSQL, call, make_dataset, sign_in, start
+from lab import PSQL, Server, call, make_dataset, sign_in
 
 OLD, NEW = 1_000_000, 90_000
 ROOT = "(select id from st_member where name = 'root')"
@@ -75,14 +75,10 @@ def check_every_way_to_pick(token):
                 check_quick(token, name, NEW - len(gone), {**chosen, "exclude": excluding(gone)})
 
 
-server = start()
-try:
+with Server():
     token = sign_in()
     execute("alter table run set (autovacuum_enabled = false)")
     add_runs(range(1, OLD + 1), ROOT, "'sda'", 4096)
     execute("vacuum analyze run")
     check_one_member(token)
     check_every_way_to_pick(token)
-finally:
-    server.kill()
-    server.wait()

@@ -5,7 +5,7 @@ import socket
 import time
 from concurrent.futures import ThreadPoolExecutor
 
-from lab import PORT, add_reviewer, add_runs, call, ids_in, make_dataset, sign_in, start
+from lab import PORT, Server, add_reviewer, add_runs, call, ids_in, make_dataset, sign_in
 
 RUNS = 20_000
 
@@ -57,8 +57,7 @@ def check_stalling_a_dataset(rae, sam):
         download.close()
 
 
-server = start()
-try:
+with Server() as server:
     root = sign_in()
     add_runs(2, RUNS + 1)
     run = {"device": "sda", "block_size": 1, "alignment": 1, "bytes_per_second": 1, "lists": [[{"offset": 0, "length": 1}]]}
@@ -72,10 +71,5 @@ try:
     check_stalling_a_dataset(raes[0], sam)
 
     # With so little memory, these are more downloads than the server has room for at once.
-    server.kill()
-    server.wait()
-    server = start(STET_MEMORY="128M")
+    server.restart(STET_MEMORY="128M")
     assert check_stalling(500, raes, sam) == whole
-finally:
-    server.kill()
-    server.wait()
