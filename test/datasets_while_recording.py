@@ -1,24 +1,15 @@
 #!/usr/bin/env python3
 # Has the built server make datasets, on all of its cores, while runs are being recorded.
-import json
 import subprocess
 import threading
 import time
 from concurrent.futures import ThreadPoolExecutor
 
-from lab import PSQL, RUN, Server, add_reviewer, call, ids_in, make_dataset, sign_in
-
-
-def record(token):
-    status, text = call("POST", "/runs", token, json.dumps(RUN))
-    assert status == 201, text
-    return json.loads(text)["id"]
+from lab import PSQL, Server, add_reviewer, get, ids_in, make_dataset, record, sign_in
 
 
 def download(token, name):
-    status, sheet = call("GET", f"/datasets/{name}/runs.csv", token)
-    assert status == 200, sheet
-    return sheet
+    return get(token, f"/datasets/{name}/runs.csv")
 
 
 def check_fixed(root, rae):

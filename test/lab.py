@@ -9,6 +9,7 @@ import time
 
 PORT = int(os.environ["PORT"])
 ADMIN = {"name": "root", "password": "the password of root"}
+ROOT_ID = "(select id from st_member where name = 'root')"
 PSQL = ["psql", os.environ["DATABASE_URL"]]
 RUN = {"device": "sda", "block_size": 1, "alignment": 1, "bytes_per_second": 1, "lists": [[{"offset": 0, "length": 1}]]}
 
@@ -63,22 +64,46 @@ def call(method, path, token=None, body=None):
     return response.status, text
 
 
+def get(token, path):
+    """Returns the text of a response that has to be 200."""
+    status, text = call("GET", path, token)
+    assert status == 200, text
+    return text
+
+
 def sign_in(login=ADMIN):
     """Returns the token of a new session."""
     return json.loads(call("POST", "/sessions", body=json.dumps(login))[1])["token"]
 
 
-def add_runs(first, last):
-    """Saves sound runs with these ids and the longest names. Sending each would take minutes."""
-    statement = f"""
+def record(token):
+    """Returns the id of a new RUN."""
+    status, text = call("POST", "/runs", token, json.dumps(RUN))
+    assert status == 201, text
+    return json.loads(text)["id"]
+
+
+def execute(statement):
+    subprocess.run([*PSQL, "-qc", statement], check=True)
+
+
+def add_runs(ids, member=ROOT_ID, device="'sda'", block_size=1):
+    """Saves a sound run for each id in a range, since sending each would take minutes.
+
+    The other arguments are SQL, in which n is the run's id. That's also its throughput.
+    """
+    execute(f"""
         insert into run (
           id, member_id, device, block_size, alignment, bytes_per_second,
           list_count, segment_count, total_bytes, lists)
-        select n, (select id from st_member), repeat(chr(66560), 199) || n % 3, 512 << n % 2, 1, n,
-          1, 1, 1, '[[{{"offset":0,"length":1}}]]'
-        from generate_series({first}, {last}) n
-        """
-    subprocess.run([*PSQL, "-qc", statement], check=True)
+        select n, {member}, {device}, {block_size}, 1, n, 1, 1, 1, '[[{{"offset":0,"length":1}}]]'
+        from generate_series({ids[0]}, {ids[-1]}) n
+        """)
+
+
+def add_widest_runs(ids):
+    """They're on three devices with the longest names, and have two block sizes."""
+    add_runs(ids, device="repeat(chr(66560), 199) || n % 3", block_size="512 << n % 2")
 
 
 def add_reviewer(root, name):

@@ -4,7 +4,7 @@ import csv
 import json
 import random
 
-from lab import Server, call, sign_in
+from lab import Server, call, get, sign_in
 
 MAX_BODY = 32 << 20
 
@@ -54,7 +54,7 @@ with Server() as server:
 
     # What was accepted, and the session, are still there after a kill.
     server.restart()
-    assert json.loads(call("GET", f"/runs/{one_list['id']}/lists", token)[1]) == [longest]
-    sheet = csv.DictReader(call("GET", "/runs.csv", token)[1].splitlines())
+    assert json.loads(get(token, f"/runs/{one_list['id']}/lists")) == [longest]
+    sheet = csv.DictReader(get(token, "/runs.csv").splitlines())
     sizes = [(row["list_count"], row["segment_count"], row["total_bytes"]) for row in sheet]
     assert sizes == [("1", "1120000", "8960000"), ("1290000", "1290000", "10320000")], sizes

@@ -4,7 +4,7 @@ import json
 import threading
 from concurrent.futures import ThreadPoolExecutor
 
-from lab import ADMIN, RUN, Server, call, sign_in
+from lab import ADMIN, RUN, Server, call, get, sign_in
 
 CONNECTIONS = 24
 FLOODS = [
@@ -34,8 +34,8 @@ def check_signed_out_during(method, path, body):
 
     for client in clients:
         client.result()
-    status, sessions = call("GET", "/sessions", json.loads(text)["token"])
-    assert status == 200 and len(json.loads(sessions)["items"]) == 1, sessions
+    sessions = get(json.loads(text)["token"], "/sessions")
+    assert len(json.loads(sessions)["items"]) == 1, sessions
 
 
 with Server():

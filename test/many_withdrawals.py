@@ -1,31 +1,18 @@
 #!/usr/bin/env python3
 # Has the built server withdraw runs on all of its cores, and then read a table full of withdrawals.
 import json
-import subprocess
 from concurrent.futures import ThreadPoolExecutor
 
-from lab import PSQL, Server, add_reviewer, call, ids_in, make_dataset, sign_in
+from lab import Server, add_reviewer, add_runs, call, execute, get, ids_in, make_dataset, sign_in
 
 RUNS = 200_000
 LONGEST_REASON = chr(66560) * 200
-
-ADD_RUNS = f"""
-    insert into run
-    select n, (select id from st_member), now(), 'sda', 1, 1, n, 1, 1, 1, '[[{{"offset":0,"length":1}}]]'
-    from generate_series(1, {RUNS}) n
-    """
 
 # No two are neighbors.
 WITHDRAW_ODD_RUNS = """
     insert into withdrawal select id, member_id, now(), 'mistyped' from run where id % 2 = 1
     on conflict do nothing
     """
-
-
-def get(token, path):
-    status, text = call("GET", path, token)
-    assert status == 200, text
-    return text
 
 
 def withdraw(token, name, id):
@@ -35,7 +22,7 @@ def withdraw(token, name, id):
 
 with Server():
     root = sign_in()
-    subprocess.run([*PSQL, "-qc", ADD_RUNS], check=True)
+    add_runs(range(1, RUNS + 1))
     rae = sign_in(add_reviewer(root, "rae"))
     assert make_dataset(rae, "before")[0] == 201
     cited = get(rae, "/datasets/before/comparison.csv")
@@ -53,7 +40,7 @@ with Server():
             assert sorted(statuses.values()) == [200, 409] and statuses[run["withdrawal"]["by"]] == 200
             assert run["withdrawal"]["reason"] == LONGEST_REASON
 
-    subprocess.run([*PSQL, "-qc", WITHDRAW_ODD_RUNS], check=True)
+    execute(WITHDRAW_ODD_RUNS)
     left = list(range(2, RUNS + 1, 2))
     assert ids_in(get(rae, "/runs.csv")) == left
     [row] = json.loads(get(rae, "/comparison"))["items"]

@@ -2,30 +2,15 @@
 # Has the built server make datasets of runs that are newer than the database's statistics.
 import itertools
 import json
-import subprocess
 import time
 
-from lab import PSQL, Server, call, make_dataset, sign_in
+from lab import Server, add_runs, execute, get, make_dataset, sign_in
 
 OLD, NEW = 1_000_000, 90_000
-ROOT = "(select id from st_member where name = 'root')"
-
-
-def execute(statement):
-    subprocess.run([*PSQL, "-qc", statement], check=True)
-
-
-def add_runs(ids, member, device, block_size):
-    """`member` and `device` are SQL, in which n is the run's id."""
-    execute(f"""
-        insert into run
-        select n, {member}, now(), {device}, {block_size}, 1, n, 1, 1, 1, '[[{{"offset":0,"length":1}}]]'
-        from generate_series({ids[0]}, {ids[-1]}) n
-        """)
 
 
 def recorded_at(token, id):
-    return json.loads(call("GET", f"/runs/{id}", token)[1])["recorded_at"]
+    return json.loads(get(token, f"/runs/{id}"))["recorded_at"]
 
 
 def excluding(ids):
@@ -42,7 +27,7 @@ def check_quick(token, name, run_count, fields):
 
 def check_one_member(token):
     ids = range(OLD + 1, OLD + NEW + 1)
-    add_runs(ids, ROOT, "'sdb'", 520)
+    add_runs(ids, device="'sdb'", block_size=520)
     fields = {"devices": ["sdb"], "members": ["root"], "block_size": 520, "from": recorded_at(token, ids[0])}
     fields["exclude"] = excluding(ids[::10])
     check_quick(token, "one-member", 81_000, fields)
@@ -59,7 +44,7 @@ def check_every_way_to_pick(token):
         select 'm' || n, 'u' || n, 'u' || n, 'unset$', 'invited' from generate_series(0, 299) n
         """)
     ids = range(OLD + NEW + 1, OLD + 2 * NEW + 1)
-    add_runs(ids, "'m' || n % 300", "'d' || n % 30000", 528)
+    add_runs(ids, member="'m' || n % 300", device="'d' || n % 30000", block_size=528)
     fields = {
         "devices": [f"d{n}" for n in range(30_000)],
         "members": [f"u{n}" for n in range(300)],
@@ -78,7 +63,7 @@ def check_every_way_to_pick(token):
 with Server():
     token = sign_in()
     execute("alter table run set (autovacuum_enabled = false)")
-    add_runs(range(1, OLD + 1), ROOT, "'sda'", 4096)
+    add_runs(range(1, OLD + 1), block_size=4096)
     execute("vacuum analyze run")
     check_one_member(token)
     check_every_way_to_pick(token)

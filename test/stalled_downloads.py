@@ -5,7 +5,7 @@ import socket
 import time
 from concurrent.futures import ThreadPoolExecutor
 
-from lab import PORT, Server, add_reviewer, add_runs, call, ids_in, make_dataset, sign_in
+from lab import PORT, Server, add_reviewer, add_widest_runs, call, get, ids_in, make_dataset, record, sign_in
 
 RUNS = 20_000
 
@@ -21,9 +21,7 @@ def stall(token, path="/runs.csv"):
 
 def export(token, query=""):
     """Returns the sheet's lines, with its header first."""
-    status, text = call("GET", f"/runs.csv{query}", token)
-    assert status == 200, text
-    return text.splitlines()
+    return get(token, f"/runs.csv{query}").splitlines()
 
 
 def check_stalling(count, raes, sam):
@@ -51,17 +49,16 @@ def check_stalling_a_dataset(rae, sam):
         assert (status, json.loads(text)["code"]) == (429, "too_many_exports")
 
     began = time.monotonic()
-    status, sheet = call("GET", "/datasets/all/runs.csv?device=sda", sam)
-    assert status == 200 and ids_in(sheet) == [1] and time.monotonic() - began < 5
+    sheet = get(sam, "/datasets/all/runs.csv?device=sda")
+    assert ids_in(sheet) == [1] and time.monotonic() - began < 5
     for download in stalled:
         download.close()
 
 
 with Server() as server:
     root = sign_in()
-    add_runs(2, RUNS + 1)
-    run = {"device": "sda", "block_size": 1, "alignment": 1, "bytes_per_second": 1, "lists": [[{"offset": 0, "length": 1}]]}
-    assert call("POST", "/runs", root, json.dumps(run))[0] == 201
+    add_widest_runs(range(2, RUNS + 2))
+    record(root)
     rae, sam = add_reviewer(root, "rae"), sign_in(add_reviewer(root, "sam"))
     raes = [sign_in(rae), sign_in(rae)]
 
